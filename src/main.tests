@@ -1,0 +1,55 @@
+// These tests run the real main on a simulated network, disk and clock.
+import server/scenarios { checkpoint, power_loss, send_sigterm, start, write_bytes }
+
+with scenarios
+
+fn with_server(scenario: fn()) {
+  scenarios.run(main, settings: ["--listen", "127.0.0.1:8090"], scenario)
+}
+
+// Sends a request on the named connection, which stays open. Returns the reply, which is empty if
+// there wasn't one.
+fn send(connection: Str, request: Str) -> Text {
+  write_bytes(connection, "{request}\n", 10s).bytes().utf8_lossy().trim_end()
+}
+
+test "the roster survives a power failure" {
+  with_server(() => {
+    expect send("before", "ENROLL José 3 yes") == "OK enrolled José"
+    power_loss()
+    start([])
+    expect send("after", "ENROLL jose 1 no") == "ERR already-enrolled: José is on the roster"
+    expect send("after", "ROSTER") == "  José: skill 3, brings a laptop\nOK 1 student"
+  })
+}
+
+test "the console forgives case, spacing and typos" {
+  with_server(() => {
+    expect send("console", "\r\n  enroll  Ana 2 NO\r") == "OK enrolled Ana"
+    expect send("console", "ENROL Beto") == "ERR unknown-command: try HELP"
+    expect send("console", "ENROLL Beto") == "ERR usage: ENROLL name skill yes|no"
+    expect send("console", "ENROLL Beto 6 no") == "ERR bad-value: expected a skill from 1 to 5"
+    expect send("console", "ENROLL Beto 5 maybe") == "ERR bad-value: expected yes or no"
+    expect send("console", "HELP").contains("  ENROLL name skill yes|no ")
+  })
+}
+
+test "QUIT, or a line that's too long, closes the connection" {
+  with_server(() => {
+    quit = write_bytes("polite", "QUIT\nHELP\n", 1s)
+    expect quit.bytes() == "OK bye\n" and quit.is_closed()
+
+    flood = write_bytes("rude", "a".repeat(20_000) + "\n", 1s)
+    expect flood.bytes() == "ERR too-long: a line may have 16384 bytes\n" and flood.is_closed()
+  })
+}
+
+test "a shutdown doesn't wait for an idle client" {
+  with_server(() => {
+    expect send("console", "ROSTER") == "OK 0 students"
+    since = checkpoint()
+    send_sigterm()
+    expect since.exit_codes() == [0]
+    expect checkpoint().at - since.at < 1000
+  })
+}

@@ -1,0 +1,34 @@
+// Students' names.
+import unicode
+
+pub const max_size = 64
+
+// A name as the roster spells it, which identifies a student everywhere. What the instructor types
+// is plain text until the roster has looked it up.
+pub type Name = distinct Text
+
+// A name is one word, and has nothing in it that a terminal would act on.
+pub fn parse(typed: Str) -> Name? {
+  name = unicode.nfc(typed)
+  chars = name.char_list()
+  if name.size > max_size or not unicode.is_letter(try chars.first()) { return none }
+  if chars.all(c => unicode.is_letter(c) or c.is_digit() or c is '-' | '_' | '.' | '\'') {
+    Name(name)
+  } else {
+    none
+  }
+}
+
+// Spellings that differ only in case or accents have the same key, so "jose" finds José.
+pub fn key(typed: Str) -> Text {
+  var plain = ""
+  for c in unicode.nfd(unicode.name_key(typed)).chars {
+    if c is not '\u{300}'..='\u{36f}' { plain.push_char(c) }
+  }
+
+  plain
+}
+
+expect parse("María-José") == Name("María-José")
+expect parse(each("", "4na", "a b", "a+b", "a\u{1b}[2J", "a".repeat(65))) is none
+expect key(each("José", "JOSE", "Jose\u{301}")) == "jose"
