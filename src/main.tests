@@ -1,10 +1,16 @@
 // These tests run the real main on a simulated network, disk and clock.
-import server/scenarios { checkpoint, power_loss, send_sigterm, start, write_bytes }
+import server/scenarios { checkpoint, power_loss, send_sigterm, start, wait, write_bytes }
 
 with scenarios
 
+const token = "a-token-just-for-these-tests"
+
 fn with_server(scenario: fn()) {
-  scenarios.run(main, settings: ["--listen", "127.0.0.1:8090"], scenario)
+  scenarios.run(
+    main,
+    settings: ["--listen", "127.0.0.1:8090", "INSTRUCTOR_TOKEN={token}"],
+    scenario,
+  )
 }
 
 // Sends a request on the named connection, which stays open. Returns the reply, which is empty if
@@ -13,11 +19,15 @@ fn send(connection: Str, request: Str) -> Text {
   write_bytes(connection, "{request}\n", 10s).bytes().utf8_lossy().trim_end()
 }
 
+fn sign_in(connection: Str) { expect send(connection, "LOGIN {token}") == "OK signed in" }
+
 test "the roster survives a power failure" {
   with_server(() => {
+    sign_in("before")
     expect send("before", "ENROLL José 3 yes") == "OK enrolled José"
     power_loss()
     start([])
+    sign_in("after")
     expect send("after", "ENROLL jose 1 no") == "ERR already-enrolled: José is on the roster"
     expect send("after", "ROSTER") == "  José: skill 3, brings a laptop\nOK 1 student"
   })
@@ -25,6 +35,7 @@ test "the roster survives a power failure" {
 
 test "the console forgives case, spacing and typos" {
   with_server(() => {
+    sign_in("console")
     expect send("console", "\r\n  enroll  Ana 2 NO\r") == "OK enrolled Ana"
     expect send("console", "ENROL Beto") == "ERR unknown-command: try HELP"
     expect send("console", "ENROLL Beto") == "ERR usage: ENROLL name skill yes|no"
@@ -46,10 +57,36 @@ test "QUIT, or a line that's too long, closes the connection" {
 
 test "a shutdown doesn't wait for an idle client" {
   with_server(() => {
+    sign_in("console")
     expect send("console", "ROSTER") == "OK 0 students"
     since = checkpoint()
     send_sigterm()
     expect since.exit_codes() == [0]
     expect checkpoint().at - since.at < 1000
+  })
+}
+
+test "a stranger who is refused is cut off, and their later lines aren't run" {
+  (request, refusal) = each(
+    ("ROSTER", "not-signed-in"),
+    ("ENROLL Eve 1 no", "not-signed-in"),
+    ("LOGIN guess", "wrong-token"),
+    ("EHLO mail", "unknown-command"),
+  )
+  with_server(() => {
+    reply = write_bytes("stranger", "{request}\nLOGIN {token}\nENROLL Eve 1 no\n", 1s)
+    expect reply.bytes().starts_with("ERR {refusal}:") and reply.is_closed()
+    sign_in("console")
+    expect send("console", "ROSTER") == "OK 0 students"
+  })
+}
+
+test "only the instructor may stay idle for hours" {
+  with_server(() => {
+    sign_in("console")
+    _ = send("stranger", "HELP")
+    wait(4h)
+    expect send("console", "ROSTER") == "OK 0 students"
+    expect write_bytes("stranger", "", 1s).is_closed()
   })
 }

@@ -4,7 +4,7 @@ import ./refusal { Refusal }
 import ./reply { Reply }
 import ./roster { Skill, Student }
 
-pub type Request = help | quit | query(Query) | command(Command)
+pub type Request = help | quit | login(token: Text) | query(Query) | command(Command)
 
 // A query only reads, and a command is a change that has to be saved.
 pub type Query = | roster
@@ -14,6 +14,7 @@ pub type Command = | enroll(Student)
 table Verb | arguments: Str      | purpose: Str {
   help     | ""                  | "list the commands"
   quit     | ""                  | "hang up"
+  login    | "token"             | "sign in as the instructor, which all the rest need"
   enroll   | "name skill yes|no" | "add a student: skill 1 to 5, and whether they bring a laptop"
   roster   | ""                  | "list the students"
 }
@@ -32,6 +33,7 @@ pub fn parse(line: [u8]) -> Request {
   match (verb, words[1..]) {
     (:help, []) => :help
     (:quit, []) => :quit
+    (:login, [token]) => :login(token)
     (:enroll, [name, skill, laptop]) => :command(:enroll(parse_student(name, skill, laptop)))
     (:roster, []) => :query(:roster)
     else => fail Refusal.usage(verb.usage())

@@ -5,6 +5,9 @@ pub type Refusal =
   | unknown_command
   | usage(Text)
   | bad_value(expected: Text)
+  | not_signed_in
+  | wrong_token
+  | too_many_tries
   | full(limit: Int, things: Text)
   | already_enrolled(Name)
 
@@ -14,6 +17,9 @@ pub fn Refusal.reply(self) -> Text {
     :unknown_command => "unknown-command: try HELP"
     :usage(usage) => "usage: {usage}"
     :bad_value(expected) => "bad-value: expected {expected}"
+    :not_signed_in => "not-signed-in: only the instructor may do that, so LOGIN first"
+    :wrong_token => "wrong-token: that isn't the instructor's token"
+    :too_many_tries => "too-many-tries: wait a while before you LOGIN again"
     :full(limit, things) => "full: there's only room for {limit} {things}"
     :already_enrolled(name) => "already-enrolled: {name} is on the roster"
   }

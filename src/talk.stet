@@ -1,6 +1,8 @@
 // Handles one connection. A command gets its reply only once it's safely on disk.
 import error
 import net
+import server/auth_throttle
+import server/config
 import server/listener
 import server/rules
 import ./commands
@@ -13,46 +15,75 @@ import ./state { database }
 // One line can name every student of the largest class.
 const max_line_size = 16_384
 
+// The instructor's console stays open all day.
+const instructor_idle_timeout = 12h
+
 pub const options: listener.Options = listener.Options {
-  idle_timeout: 12h,  // The instructor's console stays open all day.
   request_read_timeout: 5m,
   shutdown_timeout: 4s,
   files_per_connection: 0,
   memory_per_connection: 128 << 10,
 }
 
-type Session { is_over: Bool = false }
+type Session { is_instructor: Bool = false, is_over: Bool = false }
 
-pub fn handle_connection(edit connection: listener.Connection) {
+pub fn handle_connection(edit connection: listener.Connection, tokens: config.Tokens) {
   var session = Session {}
   while not session.is_over {
     connection.mark_idle()  // A shutdown doesn't wait for a connection that is between requests.
     line = connection.read_line(max_line_size)
     if line.trim().is_empty() { continue }
-    connection.send(session.respond(line))
+    reply = session.respond(line, connection.socket, tokens)
+    connection.send(reply)
+    if session.is_instructor { connection.idle_timeout = instructor_idle_timeout }
   }
 }
 
-fn Session.respond(edit self, line: [u8]) -> Text {
-  @run(protocol.parse(line)).render() catch e {
+fn Session.respond(edit self, line: [u8], socket: net.Conn, tokens: config.Tokens) -> Text {
+  @run(protocol.parse(line), socket, tokens).render() catch e {
     match e {
-      Refusal(refusal) => refusal.reply()
+      Refusal(refusal) => {
+        // A stranger may be guessing tokens, or speaking some other protocol.
+        if not @is_instructor { @is_over = true }
+        refusal.reply()
+      }
       error.Error(failure) => report_failed_save(failure)
     }
   }
 }
 
-fn Session.run(edit self, request: protocol.Request) -> Reply {
+fn Session.run(
+  edit self,
+  request: protocol.Request,
+  socket: net.Conn,
+  tokens: config.Tokens,
+) -> Reply {
+  // Whoever hasn't signed in can't see the instructor's views, or change anything.
+  claim if not old @is_instructor { queries.run never called and save never called }
+
   match request {
     :help => protocol.help()
     :quit => {
       @is_over = true
       Reply { summary: "bye" }
     }
+    :login(token) => {
+      match auth_throttle.verify_token_text(socket, token, tokens) {
+        :valid(_) => @is_instructor = true
+        :invalid => fail Refusal.wrong_token
+        :try_later => fail Refusal.too_many_tries
+      }
+
+      Reply { summary: "signed in" }
+    }
+    :query(_) | :command(_) if not @is_instructor => fail Refusal.not_signed_in
     :query(query) => queries.run(database.state(), query)
-    :command(command) =>
-      database.change(rules.no_caller(), (state, _) => commands.run(edit state, command))
+    :command(command) => save(command)
   }
+}
+
+fn save(command: protocol.Command) -> Reply {
+  database.change(rules.no_caller(), (state, _) => commands.run(edit state, command))
 }
 
 fn report_failed_save(failure: error.Error) -> Text {
