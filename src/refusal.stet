@@ -10,6 +10,11 @@ pub type Refusal =
   | too_many_tries
   | full(limit: Int, things: Text)
   | already_enrolled(Name)
+  | absent(Name)
+  | not_a_group
+  | kept_apart
+  | no_request
+  | no_laptop
 
 // The reply has a fixed word for scripts, and then a sentence for people.
 pub fn Refusal.reply(self) -> Text {
@@ -22,6 +27,11 @@ pub fn Refusal.reply(self) -> Text {
     :too_many_tries => "too-many-tries: wait a while before you LOGIN again"
     :full(limit, things) => "full: there's only room for {limit} {things}"
     :already_enrolled(name) => "already-enrolled: {name} is on the roster"
+    :absent(name) => "absent: {name} isn't here"
+    :not_a_group => "not-a-group: name each student only once"
+    :kept_apart => "kept-apart: that would go against a request to stay apart"
+    :no_request => "no-request: those two haven't asked to stay apart"
+    :no_laptop => "no-laptop: that would leave a group without a laptop"
   }
 
   "ERR {explanation}\n"

@@ -1,0 +1,188 @@
+// Who is here, and who sits with whom. Other modules can't write a Room's fields, so whatever they
+// propose, its claims hold.
+import server/store
+import ./names { Name }
+import ./refusal { Refusal }
+
+pub const max_requests = 2_000
+
+pub data Group {
+  desk: Int,            // A group keeps its desk through repairs.
+  members: List<Name>,  // The lead comes first, and whoever joins later goes last.
+  is_pinned: Bool,
+  uses_spare: Bool,
+}
+
+pub type Room {
+  // For each student who is here, whether they have a laptop with them.
+  pub readonly present: Map<Name, Bool> = Map(),
+  pub readonly groups: List<Group> = [],
+  pub readonly spares: Size = 0,
+  // Requests to stay apart. Each is stored one way round, and holds both ways.
+  pub readonly requests: Set<(Name, Name)> = Set(),
+}
+  // Every group is a pair or a trio, of different students who are here.
+  claim every group in @groups { is_pair_or_trio(group.members) }
+  claim every group in @groups {
+    every name in group.members { @present.has(name) }
+  }
+
+  // Nobody is in two groups.
+  // allow(slow-guard): a room holds one class, whose size the roster limits.
+  claim every name, _ in @present { @groups.count(group => group.members.has(name)) <= 1 }
+
+  // Two students who asked to stay apart are never in the same group.
+  claim every group in @groups {
+    every a in group.members {
+      every b in group.members { not @requests.has((a, b)) }
+    }
+  }
+
+  // Every group has a laptop, and no more spares are lent than there are.
+  claim every group in @groups {
+    group.uses_spare or group.members.any(name => @present.get(name) == true)
+  }
+  claim @groups.count(group => group.uses_spare) <= @spares
+
+pub Room is store.Row
+
+pub fn Room.new() -> Room { Room {} }
+
+fn is_pair_or_trio(members: [Name]) -> Bool {
+  match members {
+    [a, b] => a != b
+    [a, b, c] => a != b and a != c and b != c
+    else => false
+  }
+}
+
+// ## Looking around
+
+pub fn Room.group_of(self, name: Name) -> Group? {
+  @groups.first_where(group => group.members.has(name))
+}
+
+pub fn Room.is_seated(self, name: Name) -> Bool { @groups.any(group => group.members.has(name)) }
+
+// Once there's a proposal, these are the students who are flagged for the instructor.
+pub fn Room.unseated(self) -> List<Name> {
+  // Everyone who is here is either in exactly one group or in this list, which has nobody else.
+  claim every name, _ in @present {
+    @groups.count(group => group.members.has(name)) == if result.has(name) { 0 } else { 1 }
+  }
+
+  claim every name in result { @present.has(name) }
+
+  @present.keys().filter(name => not @is_seated(name)).sorted()
+}
+
+pub fn Room.has_laptop(self, name: Name) -> Bool { @present.get(name) == true }
+
+pub fn Room.free_spares(self) -> Int { @spares - @groups.count(group => group.uses_spare) }
+
+pub fn Room.must_stay_apart(self, a: Name, b: Name) -> Bool {
+  @requests.has((a, b)) or @requests.has((b, a))
+}
+
+pub fn Room.free_desk(self) -> Int {
+  var desk = 1
+  while @groups.any(group => group.desk == desk) { desk += 1 }
+  desk
+}
+
+// ## Seating
+
+// Makes a group of students who aren't in one.
+pub fn Room.seat(edit self, desk: Int, members: [Name], is_pinned: Bool = false) {
+  claim identical(self, Room { ..old self, groups: @groups })
+
+  if not is_pair_or_trio(members) { fail Refusal.not_a_group }
+  for name in members {
+    if not @present.has(name) { fail Refusal.absent(name) }
+    if @is_seated(name) {
+      panic("a student has to leave one group before joining another")
+    }
+  }
+
+  if members.any(a => members.any(b => @requests.has((a, b)))) { fail Refusal.kept_apart }
+  uses_spare = not members.any(name => @has_laptop(name))
+  if uses_spare and @free_spares() <= 0 { fail Refusal.no_laptop }
+  @groups.push(Group { desk, members, is_pinned, uses_spare })
+}
+
+// Breaks up a student's group, if they're in one.
+pub fn Room.dissolve_group_of(edit self, name: Name) {
+  @groups.retain(group => not group.members.has(name))
+}
+
+// Takes a student out of their group. The rest of a trio stay together if they have a laptop.
+pub fn Room.unseat(edit self, name: Name) {
+  claim not @is_seated(name)
+  claim identical(self, Room { ..old self, groups: @groups })
+
+  // The other groups stay as they were.
+  claim every other in old @groups { other.members.has(name) or @groups.has(other) }
+
+  group = @group_of(name) else return
+  @dissolve_group_of(name)
+  @reseat_if_possible(group, group.members.filter(member => member != name))
+}
+
+// If these members of a dissolved group can't work together, they're left for a repair to seat.
+fn Room.reseat_if_possible(edit self, group: Group, members: [Name]) {
+  @seat(group.desk, members, group.is_pinned) catch _ {}
+}
+
+// ## Attendance and laptops
+
+// Marks a student as present. If they already are, it only changes whether they have a laptop.
+pub fn Room.check_in(edit self, name: Name, has_laptop: Bool) {
+  claim @present.get(name) == has_laptop
+
+  former = @group_of(name)
+  @dissolve_group_of(name)
+  @present[name] = has_laptop
+  if former is some(group) { @reseat_if_possible(group, group.members) }
+}
+
+pub fn Room.check_out(edit self, name: Name) {
+  claim not @present.has(name)
+
+  @unseat(name)
+  _ = @present.swap_remove(name)
+}
+
+// If too many spares are out, it dissolves groups that have one, and pinned groups last.
+pub fn Room.set_spares(edit self, spares: Size) {
+  while @groups.count(group => group.uses_spare) > spares {
+    borrowers = @groups.filter(group => group.uses_spare)
+    loser = borrowers.min_by(group => (group.is_pinned, -group.desk)) else panic("a spare is out")
+    @dissolve_group_of(loser.members[0])
+  }
+
+  @spares = spares
+}
+
+// The requests and the spares are kept for the next day.
+pub fn Room.send_everyone_home(edit self) {
+  @groups.clear()
+  @present.clear()
+}
+
+// ## Requests to stay apart
+
+// If the two are together now, the second one leaves the group.
+pub fn Room.keep_apart(edit self, a: Name, b: Name) {
+  claim if succeeds { @requests.has((a, b)) or @requests.has((b, a)) }
+
+  if a == b { fail Refusal.not_a_group }
+  if @must_stay_apart(a, b) { return }
+  if @requests.size >= max_requests { fail Refusal.full(max_requests, "requests") }
+  if @groups.any(group => group.members.has(a) and group.members.has(b)) { @unseat(b) }
+  @requests.add((a, b))
+}
+
+pub fn Room.drop_request(edit self, a: Name, b: Name) {
+  if not @must_stay_apart(a, b) { fail Refusal.no_request }
+  @requests.retain(request => request != (a, b) and request != (b, a))
+}
