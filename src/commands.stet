@@ -1,14 +1,73 @@
 // The instructor's commands. Each edits a draft of the State, which is discarded if the command is
 // refused, so a command doesn't have to undo its earlier edits.
+import ./day { Day }
 import ./protocol { Command }
+import ./refusal { Refusal }
 import ./reply { Reply }
 import ./state { State }
 
-pub fn run(edit state: State, command: Command) -> Reply {
+pub fn run(edit state: State, command: Command, now: Moment) -> Reply {
   match command {
     :enroll(student) => {
       state.roster.enroll(student)
       Reply { summary: "enrolled {student.name}" }
     }
+    :keep_apart(a, b) => {
+      state.room.keep_apart(state.roster.name(a), state.roster.name(b))
+      Reply { summary: "they'll stay apart" }
+    }
+    :allow(a, b) => {
+      state.room.drop_request(state.roster.name(a), state.roster.name(b))
+      Reply { summary: "they may work together" }
+    }
+    :set_spares(count) => {
+      state.room.set_spares(count)
+      Reply { summary: count.with_noun("spare laptop", "spare laptops") }
+    }
+    :open => open_day(edit state, now)
+    :arrive(typed) => arrive(edit state, typed)
+    :leave(typed) => leave(edit state, typed)
+    :set_laptop(typed, has_laptop) => set_laptop(edit state, typed, has_laptop)
+    :cancel => cancel_day(edit state)
   }
+}
+
+// ## Attendance
+
+// Naming someone who is already here changes nothing, so it's safe to repeat.
+fn arrive(edit state: State, typed: [Text]) -> Reply {
+  state.check_day_is_open()
+  for student in typed.map(each => state.roster.student(each)) {
+    if state.room.present.has(student.name) { continue }
+    state.room.check_in(student.name, student.brings_laptop)
+  }
+
+  Reply { summary: "{state.room.present.size} here" }
+}
+
+fn leave(edit state: State, typed: [Text]) -> Reply {
+  state.check_day_is_open()
+  for name in state.roster.names(typed) { state.room.check_out(name) }
+
+  Reply { summary: "{state.room.present.size} here" }
+}
+
+fn set_laptop(edit state: State, typed: Str, has_laptop: Bool) -> Reply {
+  name = state.present_student(typed)
+  state.room.check_in(name, has_laptop)
+  Reply { summary: "{name} has {if has_laptop { "a" } else { "no" }} laptop today" }
+}
+
+// ## Opening and closing
+
+fn open_day(edit state: State, now: Moment) -> Reply {
+  if state.today is some(today) { fail Refusal.still_open(today.date) }
+  date = day.date_in_bogota(now)
+  state.today = Day { date }
+  Reply { summary: "roll call for {date}" }
+}
+
+fn cancel_day(edit state: State) -> Reply {
+  today = state.end_day()
+  Reply { summary: "canceled {today.date}, and recorded nothing" }
 }

@@ -29,6 +29,10 @@ pub fn key(typed: Str) -> Text {
   plain
 }
 
+pub fn join(names: [Name], separator: Str = ", ") -> Text {
+  names.map(name => Text(name)).join(separator)
+}
+
 expect parse("María-José") == Name("María-José")
 expect parse(each("", "4na", "a b", "a+b", "a\u{1b}[2J", "a".repeat(65))) is none
 expect key(each("José", "JOSE", "Jose\u{301}")) == "jose"

@@ -7,9 +7,19 @@ import ./roster { Skill, Student }
 pub type Request = help | quit | login(token: Text) | query(Query) | command(Command)
 
 // A query only reads, and a command is a change that has to be saved.
-pub type Query = | roster
+pub type Query = roster | requests | plan
 
-pub type Command = | enroll(Student)
+// A Text here is a name as it was typed.
+pub type Command =
+  | enroll(Student)
+  | keep_apart(Text, Text)
+  | allow(Text, Text)
+  | set_spares(Size)
+  | open
+  | arrive(List<Text>)
+  | leave(List<Text>)
+  | set_laptop(Text, Bool)
+  | cancel
 
 table Verb | arguments: Str      | purpose: Str {
   help     | ""                  | "list the commands"
@@ -17,6 +27,16 @@ table Verb | arguments: Str      | purpose: Str {
   login    | "token"             | "sign in as the instructor, which all the rest need"
   enroll   | "name skill yes|no" | "add a student: skill 1 to 5, and whether they bring a laptop"
   roster   | ""                  | "list the students"
+  apart    | "name name"         | "note a private request to stay apart"
+  allow    | "name name"         | "drop that request"
+  requests | ""                  | "list the requests to stay apart"
+  spares   | "count"             | "say how many laptops the classroom can lend"
+  open     | ""                  | "start the day's roll call"
+  here     | "name..."           | "mark students as here"
+  left     | "name..."           | "mark students as gone"
+  laptop   | "name yes|no"       | "say whether a student has a laptop today"
+  plan     | ""                  | "show the day as it stands"
+  cancel   | ""                  | "end the day, and record nothing"
 }
 
 fn Verb.usage(self) -> Text { "{@name.upper_ascii()} {@arguments}".trim_end() }
@@ -36,6 +56,16 @@ pub fn parse(line: [u8]) -> Request {
     (:login, [token]) => :login(token)
     (:enroll, [name, skill, laptop]) => :command(:enroll(parse_student(name, skill, laptop)))
     (:roster, []) => :query(:roster)
+    (:apart, [a, b]) => :command(:keep_apart(a, b))
+    (:allow, [a, b]) => :command(:allow(a, b))
+    (:requests, []) => :query(:requests)
+    (:spares, [count]) => :command(:set_spares(parse_count(count)))
+    (:open, []) => :command(:open)
+    (:here, [_, ..]) => :command(:arrive(words[1..]))
+    (:left, [_, ..]) => :command(:leave(words[1..]))
+    (:laptop, [name, answer]) => :command(:set_laptop(name, parse_yes_no(answer)))
+    (:plan, []) => :query(:plan)
+    (:cancel, []) => :command(:cancel)
     else => fail Refusal.usage(verb.usage())
   }
 }
@@ -53,6 +83,11 @@ fn parse_name(word: Str) -> names.Name {
 fn parse_skill(word: Str) -> Skill {
   if word.to_int() is some(number) and Skill.of(number) is some(skill) { return skill }
   fail Refusal.bad_value("a skill from 1 to 5")
+}
+
+fn parse_count(word: Str) -> Size {
+  if word.to_int() is some(number) and Size.of(number) is some(count) { return count }
+  fail Refusal.bad_value("a count of 0 or more")
 }
 
 fn parse_yes_no(word: Str) -> Bool {

@@ -1,4 +1,5 @@
 // Why a request was refused. A refused request changes nothing.
+import time
 import ./names { Name }
 
 pub type Refusal =
@@ -15,6 +16,9 @@ pub type Refusal =
   | kept_apart
   | no_request
   | no_laptop
+  | unknown_student(Name)
+  | no_day
+  | still_open(time.Date)
 
 // The reply has a fixed word for scripts, and then a sentence for people.
 pub fn Refusal.reply(self) -> Text {
@@ -32,6 +36,9 @@ pub fn Refusal.reply(self) -> Text {
     :kept_apart => "kept-apart: that would go against a request to stay apart"
     :no_request => "no-request: those two haven't asked to stay apart"
     :no_laptop => "no-laptop: that would leave a group without a laptop"
+    :unknown_student(name) => "unknown-student: {name} isn't on the roster"
+    :no_day => "no-day: OPEN the day first"
+    :still_open(date) => "still-open: CLOSE or CANCEL {date} first"
   }
 
   "ERR {explanation}\n"

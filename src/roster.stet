@@ -16,6 +16,15 @@ pub fn Roster.new() -> Roster { Roster {} }
 // In alphabetical order.
 pub fn Roster.students(self) -> List<Student> { @by_key.all().values() }
 
+pub fn Roster.student(self, typed: Str) -> Student {
+  @by_key.get(names.key(typed))
+    else fail Refusal.unknown_student(names.parse(typed) else fail Refusal.bad_value("a name"))
+}
+
+pub fn Roster.name(self, typed: Str) -> Name { @student(typed).name }
+
+pub fn Roster.names(self, typed: [Text]) -> List<Name> { typed.map(each => @name(each)) }
+
 pub fn Roster.enroll(edit self, student: Student) {
   key = names.key(Text(student.name))
   if @by_key.get(key) is some(known) { fail Refusal.already_enrolled(known.name) }

@@ -1,13 +1,37 @@
 // Everything that's saved.
 import server/saved_state
 import server/store
+import ./day { Day }
+import ./names { Name }
+import ./refusal { Refusal }
+import ./room { Room }
 import ./roster { Roster }
 
-pub data State { roster: Roster = Roster() }
+pub data State { roster: Roster = Roster(), room: Room = Room(), today: Day? = none }
 pub State is store.Tables
 
 pub const database = saved_state.Database<State>.new()
 
 pub State is saved_state.Stored {
   fn rules(_before: State, _after: State, edit _tx: saved_state.Tx) {}
+}
+
+pub fn State.current_day(self) -> Day { @today else fail Refusal.no_day }
+
+pub fn State.check_day_is_open(self) {
+  if @today is none { fail Refusal.no_day }
+}
+
+pub fn State.present_student(self, typed: Str) -> Name {
+  @check_day_is_open()
+  name = @roster.name(typed)
+  if not @room.present.has(name) { fail Refusal.absent(name) }
+  name
+}
+
+// Returns the day that has ended.
+pub fn State.end_day(edit self) -> Day {
+  ended = @today.take() else fail Refusal.no_day
+  @room.send_everyone_home()
+  ended
 }

@@ -83,7 +83,7 @@ fn Session.run(
 }
 
 fn save(command: protocol.Command) -> Reply {
-  database.change(rules.no_caller(), (state, _) => commands.run(edit state, command))
+  database.change(rules.no_caller(), (state, tx) => commands.run(edit state, command, tx.now))
 }
 
 fn report_failed_save(failure: error.Error) -> Text {

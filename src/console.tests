@@ -1,0 +1,49 @@
+// Helpers that run the instructor's requests on a State, with no server.
+import time
+import ./commands
+import ./protocol
+import ./queries
+import ./state { State }
+
+pub data Classroom {
+  state: State = State {},
+  now: Moment = time.Date { year: 2027, month: 1, day: 11 }.start_of_day() + 13h,
+}
+
+// Enrolls students who have the same skill and bring a laptop.
+pub fn Classroom.new(students: Str) -> Classroom {
+  var class = Classroom {}
+  for name in students.words() { class.run("ENROLL {name} 3 yes") }
+  class
+}
+
+// Returns the reply.
+pub fn Classroom.ask(edit self, request: Str) -> Text {
+  reply = {
+    match protocol.parse(request) {
+      :query(query) => queries.run(@state, query).render()
+      :command(command) => {
+        var draft = copy @state
+        accepted = commands.run(edit draft, command, @now)
+        @state = draft
+        accepted.render()
+      }
+      else => panic("only a connection handles that")
+    }
+  } catch refusal {
+    refusal.reply()
+  }
+
+  reply.trim_end()
+}
+
+// Runs requests that are separated by semicolons, and expects each to succeed.
+pub fn Classroom.run(edit self, requests: Str) {
+  for request in requests.split(';') { expect @refusal(request) == "" }
+}
+
+// Returns the word that a request is refused with, or "" if it succeeds.
+pub fn Classroom.refusal(edit self, request: Str) -> Text {
+  reply = @ask(request)
+  (reply.strip_prefix("ERR ") else "").cut(':').0
+}

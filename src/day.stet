@@ -1,0 +1,16 @@
+// One day of class, from the roll call until it's closed.
+import time
+import tzdata
+
+pub data Day { date: time.Date }
+
+pub fn date_in_bogota(now: Moment) -> time.Date {
+  bogota = tzdata.load("America/Bogota") else panic("the time zone data has Bogotá")
+  bogota.to_local(now).date
+}
+
+test "an evening class has Bogotá's date, though it's tomorrow in UTC" {
+  utc_midnight = time.Date { year: 2027, month: 1, day: 12 }.start_of_day()
+  expect date_in_bogota(utc_midnight + 4h).day == 11
+  expect date_in_bogota(utc_midnight + 5h).day == 12
+}
