@@ -1,0 +1,75 @@
+// Splits a class of any size into teams. It starts from a greedy split, and then over and over
+// finds the best split of a few teams' students, which never makes the whole worse.
+import random
+import ./problem { Problem, Team }
+
+// How many students are split exactly at a time. That's enough to turn two trios and a pair into
+// four pairs.
+const window_size = 8
+
+const rounds_per_student = 40
+
+// The same problem always gets the same answer.
+pub fn split(problem: Problem, spares: Int) -> List<Team> {
+  everyone: List<Size> = List.filled_by(problem.size(), student => student)
+  if everyone.size <= window_size { return problem.best_split(everyone, spares) }
+
+  var teams = greedy_split(problem, everyone, spares), rng = random.new(0)
+  for _ in 0..rounds_per_student * everyone.size {
+    window = take_window(edit teams, edit rng)
+    free_spares = spares - teams.count(team => problem.needs_spare(team))
+    teams.append(problem.best_split(window, free_spares))
+  }
+
+  teams
+}
+
+// Starts as many teams as there are laptops for, and adds each other student where it's cheapest.
+// Unless requests get in the way, that already leaves out the fewest, and has the fewest trios.
+fn greedy_split(problem: Problem, everyone: [Size], spares: Int) -> List<Team> {
+  owners_first = everyone.sorted_by(student => not problem.has_laptop[student])
+  laptops = problem.has_laptop.count(has_one => has_one) + spares
+  team_count = min(everyone.size / 2, laptops)
+
+  var teams: List<Team> = owners_first[..team_count].map(student => [student])
+  for student in owners_first[team_count..] {
+    if cheapest_team_to_join(problem, teams[..team_count], student) is some(at) {
+      teams[at].push(student)
+    } else {
+      teams.push([student])
+    }
+  }
+
+  teams
+}
+
+// Each of the teams has a laptop, or has a spare set aside for it.
+fn cheapest_team_to_join(problem: Problem, teams: [Team], student: Size) -> Size? {
+  var cheapest: Size? = none, lowest_rise = Int.max_value()
+  for at, team in teams {
+    if team.size == 3 { continue }
+    after = problem.cost(team + [student], spares: 1) else continue
+    before = problem.cost(team, spares: 1) else panic("the team was allowed when it was made")
+    if after - before < lowest_rise {
+      cheapest = at
+      lowest_rise = after - before
+    }
+  }
+
+  cheapest
+}
+
+// Removes a few teams at random, and returns their students in a random order. Trios and students
+// who are left out have the most to gain, so half of the picks go to them.
+fn take_window(edit teams: List<Team>, edit rng: random.Rng) -> List<Size> {
+  rng.shuffle(edit teams)
+  var window = List<Size>()
+  loop {
+    at = if rng.below(2) == 0 { teams.find_where(team => team.size != 2) else 0 } else { 0 }
+    if window.size + teams[at].size > window_size { break }
+    window.append(teams.swap_remove(at))
+  }
+
+  rng.shuffle(edit window)
+  window
+}
