@@ -1,7 +1,9 @@
 // The instructor's commands. Each edits a draft of the State, which is discarded if the command is
 // refused, so a command doesn't have to undo its earlier edits.
+import ./arrange
 import ./day { Day }
 import ./protocol { Command }
+import ./queries
 import ./refusal { Refusal }
 import ./reply { Reply }
 import ./state { State }
@@ -28,6 +30,7 @@ pub fn run(edit state: State, command: Command, now: Moment) -> Reply {
     :arrive(typed) => arrive(edit state, typed)
     :leave(typed) => leave(edit state, typed)
     :set_laptop(typed, has_laptop) => set_laptop(edit state, typed, has_laptop)
+    :propose => propose(edit state)
     :cancel => cancel_day(edit state)
   }
 }
@@ -56,6 +59,15 @@ fn set_laptop(edit state: State, typed: Str, has_laptop: Bool) -> Reply {
   name = state.present_student(typed)
   state.room.check_in(name, has_laptop)
   Reply { summary: "{name} has {if has_laptop { "a" } else { "no" }} laptop today" }
+}
+
+// ## Groups
+
+fn propose(edit state: State) -> Reply {
+  edit today = state.today else fail Refusal.no_day
+  today.phase = :draft
+  arrange.propose(edit state.room, state.preferences())
+  queries.plan(state)
 }
 
 // ## Opening and closing

@@ -42,3 +42,40 @@ test "requests and spares outlast the day, but attendance and a forgotten laptop
   expect class.refusal("APART ana ANA") == "not-a-group"
   expect class.refusal("SPARES -1") == "bad-value"
 }
+
+// ## Proposals
+
+test "partners are close in skill, and an odd class has one trio" {
+  var class = Classroom("")
+  class.run("ENROLL Ana 1 yes; ENROLL Beto 5 yes; ENROLL Caro 2 yes; ENROLL Dani 4 yes")
+  class.run("ENROLL Eva 5 yes; ENROLL Fer 3 yes; OPEN; HERE ana beto caro dani eva")
+  expect class.ask("PROPOSE") == """
+      desk 1: Ana (lead) + Caro
+      desk 2: Beto (lead) + Dani + Eva
+      absent: Fer
+    OK draft for 2027-01-11: 5 here, 0 of 0 spares free
+    """
+}
+
+test "laptops come before skill, and a spare lifts that limit" {
+  var class = Classroom("")
+  class.run("ENROLL Ana 1 yes; ENROLL Beto 2 yes; ENROLL Caro 4 no; ENROLL Dani 5 no")
+  class.run("OPEN; HERE ana beto caro dani; PROPOSE")
+  expect class.seating() == "Ana+Caro Beto+Dani"
+  class.run("SPARES 1")
+  expect class.ask("PROPOSE").contains("desk 2: Caro (lead) + Dani, on a spare laptop\n")
+}
+
+test "a student who can't work with anyone is flagged" {
+  var class = Classroom("Ana Beto Caro")
+  class.run("APART ana beto; APART caro ana; OPEN; HERE ana beto caro")
+  expect class.ask("PROPOSE").starts_with("  desk 1: Beto (lead) + Caro\n  FLAGGED: Ana\n")
+}
+
+test "a class of none or one has no groups" {
+  var class = Classroom("Ana")
+  class.run("OPEN; PROPOSE")
+  expect class.seating() == ""
+  class.run("HERE ana; PROPOSE")
+  expect class.seating() == "Ana"
+}

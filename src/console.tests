@@ -1,6 +1,7 @@
 // Helpers that run the instructor's requests on a State, with no server.
 import time
 import ./commands
+import ./names
 import ./protocol
 import ./queries
 import ./state { State }
@@ -46,4 +47,10 @@ pub fn Classroom.run(edit self, requests: Str) {
 pub fn Classroom.refusal(edit self, request: Str) -> Text {
   reply = @ask(request)
   (reply.strip_prefix("ERR ") else "").cut(':').0
+}
+
+// Returns the groups and the flagged students in alphabetical order, as in "Ana+Beto Caro".
+pub fn Classroom.seating(self) -> Text {
+  groups = @state.room.groups.map(group => names.join(group.members.sorted(), "+"))
+  (groups + @state.room.unseated().map(name => Text(name))).sorted().join(" ")
 }

@@ -2,7 +2,9 @@
 import time
 import tzdata
 
-pub data Day { date: time.Date }
+pub type Phase = roll_call | draft
+
+pub data Day { date: time.Date, phase: Phase = :roll_call }
 
 pub fn date_in_bogota(now: Moment) -> time.Date {
   bogota = tzdata.load("America/Bogota") else panic("the time zone data has Bogotá")

@@ -19,6 +19,7 @@ pub type Command =
   | arrive(List<Text>)
   | leave(List<Text>)
   | set_laptop(Text, Bool)
+  | propose
   | cancel
 
 table Verb | arguments: Str      | purpose: Str {
@@ -35,6 +36,7 @@ table Verb | arguments: Str      | purpose: Str {
   here     | "name..."           | "mark students as here"
   left     | "name..."           | "mark students as gone"
   laptop   | "name yes|no"       | "say whether a student has a laptop today"
+  propose  | ""                  | "group everyone who is here and isn't pinned"
   plan     | ""                  | "show the day as it stands"
   cancel   | ""                  | "end the day, and record nothing"
 }
@@ -64,6 +66,7 @@ pub fn parse(line: [u8]) -> Request {
     (:here, [_, ..]) => :command(:arrive(words[1..]))
     (:left, [_, ..]) => :command(:leave(words[1..]))
     (:laptop, [name, answer]) => :command(:set_laptop(name, parse_yes_no(answer)))
+    (:propose, []) => :command(:propose)
     (:plan, []) => :query(:plan)
     (:cancel, []) => :command(:cancel)
     else => fail Refusal.usage(verb.usage())

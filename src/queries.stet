@@ -2,6 +2,7 @@
 import ./names { Name }
 import ./protocol { Query }
 import ./reply { Reply }
+import ./room { Group }
 import ./state { State }
 
 pub fn run(state: State, query: Query) -> Reply {
@@ -30,11 +31,21 @@ pub fn plan(state: State) -> Reply {
   today = state.current_day()
   room = state.room
   everyone = state.roster.students().map(student => student.name)
-  lines = labeled("here", room.unseated())
+  (title, unseated_label) = match today.phase {
+    :roll_call => ("roll call", "here")
+    :draft => ("draft", "FLAGGED")
+  }
+
+  lines = room.groups.map(group => describe(group))
+    + labeled(unseated_label, room.unseated())
     + labeled("no laptop", everyone.filter(name => room.present.get(name) == false))
     + labeled("absent", everyone.filter(name => not room.present.has(name)))
   spares = "{room.free_spares()} of {room.spares} spares free"
-  Reply { lines, summary: "roll call for {today.date}: {room.present.size} here, {spares}" }
+  Reply { lines, summary: "{title} for {today.date}: {room.present.size} here, {spares}" }
+}
+
+fn describe(group: Group) -> Text {
+  if group.is_pinned { "{group.line()}, pinned" } else { group.line() }
 }
 
 // Returns one line, or none if there's nobody to list.

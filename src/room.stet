@@ -13,6 +13,14 @@ pub data Group {
   uses_spare: Bool,
 }
 
+pub fn Group.lead(self) -> Name { @members[0] }
+
+// Students see this, so it leaves out whether the group is pinned.
+pub fn Group.line(self) -> Text {
+  spare = if @uses_spare { ", on a spare laptop" } else { "" }
+  "desk {@desk}: {@lead()} (lead) + {names.join(@members[1..], " + ")}{spare}"
+}
+
 pub type Room {
   // For each student who is here, whether they have a laptop with them.
   pub readonly present: Map<Name, Bool> = Map(),

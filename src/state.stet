@@ -3,6 +3,7 @@ import server/saved_state
 import server/store
 import ./day { Day }
 import ./names { Name }
+import ./preferences { Preferences, Profile }
 import ./refusal { Refusal }
 import ./room { Room }
 import ./roster { Roster }
@@ -27,6 +28,13 @@ pub fn State.present_student(self, typed: Str) -> Name {
   name = @roster.name(typed)
   if not @room.present.has(name) { fail Refusal.absent(name) }
   name
+}
+
+pub fn State.preferences(self) -> Preferences {
+  present = @roster.students().filter(student => @room.present.has(student.name))
+  Preferences {
+    profiles: Map.of(present, student => (student.name, Profile { skill: student.skill })),
+  }
 }
 
 // Returns the day that has ended.
