@@ -5,10 +5,25 @@ import ./day { Day }
 import ./protocol { Command }
 import ./queries
 import ./refusal { Refusal }
+import ./repair
 import ./reply { Reply }
 import ./state { State }
 
+// Once there are groups, every command is followed by a repair, for anyone it left without one.
 pub fn run(edit state: State, command: Command, now: Moment) -> Reply {
+  groups_before = state.room.groups
+  var reply = apply(edit state, command, now)
+
+  // A proposal has nothing to repair, and its reply already shows every group.
+  if state.has_proposal() and command is not :propose {
+    if not state.room.unseated().is_empty() { repair.repair(edit state.room, state.preferences()) }
+    reply.lines += queries.changes(groups_before, state.room)
+  }
+
+  reply
+}
+
+fn apply(edit state: State, command: Command, now: Moment) -> Reply {
   match command {
     :enroll(student) => {
       state.roster.enroll(student)

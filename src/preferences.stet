@@ -12,6 +12,10 @@ pub fn Preferences.partner_cost(self, a: Name, b: Name) -> Int {
   skill_gap_cost((@profiles[a].skill - @profiles[b].skill).abs())
 }
 
+pub fn Preferences.joining_cost(self, student: Name, members: [Name]) -> Int {
+  members.sum(member => @partner_cost(student, member))
+}
+
 // Across a wide gap, one student types and the other only watches.
 table skill_gap_cost(gap: Int) -> Int {
   0..=1 => 0

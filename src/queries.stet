@@ -2,7 +2,7 @@
 import ./names { Name }
 import ./protocol { Query }
 import ./reply { Reply }
-import ./room { Group }
+import ./room { Group, Room }
 import ./state { State }
 
 pub fn run(state: State, query: Query) -> Reply {
@@ -36,12 +36,21 @@ pub fn plan(state: State) -> Reply {
     :draft => ("draft", "FLAGGED")
   }
 
-  lines = room.groups.map(group => describe(group))
+  lines = room.groups_by_desk().map(group => describe(group))
     + labeled(unseated_label, room.unseated())
     + labeled("no laptop", everyone.filter(name => room.present.get(name) == false))
     + labeled("absent", everyone.filter(name => not room.present.has(name)))
   spares = "{room.free_spares()} of {room.spares} spares free"
   Reply { lines, summary: "{title} for {today.date}: {room.present.size} here, {spares}" }
+}
+
+// Lists the desks that a command changed, and everyone who is still flagged.
+pub fn changes(before: [Group], room: Room) -> List<Text> {
+  changed = room.groups_by_desk().filter(group => not before.has(group))
+  freed = before.map(group => group.desk).filter(desk => room.is_free(desk)).sorted()
+  changed.map(group => describe(group))
+    + freed.map(desk => "desk {desk} is free")
+    + labeled("FLAGGED", room.unseated())
 }
 
 fn describe(group: Group) -> Text {

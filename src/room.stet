@@ -15,6 +15,8 @@ pub data Group {
 
 pub fn Group.lead(self) -> Name { @members[0] }
 
+pub fn Group.without(self, name: Name) -> List<Name> { @members.filter(member => member != name) }
+
 // Students see this, so it leaves out whether the group is pinned.
 pub fn Group.line(self) -> Text {
   spare = if @uses_spare { ", on a spare laptop" } else { "" }
@@ -66,6 +68,8 @@ fn is_pair_or_trio(members: [Name]) -> Bool {
 
 // ## Looking around
 
+pub fn Room.groups_by_desk(self) -> List<Group> { @groups.sorted_by(group => group.desk) }
+
 pub fn Room.group_of(self, name: Name) -> Group? {
   @groups.first_where(group => group.members.has(name))
 }
@@ -86,15 +90,21 @@ pub fn Room.unseated(self) -> List<Name> {
 
 pub fn Room.has_laptop(self, name: Name) -> Bool { @present.get(name) == true }
 
+pub fn Room.needs_spare(self, members: [Name]) -> Bool {
+  not members.any(name => @has_laptop(name))
+}
+
 pub fn Room.free_spares(self) -> Int { @spares - @groups.count(group => group.uses_spare) }
 
 pub fn Room.must_stay_apart(self, a: Name, b: Name) -> Bool {
   @requests.has((a, b)) or @requests.has((b, a))
 }
 
+pub fn Room.is_free(self, desk: Int) -> Bool { @groups.all(group => group.desk != desk) }
+
 pub fn Room.free_desk(self) -> Int {
   var desk = 1
-  while @groups.any(group => group.desk == desk) { desk += 1 }
+  while not @is_free(desk) { desk += 1 }
   desk
 }
 
@@ -113,7 +123,7 @@ pub fn Room.seat(edit self, desk: Int, members: [Name], is_pinned: Bool = false)
   }
 
   if members.any(a => members.any(b => @requests.has((a, b)))) { fail Refusal.kept_apart }
-  uses_spare = not members.any(name => @has_laptop(name))
+  uses_spare = @needs_spare(members)
   if uses_spare and @free_spares() <= 0 { fail Refusal.no_laptop }
   @groups.push(Group { desk, members, is_pinned, uses_spare })
 }
@@ -133,7 +143,7 @@ pub fn Room.unseat(edit self, name: Name) {
 
   group = @group_of(name) else return
   @dissolve_group_of(name)
-  @reseat_if_possible(group, group.members.filter(member => member != name))
+  @reseat_if_possible(group, group.without(name))
 }
 
 // If these members of a dissolved group can't work together, they're left for a repair to seat.

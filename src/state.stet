@@ -23,6 +23,8 @@ pub fn State.check_day_is_open(self) {
   if @today is none { fail Refusal.no_day }
 }
 
+pub fn State.has_proposal(self) -> Bool { @today is some(today) and today.phase is not :roll_call }
+
 pub fn State.present_student(self, typed: Str) -> Name {
   @check_day_is_open()
   name = @roster.name(typed)

@@ -1,0 +1,71 @@
+import ./console { Classroom }
+
+// Gabi and Hugo haven't come yet.
+fn three_pairs() -> Classroom {
+  var class = Classroom("Gabi Hugo")
+  class.run("ENROLL Ana 1 yes; ENROLL Beto 1 no; ENROLL Caro 3 yes; ENROLL Dani 3 no")
+  class.run("ENROLL Eva 5 yes; ENROLL Fer 5 no; OPEN; HERE ana beto caro dani eva fer; PROPOSE")
+  expect class.seating() == "Ana+Beto Caro+Dani Eva+Fer"
+  class
+}
+
+test "a latecomer joins the pair that suits them, until another comes" {
+  var class = three_pairs()
+  expect class.ask("HERE gabi") == "  desk 2: Caro (lead) + Dani + Gabi\nOK 7 here"
+  expect class.ask("HERE hugo") == """
+      desk 2: Caro (lead) + Dani
+      desk 4: Gabi (lead) + Hugo
+    OK 8 here
+    """
+}
+
+test "two who come together disturb nobody" {
+  var class = three_pairs()
+  expect class.ask("HERE gabi hugo") == "  desk 4: Gabi (lead) + Hugo\nOK 8 here"
+}
+
+test "someone whose partner leaves joins a pair" {
+  var class = three_pairs()
+  expect class.ask("LEFT ana") == """
+      desk 2: Caro (lead) + Dani + Beto
+      desk 1 is free
+    OK 5 here
+    """
+}
+
+test "two who lose their partners pair up only if they have a laptop" {
+  var class = three_pairs()
+  (requests, seating) = each(
+    ("LEFT ana fer", "Beto+Eva Caro+Dani"),
+    ("LEFT ana eva", "Beto+Caro+Dani Fer"),
+    ("SPARES 1; LEFT ana eva", "Beto+Fer Caro+Dani"),
+    ("LEFT ana eva; SPARES 1", "Beto+Fer Caro+Dani"),
+  )
+  class.run(requests)
+  expect class.seating() == seating
+}
+
+test "a latecomer who fits nowhere is flagged, and seated as soon as there's a way" {
+  var class = three_pairs()
+  class.run("APART gabi ana; APART gabi caro; APART gabi eva")
+  expect class.ask("HERE gabi") == "  FLAGGED: Gabi\nOK 7 here"
+  (request, seating) = each(
+    ("HERE hugo", "Ana+Beto Caro+Dani Eva+Fer Gabi+Hugo"),
+    ("LEFT eva", "Ana+Beto Caro+Dani Fer+Gabi"),
+    ("ALLOW ana gabi", "Ana+Beto+Gabi Caro+Dani Eva+Fer"),
+  )
+  class.run(request)
+  expect class.seating() == seating
+}
+
+test "a pair who ask to stay apart trade partners with one other pair" {
+  var class = three_pairs()
+  class.run("APART caro dani")
+  expect class.seating() == "Ana+Dani Beto+Caro Eva+Fer"
+}
+
+test "a pair whose only laptop dies join other pairs" {
+  var class = three_pairs()
+  class.run("LAPTOP caro no")
+  expect class.seating() == "Ana+Beto+Caro Dani+Eva+Fer"
+}
