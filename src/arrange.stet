@@ -1,7 +1,8 @@
-// Proposes groups.
+// Proposes groups, and carries out the instructor's changes to them.
 import ./names { Name }
 import ./preferences { Preferences }
 import ./problem { Problem }
+import ./refusal { Refusal }
 import ./room { Room }
 import ./search
 
@@ -34,4 +35,39 @@ fn as_problem(room: Room, students: [Name], preferences: Preferences) -> Problem
   }
 
   Problem { partner_costs, has_laptop: students.map(name => room.has_laptop(name)) }
+}
+
+// ## The instructor's changes
+// If one of these fails, discard the room, since some groups may have been dissolved.
+
+// It may leave other students for a repair to seat.
+pub fn pin(edit room: Room, members: [Name]) {
+  desk = members.filter_map(name => room.group_of(name)?.desk).first()
+  for name in members { room.unseat(name) }
+
+  // A pinned group has first call on the spares.
+  if room.needs_spare(members) and room.free_spares() == 0 {
+    borrower = room.groups.last_where(group => group.uses_spare and not group.is_pinned)
+    if borrower is some(group) { room.dissolve_group_of(group.lead()) }
+  }
+
+  new_desk = if desk is some(former) and room.is_free(former) { former } else { room.free_desk() }
+  room.seat(new_desk, members, is_pinned: true)
+}
+
+pub fn unpin(edit room: Room, name: Name) {
+  group = room.group_of(name) else fail Refusal.no_group(name)
+  room.dissolve_group_of(name)
+  room.seat(group.desk, group.members, is_pinned: false)
+}
+
+// Each takes the other's place, and one of them may have none.
+pub fn swap_places(edit room: Room, a: Name, b: Name) {
+  if room.group_of(a) == room.group_of(b) { fail Refusal.nothing_to_swap }
+  groups = [a, b].filter_map(name => room.group_of(name))
+  for group in groups { room.dissolve_group_of(group.lead()) }
+  for group in groups {
+    members = group.members.map(name => if name == a { b } else if name == b { a } else { name })
+    room.seat(group.desk, members, group.is_pinned)
+  }
 }

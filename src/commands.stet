@@ -46,6 +46,18 @@ fn apply(edit state: State, command: Command, now: Moment) -> Reply {
     :leave(typed) => leave(edit state, typed)
     :set_laptop(typed, has_laptop) => set_laptop(edit state, typed, has_laptop)
     :propose => propose(edit state)
+    :pin(typed) => {
+      arrange.pin(edit state.room, typed.map(each => state.present_student(each)))
+      Reply { summary: "pinned" }
+    }
+    :unpin(typed) => {
+      arrange.unpin(edit state.room, state.present_student(typed))
+      Reply { summary: "unpinned" }
+    }
+    :swap(a, b) => {
+      arrange.swap_places(edit state.room, state.present_student(a), state.present_student(b))
+      Reply { summary: "swapped" }
+    }
     :cancel => cancel_day(edit state)
   }
 }

@@ -54,3 +54,12 @@ pub fn Classroom.seating(self) -> Text {
   groups = @state.room.groups.map(group => names.join(group.members.sorted(), "+"))
   (groups + @state.room.unseated().map(name => Text(name))).sorted().join(" ")
 }
+
+// Gabi and Hugo haven't come yet.
+pub fn three_pairs() -> Classroom {
+  var class = Classroom("Gabi Hugo")
+  class.run("ENROLL Ana 1 yes; ENROLL Beto 1 no; ENROLL Caro 3 yes; ENROLL Dani 3 no")
+  class.run("ENROLL Eva 5 yes; ENROLL Fer 5 no; OPEN; HERE ana beto caro dani eva fer; PROPOSE")
+  expect class.seating() == "Ana+Beto Caro+Dani Eva+Fer"
+  class
+}

@@ -20,6 +20,9 @@ pub type Command =
   | leave(List<Text>)
   | set_laptop(Text, Bool)
   | propose
+  | pin(List<Text>)
+  | unpin(Text)
+  | swap(Text, Text)
   | cancel
 
 table Verb | arguments: Str      | purpose: Str {
@@ -37,6 +40,9 @@ table Verb | arguments: Str      | purpose: Str {
   left     | "name..."           | "mark students as gone"
   laptop   | "name yes|no"       | "say whether a student has a laptop today"
   propose  | ""                  | "group everyone who is here and isn't pinned"
+  pin      | "lead name [name]"  | "fix a pair or a trio"
+  unpin    | "name"              | "let that student's group change again"
+  swap     | "name name"         | "have two students trade places"
   plan     | ""                  | "show the day as it stands"
   cancel   | ""                  | "end the day, and record nothing"
 }
@@ -67,6 +73,9 @@ pub fn parse(line: [u8]) -> Request {
     (:left, [_, ..]) => :command(:leave(words[1..]))
     (:laptop, [name, answer]) => :command(:set_laptop(name, parse_yes_no(answer)))
     (:propose, []) => :command(:propose)
+    (:pin, [_, _] | [_, _, _]) => :command(:pin(words[1..]))
+    (:unpin, [name]) => :command(:unpin(name))
+    (:swap, [a, b]) => :command(:swap(a, b))
     (:plan, []) => :query(:plan)
     (:cancel, []) => :command(:cancel)
     else => fail Refusal.usage(verb.usage())

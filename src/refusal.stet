@@ -19,6 +19,8 @@ pub type Refusal =
   | unknown_student(Name)
   | no_day
   | still_open(time.Date)
+  | no_group(Name)
+  | nothing_to_swap
 
 // The reply has a fixed word for scripts, and then a sentence for people.
 pub fn Refusal.reply(self) -> Text {
@@ -39,6 +41,8 @@ pub fn Refusal.reply(self) -> Text {
     :unknown_student(name) => "unknown-student: {name} isn't on the roster"
     :no_day => "no-day: OPEN the day first"
     :still_open(date) => "still-open: CLOSE or CANCEL {date} first"
+    :no_group(name) => "no-group: {name} isn't in a group"
+    :nothing_to_swap => "nothing-to-swap: they're in the same group, or neither is in one"
   }
 
   "ERR {explanation}\n"

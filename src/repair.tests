@@ -1,13 +1,4 @@
-import ./console { Classroom }
-
-// Gabi and Hugo haven't come yet.
-fn three_pairs() -> Classroom {
-  var class = Classroom("Gabi Hugo")
-  class.run("ENROLL Ana 1 yes; ENROLL Beto 1 no; ENROLL Caro 3 yes; ENROLL Dani 3 no")
-  class.run("ENROLL Eva 5 yes; ENROLL Fer 5 no; OPEN; HERE ana beto caro dani eva fer; PROPOSE")
-  expect class.seating() == "Ana+Beto Caro+Dani Eva+Fer"
-  class
-}
+import ./console { three_pairs }
 
 test "a latecomer joins the pair that suits them, until another comes" {
   var class = three_pairs()
