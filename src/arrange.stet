@@ -47,8 +47,8 @@ pub fn pin(edit room: Room, members: [Name]) {
 
   // A pinned group has first call on the spares.
   if room.needs_spare(members) and room.free_spares() == 0 {
-    borrower = room.groups.last_where(group => group.uses_spare and not group.is_pinned)
-    if borrower is some(group) { room.dissolve_group_of(group.lead()) }
+    borrower = room.groups.last_where(group => group.uses_spare and not group.is_pinned)?.lead()
+    if borrower is some(name) { room.dissolve_group_of(name) }
   }
 
   new_desk = if desk is some(former) and room.is_free(former) { former } else { room.free_desk() }

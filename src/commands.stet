@@ -1,6 +1,7 @@
 // The instructor's commands. Each edits a draft of the State, which is discarded if the command is
 // refused, so a command doesn't have to undo its earlier edits.
 import ./arrange
+import ./board
 import ./day { Day }
 import ./protocol { Command }
 import ./queries
@@ -58,6 +59,7 @@ fn apply(edit state: State, command: Command, now: Moment) -> Reply {
       arrange.swap_places(edit state.room, state.present_student(a), state.present_student(b))
       Reply { summary: "swapped" }
     }
+    :announce => announce(edit state)
     :cancel => cancel_day(edit state)
   }
 }
@@ -92,9 +94,21 @@ fn set_laptop(edit state: State, typed: Str, has_laptop: Bool) -> Reply {
 
 fn propose(edit state: State) -> Reply {
   edit today = state.today else fail Refusal.no_day
+  if today.is_announced() { fail Refusal.announced }
   today.phase = :draft
   arrange.propose(edit state.room, state.preferences())
   queries.plan(state)
+}
+
+fn announce(edit state: State) -> Reply {
+  edit today = state.today else fail Refusal.no_day
+  match today.phase {
+    :roll_call => fail Refusal.no_proposal
+    :draft => today.phase = :announced
+    :announced => fail Refusal.announced
+  }
+
+  board.announcement(state)
 }
 
 // ## Opening and closing

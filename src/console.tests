@@ -1,5 +1,6 @@
 // Helpers that run the instructor's requests on a State, with no server.
 import time
+import ./board
 import ./commands
 import ./names
 import ./protocol
@@ -22,6 +23,7 @@ pub fn Classroom.new(students: Str) -> Classroom {
 pub fn Classroom.ask(edit self, request: Str) -> Text {
   reply = {
     match protocol.parse(request) {
+      :board => board.announcement(@state).render()
       :query(query) => queries.run(@state, query).render()
       :command(command) => {
         var draft = copy @state

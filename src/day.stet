@@ -2,9 +2,11 @@
 import time
 import tzdata
 
-pub type Phase = roll_call | draft
+pub type Phase = roll_call | draft | announced
 
 pub data Day { date: time.Date, phase: Phase = :roll_call }
+
+pub fn Day.is_announced(self) -> Bool { @phase is :announced }
 
 pub fn date_in_bogota(now: Moment) -> time.Date {
   bogota = tzdata.load("America/Bogota") else panic("the time zone data has Bogotá")

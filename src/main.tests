@@ -21,6 +21,15 @@ fn send(connection: Str, request: Str) -> Text {
 
 fn sign_in(connection: Str) { expect send(connection, "LOGIN {token}") == "OK signed in" }
 
+// Announces Ana with Caro, while Beto and Dani are late.
+fn begin_day(connection: Str) {
+  sign_in(connection)
+  for name in "Ana Beto Caro Dani".words() { _ = send(connection, "ENROLL {name} 3 yes") }
+  for request in ["APART ana beto", "OPEN", "HERE ana caro", "PROPOSE", "ANNOUNCE"] {
+    expect send(connection, request).contains("OK ")
+  }
+}
+
 test "the roster survives a power failure" {
   with_server(() => {
     sign_in("before")
@@ -69,6 +78,8 @@ test "a shutdown doesn't wait for an idle client" {
 test "a stranger who is refused is cut off, and their later lines aren't run" {
   (request, refusal) = each(
     ("ROSTER", "not-signed-in"),
+    ("REQUESTS", "not-signed-in"),
+    ("PLAN", "not-signed-in"),
     ("ENROLL Eve 1 no", "not-signed-in"),
     ("LOGIN guess", "wrong-token"),
     ("EHLO mail", "unknown-command"),
@@ -88,5 +99,17 @@ test "only the instructor may stay idle for hours" {
     wait(4h)
     expect send("console", "ROSTER") == "OK 0 students"
     expect write_bytes("stranger", "", 1s).is_closed()
+  })
+}
+
+test "after a power failure, requests still hold, and anyone can read the board" {
+  with_server(() => {
+    begin_day("before")
+    power_loss()
+    start([])
+    sign_in("after")
+    expect send("after", "HERE beto") == "  FLAGGED: Beto\nOK 3 here"
+    expect send("student", "BOARD")
+      .starts_with("  desk 1: Ana (lead) + Caro\n  please see the instructor: Beto\nOK groups")
   })
 }

@@ -4,7 +4,7 @@ import ./refusal { Refusal }
 import ./reply { Reply }
 import ./roster { Skill, Student }
 
-pub type Request = help | quit | login(token: Text) | query(Query) | command(Command)
+pub type Request = help | quit | board | login(token: Text) | query(Query) | command(Command)
 
 // A query only reads, and a command is a change that has to be saved.
 pub type Query = roster | requests | plan
@@ -23,11 +23,13 @@ pub type Command =
   | pin(List<Text>)
   | unpin(Text)
   | swap(Text, Text)
+  | announce
   | cancel
 
 table Verb | arguments: Str      | purpose: Str {
   help     | ""                  | "list the commands"
   quit     | ""                  | "hang up"
+  board    | ""                  | "show the announced groups"
   login    | "token"             | "sign in as the instructor, which all the rest need"
   enroll   | "name skill yes|no" | "add a student: skill 1 to 5, and whether they bring a laptop"
   roster   | ""                  | "list the students"
@@ -44,6 +46,7 @@ table Verb | arguments: Str      | purpose: Str {
   unpin    | "name"              | "let that student's group change again"
   swap     | "name name"         | "have two students trade places"
   plan     | ""                  | "show the day as it stands"
+  announce | ""                  | "put the groups on the board"
   cancel   | ""                  | "end the day, and record nothing"
 }
 
@@ -61,6 +64,7 @@ pub fn parse(line: [u8]) -> Request {
   match (verb, words[1..]) {
     (:help, []) => :help
     (:quit, []) => :quit
+    (:board, []) => :board
     (:login, [token]) => :login(token)
     (:enroll, [name, skill, laptop]) => :command(:enroll(parse_student(name, skill, laptop)))
     (:roster, []) => :query(:roster)
@@ -77,6 +81,7 @@ pub fn parse(line: [u8]) -> Request {
     (:unpin, [name]) => :command(:unpin(name))
     (:swap, [a, b]) => :command(:swap(a, b))
     (:plan, []) => :query(:plan)
+    (:announce, []) => :command(:announce)
     (:cancel, []) => :command(:cancel)
     else => fail Refusal.usage(verb.usage())
   }

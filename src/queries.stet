@@ -34,6 +34,7 @@ pub fn plan(state: State) -> Reply {
   (title, unseated_label) = match today.phase {
     :roll_call => ("roll call", "here")
     :draft => ("draft", "FLAGGED")
+    :announced => ("announced", "FLAGGED")
   }
 
   lines = room.groups_by_desk().map(group => describe(group))

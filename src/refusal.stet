@@ -21,6 +21,8 @@ pub type Refusal =
   | still_open(time.Date)
   | no_group(Name)
   | nothing_to_swap
+  | no_proposal
+  | announced
 
 // The reply has a fixed word for scripts, and then a sentence for people.
 pub fn Refusal.reply(self) -> Text {
@@ -43,6 +45,8 @@ pub fn Refusal.reply(self) -> Text {
     :still_open(date) => "still-open: CLOSE or CANCEL {date} first"
     :no_group(name) => "no-group: {name} isn't in a group"
     :nothing_to_swap => "nothing-to-swap: they're in the same group, or neither is in one"
+    :no_proposal => "no-proposal: PROPOSE the groups first"
+    :announced => "announced: the groups are announced, but you can still PIN or SWAP"
   }
 
   "ERR {explanation}\n"

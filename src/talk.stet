@@ -5,6 +5,7 @@ import server/auth_throttle
 import server/config
 import server/listener
 import server/rules
+import ./board
 import ./commands
 import ./protocol
 import ./queries
@@ -67,6 +68,7 @@ fn Session.run(
       @is_over = true
       Reply { summary: "bye" }
     }
+    :board => board.announcement(database.state())
     :login(token) => {
       match auth_throttle.verify_token_text(socket, token, tokens) {
         :valid(_) => @is_instructor = true
