@@ -9,9 +9,11 @@ import ./refusal { Refusal }
 import ./repair
 import ./reply { Reply }
 import ./state { State }
+import ./timesheet { Timesheet }
 
 // Once there are groups, every command is followed by a repair, for anyone it left without one.
 pub fn run(edit state: State, command: Command, now: Moment) -> Reply {
+  state.count_time(now)
   groups_before = state.room.groups
   var reply = apply(edit state, command, now)
 
@@ -59,7 +61,7 @@ fn apply(edit state: State, command: Command, now: Moment) -> Reply {
       arrange.swap_places(edit state.room, state.present_student(a), state.present_student(b))
       Reply { summary: "swapped" }
     }
-    :announce => announce(edit state)
+    :announce => announce(edit state, now)
     :cancel => cancel_day(edit state)
   }
 }
@@ -100,12 +102,12 @@ fn propose(edit state: State) -> Reply {
   queries.plan(state)
 }
 
-fn announce(edit state: State) -> Reply {
+fn announce(edit state: State, now: Moment) -> Reply {
   edit today = state.today else fail Refusal.no_day
   match today.phase {
     :roll_call => fail Refusal.no_proposal
-    :draft => today.phase = :announced
-    :announced => fail Refusal.announced
+    :draft => today.phase = :announced(Timesheet(now))
+    :announced(_) => fail Refusal.announced
   }
 
   board.announcement(state)

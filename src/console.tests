@@ -7,6 +7,8 @@ import ./protocol
 import ./queries
 import ./state { State }
 
+const min_time = 15m
+
 pub data Classroom {
   state: State = State {},
   now: Moment = time.Date { year: 2027, month: 1, day: 11 }.start_of_day() + 13h,
@@ -24,7 +26,7 @@ pub fn Classroom.ask(edit self, request: Str) -> Text {
   reply = {
     match protocol.parse(request) {
       :board => board.announcement(@state).render()
-      :query(query) => queries.run(@state, query).render()
+      :query(query) => queries.run(@state, query, @now, min_time).render()
       :command(command) => {
         var draft = copy @state
         accepted = commands.run(edit draft, command, @now)

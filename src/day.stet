@@ -1,12 +1,14 @@
 // One day of class, from the roll call until it's closed.
 import time
 import tzdata
+import ./timesheet { Timesheet }
 
-pub type Phase = roll_call | draft | announced
+// Only an announced day has a timesheet, so time in a draft can't be counted.
+pub type Phase = roll_call | draft | announced(Timesheet)
 
 pub data Day { date: time.Date, phase: Phase = :roll_call }
 
-pub fn Day.is_announced(self) -> Bool { @phase is :announced }
+pub fn Day.is_announced(self) -> Bool { @phase is :announced(_) }
 
 pub fn date_in_bogota(now: Moment) -> time.Date {
   bogota = tzdata.load("America/Bogota") else panic("the time zone data has Bogotá")

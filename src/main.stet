@@ -1,4 +1,4 @@
-// INSTRUCTOR_TOKEN=… rollcall --listen HOST:PORT [--data DIR]
+// INSTRUCTOR_TOKEN=… rollcall --listen HOST:PORT [--data DIR] [--min-minutes N]
 //
 // A console that pairs a class's students each morning. README.md lists the commands.
 import cli
@@ -12,17 +12,18 @@ import ./state { database }
 import ./talk
 
 data Options is cli.Cli {
-  listen: net.Address,  // where clients connect
-  data: cli.File?,      // the folder that holds the class's records (data by default)
+  listen: net.Address,    // where clients connect
+  data: cli.File?,        // the folder that holds the class's records (data by default)
+  min_minutes: u16 = 15,  // how long two students have to share a group for it to count
 }
 
-fn serve(address: net.Address, tokens: config.Tokens) {
+fn serve(address: net.Address, settings: talk.Settings) {
   has_listened = listener.serve(
     address.host,
     address.port,
     talk.options,
     port => Console.line("listening on {address.line_with_port(port)}"),
-    connection => talk.handle_connection(edit connection, tokens),
+    connection => talk.handle_connection(edit connection, settings),
     talk.send_goodbye,
   )
   if not has_listened { tasks.quit(1) }
@@ -31,9 +32,13 @@ fn serve(address: net.Address, tokens: config.Tokens) {
 fn main() {
   system.private_file_modes()  // so that this machine's other users can't read what it saves
   options = cli.read<Options>("rollcall")
-  tokens = config.token_from_env("INSTRUCTOR_TOKEN", "instructor")
+  settings = talk.Settings {
+    tokens: config.token_from_env("INSTRUCTOR_TOKEN", "instructor"),
+    min_time: 1m * options.min_minutes,
+  }
+
   data: Path = options.data?.path() else "data"
   with saved_state.Store = database.open_in(data) {
-    database.upkeep().run(() => serve(options.listen, tokens))
+    database.upkeep().run(() => serve(options.listen, settings))
   }
 }

@@ -7,7 +7,7 @@ import ./roster { Skill, Student }
 pub type Request = help | quit | board | login(token: Text) | query(Query) | command(Command)
 
 // A query only reads, and a command is a change that has to be saved.
-pub type Query = roster | requests | plan
+pub type Query = roster | requests | plan | review
 
 // A Text here is a name as it was typed.
 pub type Command =
@@ -47,6 +47,7 @@ table Verb | arguments: Str      | purpose: Str {
   swap     | "name name"         | "have two students trade places"
   plan     | ""                  | "show the day as it stands"
   announce | ""                  | "put the groups on the board"
+  review   | ""                  | "show what closing the day would record"
   cancel   | ""                  | "end the day, and record nothing"
 }
 
@@ -82,6 +83,7 @@ pub fn parse(line: [u8]) -> Request {
     (:swap, [a, b]) => :command(:swap(a, b))
     (:plan, []) => :query(:plan)
     (:announce, []) => :command(:announce)
+    (:review, []) => :query(:review)
     (:cancel, []) => :command(:cancel)
     else => fail Refusal.usage(verb.usage())
   }

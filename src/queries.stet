@@ -4,12 +4,14 @@ import ./protocol { Query }
 import ./reply { Reply }
 import ./room { Group, Room }
 import ./state { State }
+import ./timesheet { Partnership }
 
-pub fn run(state: State, query: Query) -> Reply {
+pub fn run(state: State, query: Query, now: Moment, min_time: Duration) -> Reply {
   match query {
     :roster => list_students(state)
     :requests => list_requests(state)
     :plan => plan(state)
+    :review => list_partnerships("closing now would record", state.partnerships(now, min_time))
   }
 }
 
@@ -27,6 +29,14 @@ fn list_requests(state: State) -> Reply {
   Reply { lines, summary: lines.size.with_noun("request", "requests") }
 }
 
+pub fn list_partnerships(title: Str, partnerships: [Partnership]) -> Reply {
+  count = partnerships.count(each => each.outcome.took_place)
+  Reply {
+    lines: partnerships.map(each => each.line()),
+    summary: "{title} {count.with_noun("partnership", "partnerships")}",
+  }
+}
+
 pub fn plan(state: State) -> Reply {
   today = state.current_day()
   room = state.room
@@ -34,7 +44,7 @@ pub fn plan(state: State) -> Reply {
   (title, unseated_label) = match today.phase {
     :roll_call => ("roll call", "here")
     :draft => ("draft", "FLAGGED")
-    :announced => ("announced", "FLAGGED")
+    :announced(_) => ("announced", "FLAGGED")
   }
 
   lines = room.groups_by_desk().map(group => describe(group))

@@ -23,6 +23,7 @@ pub type Refusal =
   | nothing_to_swap
   | no_proposal
   | announced
+  | not_announced
 
 // The reply has a fixed word for scripts, and then a sentence for people.
 pub fn Refusal.reply(self) -> Text {
@@ -47,6 +48,7 @@ pub fn Refusal.reply(self) -> Text {
     :nothing_to_swap => "nothing-to-swap: they're in the same group, or neither is in one"
     :no_proposal => "no-proposal: PROPOSE the groups first"
     :announced => "announced: the groups are announced, but you can still PIN or SWAP"
+    :not_announced => "not-announced: ANNOUNCE the groups first, or CANCEL the day"
   }
 
   "ERR {explanation}\n"

@@ -7,6 +7,7 @@ import ./preferences { Preferences, Profile }
 import ./refusal { Refusal }
 import ./room { Room }
 import ./roster { Roster }
+import ./timesheet { Partnership }
 
 pub data State { roster: Roster = Roster(), room: Room = Room(), today: Day? = none }
 pub State is store.Tables
@@ -37,6 +38,20 @@ pub fn State.preferences(self) -> Preferences {
   Preferences {
     profiles: Map.of(present, student => (student.name, Profile { skill: student.skill })),
   }
+}
+
+pub fn State.count_time(edit self, now: Moment) {
+  if edit @today is some(today) {
+    if edit today.phase is :announced(sheet) { sheet.count_time(@room, now) }
+  }
+}
+
+// Today's partnerships up to now, including those that don't count.
+pub fn State.partnerships(self, now: Moment, min_time: Duration) -> List<Partnership> {
+  :announced(saved) = @current_day().phase else fail Refusal.not_announced
+  var sheet = copy saved
+  sheet.count_time(@room, now)
+  sheet.partnerships(min_time)
 }
 
 // Returns the day that has ended.

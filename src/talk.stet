@@ -26,22 +26,27 @@ pub const options: listener.Options = listener.Options {
   memory_per_connection: 128 << 10,
 }
 
+pub data Settings {
+  tokens: config.Tokens,
+  min_time: Duration,  // how long two students have to share a group for it to count
+}
+
 type Session { is_instructor: Bool = false, is_over: Bool = false }
 
-pub fn handle_connection(edit connection: listener.Connection, tokens: config.Tokens) {
+pub fn handle_connection(edit connection: listener.Connection, settings: Settings) {
   var session = Session {}
   while not session.is_over {
     connection.mark_idle()  // A shutdown doesn't wait for a connection that is between requests.
     line = connection.read_line(max_line_size)
     if line.trim().is_empty() { continue }
-    reply = session.respond(line, connection.socket, tokens)
+    reply = session.respond(line, connection.socket, settings)
     connection.send(reply)
     if session.is_instructor { connection.idle_timeout = instructor_idle_timeout }
   }
 }
 
-fn Session.respond(edit self, line: [u8], socket: net.Conn, tokens: config.Tokens) -> Text {
-  @run(protocol.parse(line), socket, tokens).render() catch e {
+fn Session.respond(edit self, line: [u8], socket: net.Conn, settings: Settings) -> Text {
+  @run(protocol.parse(line), socket, settings).render() catch e {
     match e {
       Refusal(refusal) => {
         // A stranger may be guessing tokens, or speaking some other protocol.
@@ -57,7 +62,7 @@ fn Session.run(
   edit self,
   request: protocol.Request,
   socket: net.Conn,
-  tokens: config.Tokens,
+  settings: Settings,
 ) -> Reply {
   // Whoever hasn't signed in can't see the instructor's views, or change anything.
   claim if not old @is_instructor { queries.run never called and save never called }
@@ -70,7 +75,7 @@ fn Session.run(
     }
     :board => board.announcement(database.state())
     :login(token) => {
-      match auth_throttle.verify_token_text(socket, token, tokens) {
+      match auth_throttle.verify_token_text(socket, token, settings.tokens) {
         :valid(_) => @is_instructor = true
         :invalid => fail Refusal.wrong_token
         :try_later => fail Refusal.too_many_tries
@@ -79,7 +84,7 @@ fn Session.run(
       Reply { summary: "signed in" }
     }
     :query(_) | :command(_) if not @is_instructor => fail Refusal.not_signed_in
-    :query(query) => queries.run(database.state(), query)
+    :query(query) => queries.run(database.state(), query, Clock.now(), settings.min_time)
     :command(command) => save(command)
   }
 }
