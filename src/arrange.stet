@@ -21,7 +21,7 @@ pub fn group_the_unseated(edit room: Room, preferences: Preferences) {
   teams = search.split(as_problem(room, students, preferences), room.free_spares())
   for team in teams.map(each => each.sorted()).sorted() {
     if team.size == 1 { continue }
-    members = team.map(index => students[index])
+    members = preferences.in_lead_order(team.map(index => students[index]))
     room.seat(room.free_desk(), members) catch _ { panic("the search follows the room's rules") }
   }
 }

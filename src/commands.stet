@@ -12,10 +12,10 @@ import ./state { State }
 import ./timesheet { Timesheet }
 
 // Once there are groups, every command is followed by a repair, for anyone it left without one.
-pub fn run(edit state: State, command: Command, now: Moment) -> Reply {
+pub fn run(edit state: State, command: Command, now: Moment, min_time: Duration) -> Reply {
   state.count_time(now)
   groups_before = state.room.groups
-  var reply = apply(edit state, command, now)
+  var reply = apply(edit state, command, now, min_time)
 
   // A proposal has nothing to repair, and its reply already shows every group.
   if state.has_proposal() and command is not :propose {
@@ -26,7 +26,7 @@ pub fn run(edit state: State, command: Command, now: Moment) -> Reply {
   reply
 }
 
-fn apply(edit state: State, command: Command, now: Moment) -> Reply {
+fn apply(edit state: State, command: Command, now: Moment, min_time: Duration) -> Reply {
   match command {
     :enroll(student) => {
       state.roster.enroll(student)
@@ -62,6 +62,7 @@ fn apply(edit state: State, command: Command, now: Moment) -> Reply {
       Reply { summary: "swapped" }
     }
     :announce => announce(edit state, now)
+    :close => close_day(edit state, now, min_time)
     :cancel => cancel_day(edit state)
   }
 }
@@ -120,6 +121,13 @@ fn open_day(edit state: State, now: Moment) -> Reply {
   date = day.date_in_bogota(now)
   state.today = Day { date }
   Reply { summary: "roll call for {date}" }
+}
+
+fn close_day(edit state: State, now: Moment, min_time: Duration) -> Reply {
+  partnerships = state.partnerships(now, min_time)
+  today = state.end_day()
+  state.history.record_day(today.date, partnerships)
+  queries.list_partnerships("closed {today.date}, and recorded", partnerships)
 }
 
 fn cancel_day(edit state: State) -> Reply {

@@ -29,7 +29,7 @@ pub fn Classroom.ask(edit self, request: Str) -> Text {
       :query(query) => queries.run(@state, query, @now, min_time).render()
       :command(command) => {
         var draft = copy @state
-        accepted = commands.run(edit draft, command, @now)
+        accepted = commands.run(edit draft, command, @now, min_time)
         @state = draft
         accepted.render()
       }

@@ -7,7 +7,7 @@ import ./roster { Skill, Student }
 pub type Request = help | quit | board | login(token: Text) | query(Query) | command(Command)
 
 // A query only reads, and a command is a change that has to be saved.
-pub type Query = roster | requests | plan | review
+pub type Query = roster | requests | plan | review | history(name: Text)
 
 // A Text here is a name as it was typed.
 pub type Command =
@@ -24,6 +24,7 @@ pub type Command =
   | unpin(Text)
   | swap(Text, Text)
   | announce
+  | close
   | cancel
 
 table Verb | arguments: Str      | purpose: Str {
@@ -48,7 +49,9 @@ table Verb | arguments: Str      | purpose: Str {
   plan     | ""                  | "show the day as it stands"
   announce | ""                  | "put the groups on the board"
   review   | ""                  | "show what closing the day would record"
+  close    | ""                  | "end the day, and record who worked together and who led"
   cancel   | ""                  | "end the day, and record nothing"
+  history  | "name"              | "list a student's past partners"
 }
 
 fn Verb.usage(self) -> Text { "{@name.upper_ascii()} {@arguments}".trim_end() }
@@ -84,7 +87,9 @@ pub fn parse(line: [u8]) -> Request {
     (:plan, []) => :query(:plan)
     (:announce, []) => :command(:announce)
     (:review, []) => :query(:review)
+    (:close, []) => :command(:close)
     (:cancel, []) => :command(:cancel)
+    (:history, [name]) => :query(:history(name))
     else => fail Refusal.usage(verb.usage())
   }
 }

@@ -12,6 +12,7 @@ pub fn run(state: State, query: Query, now: Moment, min_time: Duration) -> Reply
     :requests => list_requests(state)
     :plan => plan(state)
     :review => list_partnerships("closing now would record", state.partnerships(now, min_time))
+    :history(typed) => list_days(state, state.roster.name(typed))
   }
 }
 
@@ -27,6 +28,17 @@ fn list_students(state: State) -> Reply {
 fn list_requests(state: State) -> Reply {
   lines = state.room.requests.map(((a, b)) => "{a} and {b}")
   Reply { lines, summary: lines.size.with_noun("request", "requests") }
+}
+
+fn list_days(state: State, name: Name) -> Reply {
+  days = state.history.entries.all().under(name).values()
+  lines = days.map(day => {
+    lead = if day.led { " (took the lead)" } else { "" }
+    "{day.date}: with {names.join(day.partners)}{lead}"
+  })
+
+  days_led = days.count(day => day.led)
+  Reply { lines, summary: "{name} led on {days_led} of {days.size.with_noun("day", "days")}" }
 }
 
 pub fn list_partnerships(title: Str, partnerships: [Partnership]) -> Reply {

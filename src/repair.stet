@@ -39,7 +39,9 @@ fn possible_moves(room: Room, student: Name) -> List<Move> {
     }
 
     spares = room.free_spares() + if group.uses_spare { 1 } else { 0 }
-    for partner in partners {
+
+    // The lead comes last, so in a tie they stay at their desk.
+    for partner in partners.reversed() {
       pairs: List<List<Name>> = [group.without(partner), [partner, student]]
       if pairs.count(pair => room.needs_spare(pair)) <= spares {
         moves.push(:split(group, partner))

@@ -2,6 +2,7 @@
 import server/saved_state
 import server/store
 import ./day { Day }
+import ./history { History }
 import ./names { Name }
 import ./preferences { Preferences, Profile }
 import ./refusal { Refusal }
@@ -9,13 +10,27 @@ import ./room { Room }
 import ./roster { Roster }
 import ./timesheet { Partnership }
 
-pub data State { roster: Roster = Roster(), room: Room = Room(), today: Day? = none }
+pub data State {
+  roster: Roster = Roster(),
+  room: Room = Room(),
+  today: Day? = none,
+  history: History = History(),
+}
+
 pub State is store.Tables
 
 pub const database = saved_state.Database<State>.new()
 
 pub State is saved_state.Stored {
-  fn rules(_before: State, _after: State, edit _tx: saved_state.Tx) {}
+  // This runs after every change, and nothing is saved if a rule is broken.
+  fn rules(before: State, after: State, edit tx: saved_state.Tx) {
+    past_is_fixed = after.history.entries.all_old_rows(before.history.entries, _ => false)
+    tx.guard_rule("a closed day's record never changes", past_is_fixed)
+
+    has_grown = after.history.entries.size() > before.history.entries.size()
+    is_closing = before.today?.is_announced() == true and after.today is none
+    tx.guard_rule("only closing an announced day adds to the history", is_closing or not has_grown)
+  }
 }
 
 pub fn State.current_day(self) -> Day { @today else fail Refusal.no_day }
@@ -35,9 +50,7 @@ pub fn State.present_student(self, typed: Str) -> Name {
 
 pub fn State.preferences(self) -> Preferences {
   present = @roster.students().filter(student => @room.present.has(student.name))
-  Preferences {
-    profiles: Map.of(present, student => (student.name, Profile { skill: student.skill })),
-  }
+  Preferences { profiles: Map.of(present, student => (student.name, Profile(student, @history))) }
 }
 
 pub fn State.count_time(edit self, now: Moment) {

@@ -85,12 +85,15 @@ fn Session.run(
     }
     :query(_) | :command(_) if not @is_instructor => fail Refusal.not_signed_in
     :query(query) => queries.run(database.state(), query, Clock.now(), settings.min_time)
-    :command(command) => save(command)
+    :command(command) => save(command, settings.min_time)
   }
 }
 
-fn save(command: protocol.Command) -> Reply {
-  database.change(rules.no_caller(), (state, tx) => commands.run(edit state, command, tx.now))
+fn save(command: protocol.Command, min_time: Duration) -> Reply {
+  database.change(
+    rules.no_caller(),
+    (state, tx) => commands.run(edit state, command, tx.now, min_time),
+  )
 }
 
 fn report_failed_save(failure: error.Error) -> Text {

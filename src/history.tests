@@ -1,0 +1,73 @@
+import ./console { Classroom }
+
+fn hold_class(edit class: Classroom, present: Str) {
+  class.run("OPEN; HERE {present}; PROPOSE; ANNOUNCE")
+  class.now += 4h
+  class.run("CLOSE")
+  class.now += 20h
+}
+
+test "closing records the partners and the lead, and the lead rotates" {
+  var class = Classroom("Ana Beto Caro")
+  for _ in 0..3 { hold_class(edit class, "ana beto caro") }
+  expect class.ask("HISTORY beto") == """
+      2027-01-11: with Ana, Caro
+      2027-01-12: with Ana, Caro (took the lead)
+      2027-01-13: with Ana, Caro
+    OK Beto led on 1 of 3 days
+    """
+  expect class.refusal("CLOSE") == "no-day"
+}
+
+test "eight students all meet before any two repeat" {
+  everyone = "Ana Beto Caro Dani Eva Fer Gabi Hugo"
+  var class = Classroom(everyone)
+  for _ in 0..7 { hold_class(edit class, everyone) }
+  for name in everyone.words() {
+    days = class.state.history.entries.all().under(Name(name)).values()
+    expect Set.of(days.flat_map(entry => entry.partners)).size == 7
+  }
+}
+
+test "a skill gap is better than a repeat, and the oldest repeat comes first" {
+  var class = Classroom("")
+  class.run("ENROLL Ana 1 yes; ENROLL Beto 5 yes; ENROLL Caro 5 yes; ENROLL Dani 1 yes")
+  for _ in 0..5 { hold_class(edit class, "ana beto caro dani") }
+  days = class.state.history.entries.all().under(Name("Ana")).values()
+  expect names.join(days.flat_map(entry => entry.partners)) == "Dani, Beto, Caro, Dani, Beto"
+}
+
+test "a partnership that didn't take place has no effect on the next day" {
+  morning = "OPEN; HERE ana beto caro dani; PROPOSE"
+  var class = Classroom("Ana Beto Caro Dani")
+  class.run(morning)
+  first_proposal = class.state.room.groups
+
+  (before, time, after) = each(
+    ("PLAN", 4h, "CANCEL"),
+    ("ANNOUNCE", 4h, "CANCEL"),
+    ("PLAN", 4h, "ANNOUNCE; CLOSE"),
+    ("ANNOUNCE", 14m, "CLOSE"),
+    ("ANNOUNCE; LEFT ana beto caro", 4h, "CLOSE"),
+  )
+  class.run(before)
+  class.now += time
+  class.run("{after}; {morning}")
+  expect class.state.room.groups == first_proposal
+  expect class.state.history.entries.size() == 0
+}
+
+test "a day that wasn't announced can't be closed" {
+  var class = Classroom("Ana Beto")
+  class.run("OPEN; HERE ana beto; PROPOSE")
+  expect class.refusal("CLOSE") == "not-announced"
+}
+
+test "a repair avoids repeats too" {
+  var class = Classroom("Ana Beto Caro Dani Eva Fer")
+  hold_class(edit class, "ana eva fer")
+  class.run("OPEN; HERE ana beto caro dani; PROPOSE; ANNOUNCE; HERE eva")
+  expect class.seating() == "Ana+Beto Caro+Dani+Eva"
+  class.run("HERE fer")
+  expect class.seating() == "Ana+Beto Caro+Eva Dani+Fer"
+}
