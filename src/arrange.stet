@@ -71,3 +71,9 @@ pub fn swap_places(edit room: Room, a: Name, b: Name) {
     room.seat(group.desk, members, group.is_pinned)
   }
 }
+
+pub fn set_lead(edit room: Room, name: Name) {
+  group = room.group_of(name) else fail Refusal.no_group(name)
+  room.dissolve_group_of(name)
+  room.seat(group.desk, [name] + group.without(name), group.is_pinned)
+}

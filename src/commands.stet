@@ -62,6 +62,21 @@ fn apply(edit state: State, command: Command, now: Moment, min_time: Duration) -
       Reply { summary: "swapped" }
     }
     :announce => announce(edit state, now)
+    :set_lead(typed) => {
+      name = state.present_student(typed)
+      arrange.set_lead(edit state.room, name)
+      Reply { summary: "{name} leads" }
+    }
+    :confirm(typed) => {
+      members = state.roster.names(typed)
+      state.timesheet_to_edit().confirm(members)
+      Reply { summary: "confirmed" }
+    }
+    :strike(a, b) => {
+      (first, second) = (state.roster.name(a), state.roster.name(b))
+      state.timesheet_to_edit().strike(first, second)
+      Reply { summary: "struck" }
+    }
     :close => close_day(edit state, now, min_time)
     :cancel => cancel_day(edit state)
   }

@@ -24,6 +24,9 @@ pub type Command =
   | unpin(Text)
   | swap(Text, Text)
   | announce
+  | set_lead(Text)
+  | confirm(List<Text>)
+  | strike(Text, Text)
   | close
   | cancel
 
@@ -48,7 +51,10 @@ table Verb | arguments: Str      | purpose: Str {
   swap     | "name name"         | "have two students trade places"
   plan     | ""                  | "show the day as it stands"
   announce | ""                  | "put the groups on the board"
+  lead     | "name"              | "say who really leads their group"
   review   | ""                  | "show what closing the day would record"
+  worked   | "lead name [name]"  | "record that they worked together, whatever the board said"
+  strike   | "name name"         | "record that they didn't"
   close    | ""                  | "end the day, and record who worked together and who led"
   cancel   | ""                  | "end the day, and record nothing"
   history  | "name"              | "list a student's past partners"
@@ -86,7 +92,10 @@ pub fn parse(line: [u8]) -> Request {
     (:swap, [a, b]) => :command(:swap(a, b))
     (:plan, []) => :query(:plan)
     (:announce, []) => :command(:announce)
+    (:lead, [name]) => :command(:set_lead(name))
     (:review, []) => :query(:review)
+    (:worked, [_, _] | [_, _, _]) => :command(:confirm(words[1..]))
+    (:strike, [a, b]) => :command(:strike(a, b))
     (:close, []) => :command(:close)
     (:cancel, []) => :command(:cancel)
     (:history, [name]) => :query(:history(name))

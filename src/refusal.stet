@@ -24,6 +24,7 @@ pub type Refusal =
   | no_proposal
   | announced
   | not_announced
+  | never_together
 
 // The reply has a fixed word for scripts, and then a sentence for people.
 pub fn Refusal.reply(self) -> Text {
@@ -49,6 +50,7 @@ pub fn Refusal.reply(self) -> Text {
     :no_proposal => "no-proposal: PROPOSE the groups first"
     :announced => "announced: the groups are announced, but you can still PIN or SWAP"
     :not_announced => "not-announced: ANNOUNCE the groups first, or CANCEL the day"
+    :never_together => "never-together: those two haven't shared a group today"
   }
 
   "ERR {explanation}\n"

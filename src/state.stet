@@ -8,7 +8,7 @@ import ./preferences { Preferences, Profile }
 import ./refusal { Refusal }
 import ./room { Room }
 import ./roster { Roster }
-import ./timesheet { Partnership }
+import ./timesheet { Partnership, Timesheet }
 
 pub data State {
   roster: Roster = Roster(),
@@ -57,6 +57,12 @@ pub fn State.count_time(edit self, now: Moment) {
   if edit @today is some(today) {
     if edit today.phase is :announced(sheet) { sheet.count_time(@room, now) }
   }
+}
+
+pub fn State.timesheet_to_edit(edit self) -> edit Timesheet fails Refusal {
+  edit today = @today else fail Refusal.no_day
+  if edit today.phase is :announced(sheet) { return sheet }
+  fail Refusal.not_announced
 }
 
 // Today's partnerships up to now, including those that don't count.

@@ -1,19 +1,37 @@
 // How long each two students have shared a group since the day's announcement.
 import server/store
 import ./names { Name }
+import ./refusal { Refusal }
 import ./room { Room }
 
 // The names are in order. A trio is three of these.
 type Pair = (Name, Name)
 
-data Tally { time_by_lead: Map<Name, Duration> = Map() }
+// A group's unbroken time together. Its latest lead is credited with all of it, so the instructor
+// can say who really led at the end of the day. The members are in order of name.
+data Stint { members: List<Name>, lead: Name, time: Duration }
 
-pub type Timesheet { counted_until: Moment, tallies: Map<Pair, Tally> = Map() }
+// The time that two students spent together, in any groups.
+data Tally { time: Duration = 0s, time_by_lead: Map<Name, Duration> = Map() }
+
+// The instructor's word overrides the clock.
+type Correction = confirmed(lead: Name) | struck
+
+pub type Timesheet {
+  counted_until: Moment,
+  attended: Set<Name> = Set(),
+  ongoing: List<Stint> = [],
+  ended: Map<Pair, Tally> = Map(),
+  corrections: Map<Pair, Correction> = Map(),
+}
+
 pub Timesheet is store.Row
 
 pub table Outcome | took_place: Bool | label: Str {
   long_enough     | true             | "counts"
   too_short       | false            | "too short to count"
+  confirmed       | true             | "confirmed"
+  struck          | false            | "struck"
 }
 
 pub data Partnership {
@@ -35,33 +53,77 @@ fn pairs_in(members: [Name]) -> List<Pair> {
 pub fn Timesheet.count_time(edit self, room: Room, now: Moment) {
   elapsed = max(now - @counted_until, 0s)  // The machine's clock may have been set back.
   @counted_until = now
-  for group in room.groups {
-    for pair in pairs_in(group.members) {
-      @tallies.get_or_insert(pair, Tally {}).time_by_lead.get_or_insert(group.lead(), 0s) += elapsed
-    }
+  @attended.extend(room.present.keys())
+
+  ongoing = room.groups.map(group => {
+    members = group.members.sorted()
+    earlier = @ongoing.first_where(stint => stint.members == members)?.time else 0s
+    Stint { members, lead: group.lead(), time: earlier + elapsed }
+  })
+
+  for stint in @ongoing {
+    if not ongoing.any(each => each.members == stint.members) { stint.add_to(edit @ended) }
+  }
+
+  @ongoing = ongoing
+}
+
+fn Stint.add_to(self, edit tallies: Map<Pair, Tally>) {
+  for pair in pairs_in(@members) {
+    edit tally = tallies.get_or_insert(pair, Tally {})
+    tally.time += @time
+    tally.time_by_lead.get_or_insert(@lead, 0s) += @time
   }
 }
+
+// ## The instructor's corrections
+
+// The first member led.
+pub fn Timesheet.confirm(edit self, members: [Name]) {
+  if Set.of(members).size != members.size { fail Refusal.not_a_group }
+  for name in members {
+    if not @attended.has(name) { fail Refusal.absent(name) }
+  }
+
+  for pair in pairs_in(members) { @corrections[pair] = :confirmed(members[0]) }
+}
+
+pub fn Timesheet.strike(edit self, a: Name, b: Name) {
+  pair = if a < b { (a, b) } else { (b, a) }
+  if not @tallies().has(pair) { fail Refusal.never_together }
+  @corrections[pair] = :struck
+}
+
+// ## Adding it up
 
 pub fn Timesheet.partnerships(self, min_time: Duration) -> List<Partnership> {
-  @tallies.keys().sorted().map(pair => @tallies[pair].judge(pair, min_time))
+  @tallies()
+    .map((pair, tally) => tally.judge(pair, @corrections.get(pair), min_time))
+    .sorted_by(each => each.pair)
 }
 
-fn Tally.total_time(self) -> Duration {
-  var total = 0s
-  for _, time in @time_by_lead { total += time }
-  total
-}
-
-fn Tally.judge(self, pair: Pair, min_time: Duration) -> Partnership {
-  time = @total_time()
-  lead: Name? = @time_by_lead.entry_list().max_by(entry => entry.value)?.key
-  outcome: Outcome = if time >= min_time { :long_enough } else { :too_short }
-  Partnership {
-    pair,
-    lead: if lead == pair.0 or lead == pair.1 { lead } else { none },
-    time,
-    outcome,
+fn Timesheet.tallies(self) -> Map<Pair, Tally> {
+  var tallies = copy @ended
+  for stint in @ongoing { stint.add_to(edit tallies) }
+  for pair, _ in @corrections {
+    if not tallies.has(pair) { tallies[pair] = Tally {} }
   }
+
+  tallies
+}
+
+fn Tally.judge(self, pair: Pair, correction: Correction?, min_time: Duration) -> Partnership {
+  var lead: Name? = @time_by_lead.entry_list().max_by(entry => entry.value)?.key
+  if correction is some(:confirmed(confirmed_lead)) { lead = confirmed_lead }
+  if lead != pair.0 and lead != pair.1 { lead = none }
+
+  outcome: Outcome = match correction {
+    some(:confirmed(_)) => :confirmed
+    some(:struck) => :struck
+    none => if @time >= min_time { :long_enough } else { :too_short }
+  }
+
+  Partnership { pair, lead, time: @time, outcome }
 }
 
 pub fn Partnership.line(self) -> Text {

@@ -55,3 +55,51 @@ test "a clock that's set back takes away no time that was counted" {
   class.now += 10m
   expect class.ask("REVIEW").contains(": 30 min")
 }
+
+test "naming the real lead covers the whole time of that group, and of no other" {
+  var class = one_pair()
+  class.now += 3h
+  expect class.ask("LEAD beto") == "  desk 1: Beto (lead) + Ana\nOK Beto leads"
+  class.run("HERE caro")
+  class.now += 1h
+  class.run("LEAD caro")
+  expect class.ask("CLOSE") == """
+      Ana + Beto (lead): 240 min, counts
+      Ana + Caro (lead): 60 min, counts
+      Beto + Caro (lead): 60 min, counts
+    OK closed 2027-01-11, and recorded 3 partnerships
+    """
+}
+
+test "students who traded partners by themselves are recorded as they really worked" {
+  var class = one_pair()
+  class.run("HERE caro dani")
+  class.now += 1h
+  class.run("LEFT caro dani; STRIKE beto ana; STRIKE caro dani; WORKED caro ana; WORKED beto dani")
+  expect class.ask("CLOSE") == """
+      Ana (lead) + Beto: 60 min, struck
+      Ana + Caro (lead): 0 min, confirmed
+      Beto (lead) + Dani: 0 min, confirmed
+      Caro (lead) + Dani: 60 min, struck
+    OK closed 2027-01-11, and recorded 2 partnerships
+    """
+  expect class.ask("HISTORY ana") == "  2027-01-11: with Caro\nOK Ana led on 0 of 1 day"
+}
+
+test "the latest correction wins" {
+  var class = one_pair()
+  class.run("WORKED ana beto; STRIKE ana beto")
+  expect class.ask("REVIEW").ends_with(" 0 partnerships")
+  class.run("WORKED ana beto")
+  expect class.ask("REVIEW").ends_with(" 1 partnership")
+}
+
+test "a correction has to be possible" {
+  var class = one_pair()
+  expect class.refusal("WORKED ana caro") == "absent"
+  expect class.refusal("WORKED ana beto ana") == "not-a-group"
+  expect class.refusal("STRIKE ana caro") == "never-together"
+  class.run("CANCEL; OPEN; HERE ana beto")
+  expect class.refusal("WORKED ana beto") == "not-announced"
+  expect class.refusal("LEAD ana") == "no-group"
+}
