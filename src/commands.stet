@@ -28,9 +28,12 @@ pub fn run(edit state: State, command: Command, now: Moment, min_time: Duration)
 
 fn apply(edit state: State, command: Command, now: Moment, min_time: Duration) -> Reply {
   match command {
-    :enroll(student) => {
-      state.roster.enroll(student)
-      Reply { summary: "enrolled {student.name}" }
+    :enroll(student) => Reply { summary: "enrolled {state.roster.enroll(student)}" }
+    :update(student) => Reply { summary: "updated {state.roster.update(student)}" }
+    :withdraw(typed) => {
+      name = state.roster.withdraw(typed)
+      state.room.check_out(name)
+      Reply { summary: "withdrew {name}" }
     }
     :keep_apart(a, b) => {
       state.room.keep_apart(state.roster.name(a), state.roster.name(b))

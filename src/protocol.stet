@@ -12,6 +12,8 @@ pub type Query = roster | requests | plan | review | history(name: Text)
 // A Text here is a name as it was typed.
 pub type Command =
   | enroll(Student)
+  | update(Student)
+  | withdraw(Text)
   | keep_apart(Text, Text)
   | allow(Text, Text)
   | set_spares(Size)
@@ -36,6 +38,8 @@ table Verb | arguments: Str      | purpose: Str {
   board    | ""                  | "show the announced groups"
   login    | "token"             | "sign in as the instructor, which all the rest need"
   enroll   | "name skill yes|no" | "add a student: skill 1 to 5, and whether they bring a laptop"
+  update   | "name skill yes|no" | "change those"
+  withdraw | "name"              | "take a student off the roster"
   roster   | ""                  | "list the students"
   apart    | "name name"         | "note a private request to stay apart"
   allow    | "name name"         | "drop that request"
@@ -77,6 +81,8 @@ pub fn parse(line: [u8]) -> Request {
     (:board, []) => :board
     (:login, [token]) => :login(token)
     (:enroll, [name, skill, laptop]) => :command(:enroll(parse_student(name, skill, laptop)))
+    (:update, [name, skill, laptop]) => :command(:update(parse_student(name, skill, laptop)))
+    (:withdraw, [name]) => :command(:withdraw(name))
     (:roster, []) => :query(:roster)
     (:apart, [a, b]) => :command(:keep_apart(a, b))
     (:allow, [a, b]) => :command(:allow(a, b))

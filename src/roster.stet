@@ -8,7 +8,12 @@ pub const max_students = 200
 pub type Skill = Int where 1 <= it <= 5
 pub data Student { name: Name, skill: Skill, brings_laptop: Bool }
 
-pub type Roster { by_key: store.Table<Text, Student> = store.Table() }
+pub type Roster {
+  by_key: store.Table<Text, Student> = store.Table(),
+  // A student who comes back gets the same spelling, and so keeps their requests and history.
+  withdrawn: store.Table<Text, Student> = store.Table(),
+}
+
 pub Roster is store.Tables
 
 pub fn Roster.new() -> Roster { Roster {} }
@@ -25,9 +30,26 @@ pub fn Roster.name(self, typed: Str) -> Name { @student(typed).name }
 
 pub fn Roster.names(self, typed: [Text]) -> List<Name> { typed.map(each => @name(each)) }
 
-pub fn Roster.enroll(edit self, student: Student) {
+pub fn Roster.enroll(edit self, student: Student) -> Name {
   key = names.key(Text(student.name))
   if @by_key.get(key) is some(known) { fail Refusal.already_enrolled(known.name) }
   if @by_key.size() >= max_students { fail Refusal.full(max_students, "students") }
-  @by_key.insert(key, student)
+  name = @withdrawn.get(key)?.name else student.name
+  @withdrawn.remove(key)
+  @by_key.insert(key, Student { ..student, name })
+  name
+}
+
+// The name keeps its spelling.
+pub fn Roster.update(edit self, student: Student) -> Name {
+  name = @name(Text(student.name))
+  @by_key.put(names.key(Text(name)), Student { ..student, name })
+  name
+}
+
+pub fn Roster.withdraw(edit self, typed: Str) -> Name {
+  student = @student(typed)
+  @by_key.remove(names.key(typed))
+  @withdrawn.put(names.key(typed), student)
+  student.name
 }
