@@ -1,4 +1,4 @@
-import ./console { Classroom }
+import ./console { Classroom, three_pairs }
 
 // ## Roll call
 
@@ -78,4 +78,15 @@ test "a class of none or one has no groups" {
   expect class.seating() == ""
   class.run("HERE ana; PROPOSE")
   expect class.seating() == "Ana"
+}
+
+// ## Odd input
+
+test "whatever follows a command, only the last line of the reply is a status" (rest: Text) {
+  var class = three_pairs()
+  verb = each("", "ENROLL", "ENROLL Ivo", "HERE", "SPARES", "PIN ana", "HISTORY")
+  lines = class.ask("{verb} {rest}").lines().map(line => Text(line))
+  status = lines[lines.size - 1]
+  expect status.starts_with("OK ") or status.starts_with("ERR ")
+  expect lines[..lines.size - 1].all(line => line.starts_with("  "))
 }

@@ -1,5 +1,8 @@
 // These tests run the real main on a simulated network, disk and clock.
-import server/scenarios { checkpoint, power_loss, send_sigterm, start, wait, write_bytes }
+import tasks
+import server/scenarios {
+  checkpoint, move_clock, power_loss, send_sigterm, set_disk_fault, start, wait, write_bytes,
+}
 
 with scenarios
 
@@ -111,5 +114,65 @@ test "after a power failure, requests still hold, and anyone can read the board"
     expect send("after", "HERE beto") == "  FLAGGED: Beto\nOK 3 here"
     expect send("student", "BOARD")
       .starts_with("  desk 1: Ana (lead) + Caro\n  please see the instructor: Beto\nOK groups")
+  })
+}
+
+test "a day's time together carries on through a restart" {
+  with_server(() => {
+    begin_day("before")
+    move_clock(10m)
+    expect send("before", "LEAD caro").ends_with("OK Caro leads")
+    power_loss()
+    start([])
+    move_clock(10m)
+    sign_in("after")
+    expect send("after", "CLOSE").starts_with("  Ana + Caro (lead): 20 min, counts\n")
+  })
+}
+
+test "a change that can't be saved isn't shown" {
+  with_server(() => {
+    begin_day("console")
+    set_disk_fault(:full)
+    expect send("console", "HERE dani") == "ERR not-saved: nothing changed, so try again"
+    expect not send("student", "BOARD").contains("Dani")
+    set_disk_fault(:ok)
+    expect send("console", "HERE dani") == "  desk 1: Ana (lead) + Caro + Dani\nOK 3 here"
+  })
+}
+
+test "two consoles that mark latecomers at once seat them both" {
+  with_server(() => {
+    begin_day("beto")
+    sign_in("dani")
+    _ = simulate(only: [], () => tasks.map(["beto", "dani"], name => send(name, "HERE {name}")))
+    lines = send("student", "BOARD").lines().map(line => Text(line))
+    expect lines.size == 3 and lines[0] == "  desk 1: Ana (lead) + Caro"
+    expect lines[1] is "  desk 2: Beto (lead) + Dani" | "  desk 2: Dani (lead) + Beto"
+  })
+}
+
+test "two consoles that close the day at once record it once" {
+  with_server(() => {
+    begin_day("first")
+    sign_in("second")
+    move_clock(1h)
+    replies = simulate(only: [], () => tasks.map(["first", "second"], name => send(name, "CLOSE")))
+    expect replies.count(reply => reply.starts_with("ERR no-day")) == 1
+    expect send("first", "HISTORY ana").ends_with("OK Ana led on 1 of 1 day")
+  })
+}
+
+test "whatever fails, a day is recorded exactly once, and a confirmed close is kept" {
+  with_server(() => {
+    begin_day("before")
+    move_clock(1h)
+    first_try = simulate(() => send("before", "CLOSE"))
+
+    sign_in("after")
+    second_try = send("after", "CLOSE")
+    if first_try.contains("OK closed") { expect second_try == "ERR no-day: OPEN the day first" }
+    expect send("after", "HISTORY ana").ends_with("OK Ana led on 1 of 1 day")
+    expect send("after", "HISTORY caro").ends_with("OK Caro led on 0 of 1 day")
   })
 }
