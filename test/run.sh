@@ -1,0 +1,68 @@
+#!/bin/bash
+# Runs the largest class through the built server: 200 students with the longest names, and 2,000
+# requests to stay apart. The test runner sets PROGRAM and PORT. Set DAYS for a longer term.
+set -e
+trap 'kill "$pid" 2> /dev/null || true' EXIT
+export INSTRUCTOR_TOKEN=a-token-just-for-this-script
+days=${DAYS:-5}
+
+fail() { echo "rollcall: $1"; exit 1; }
+connect() { exec 3<> "/dev/tcp/127.0.0.1/$PORT"; }
+
+# Sends the request $1, and expects a status that begins with $2, or else with OK. It leaves the
+# reply's other lines in the file reply.
+ask() {
+  printf '%s\n' "$1" >&3
+  while IFS= read -r -t 30 line <&3 && [[ $line == "  "* ]]; do echo "$line"; done > reply
+  [[ $line == "${2:-OK}"* ]] || fail "${1:0:80} gave '$line'"
+}
+
+start_server() {
+  "$PROGRAM" --listen "127.0.0.1:$PORT" --data data --min-minutes 0 &
+  pid=$!
+  for _ in $(seq 300); do
+    (connect) 2> /dev/null && break
+    sleep 0.1
+  done
+  connect
+  ask "LOGIN $INSTRUCTOR_TOKEN"
+}
+
+start_server
+
+# Exactly half of them bring a laptop, so each pair needs one of each kind.
+names=() laptop=(yes no)
+for i in $(seq 0 199); do
+  names+=("$(printf 's%063d' "$i")")
+  ask "ENROLL ${names[i]} $((i % 5 + 1)) ${laptop[i % 2]}"
+done
+ask 'ENROLL extra 1 no' 'ERR full'
+
+for i in $(seq 0 199); do
+  for step in $(seq 10); do ask "APART ${names[i]} ${names[(i + step) % 200]}"; done
+done
+ask "APART ${names[0]} ${names[100]}" 'ERR full'
+
+for _ in $(seq "$days"); do
+  for request in OPEN "HERE ${names[*]}" PROPOSE ANNOUNCE CLOSE; do ask "$request"; done
+  sed -E 's/ \(lead\)//; s/^  s([0-9]+) \+ s([0-9]+):.*/\1 \2/' reply >> pairs
+done
+[ "$(sort -u pairs | wc -l)" = $((100 * days)) ] || fail "each day should have 100 new pairs"
+awk '$2 - $1 <= 10 || $2 - $1 >= 190 { exit 1 }' pairs || fail "a request wasn't honored"
+
+for request in OPEN "HERE ${names[*]:1}" PROPOSE ANNOUNCE; do ask "$request"; done
+ask "HERE ${names[0]}" 'OK 200 here'
+[ "$(grep -c desk reply)" = 2 ] || fail "a latecomer should turn the one trio into two pairs"
+ask BOARD
+mv reply board
+
+kill -9 "$pid"
+wait "$pid" 2> /dev/null || true
+start_server
+ask BOARD
+cmp reply board || fail "the board changed in a crash"
+ask "HISTORY ${names[0]}"
+[ "$(wc -l < reply)" = "$days" ] || fail "history was lost in a crash"
+
+kill "$pid"
+wait "$pid" || fail "it didn't exit cleanly on SIGTERM"
