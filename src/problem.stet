@@ -53,6 +53,7 @@ type Search {
 }
 
 // Tries every team for the student at `start`, and leaves `order` as it was.
+// allow(may-not-terminate): each level of the recursion puts at least one more student in a team.
 fn Search.split_rest(edit self, problem: Problem, start: Size, spares: Int, cost: Int) {
   if cost >= @best_cost { return }
   if start == @order.size {

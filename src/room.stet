@@ -122,6 +122,8 @@ pub fn Room.seat(edit self, desk: Int, members: [Name], is_pinned: Bool = false)
     }
   }
 
+  prove every name in members { @groups.count(group => group.members.has(name)) == 0 }
+
   if members.any(a => members.any(b => @requests.has((a, b)))) { fail Refusal.kept_apart }
   uses_spare = @needs_spare(members)
   if uses_spare and @free_spares() <= 0 { fail Refusal.no_laptop }

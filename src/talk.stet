@@ -67,6 +67,11 @@ fn Session.run(
   // Whoever hasn't signed in can't see the instructor's views, or change anything.
   claim if not old @is_instructor { queries.run never called and save never called }
 
+  // The only way to sign in is with a valid token.
+  claim if @is_instructor and not old @is_instructor {
+    auth_throttle.verify_token_text returned :valid(_)
+  }
+
   match request {
     :help => protocol.help()
     :quit => {
