@@ -108,7 +108,7 @@ fn leave(edit state: State, typed: [Text]) -> Reply {
 fn set_laptop(edit state: State, typed: Str, has_laptop: Bool) -> Reply {
   name = state.present_student(typed)
   state.room.check_in(name, has_laptop)
-  Reply { summary: "{name} has {if has_laptop { "a" } else { "no" }} laptop today" }
+  Reply { summary: "{name} has {if has_laptop { "a" } else { "no" }} laptop with them" }
 }
 
 // ## Groups
