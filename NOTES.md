@@ -13,3 +13,32 @@
 5. After the announcement, an arrival or a departure only changes the few groups that it has to.
 6. Only partnerships that really took place affect later days.
 7. Nothing that the console has confirmed is lost in a crash.
+
+## Other rules
+### Proposals
+- A proposal tries first for the fewest flagged students, then for the fewest trios, and then for the best partners. A repeat is worse than any one gap in skill, and a recent repeat is worse than an old one.
+- If laptops are short, it makes more trios, and then flags whoever is left.
+- The proposed lead is whoever has led least, compared with the days that they didn't. In a tie, it's whoever led longest ago.
+- `PROPOSE` may be repeated before the announcement. It keeps pins, and undoes swaps outside them.
+- In a swap, each student takes the other's place, including the lead and the pin.
+- A pin takes its students from any group, and may take a spare from a group that isn't pinned.
+
+### Repairs
+- Repairs begin with the first proposal. Students with no group are first grouped with each other. Failing that, each takes a partner from a trio, or else joins a pair, or else is flagged. So each changes at most one group.
+- A trio gives up whoever joined it last, unless that would mean a worse repeat.
+- A repair never adds to a pinned group or takes from it. It flags the student instead.
+- Flagged students are tried again after every change, and its reply lists those who remain.
+- A new request parts two students at once, even if they're pinned. In a trio, the one who is named second moves.
+- A group that loses its laptop takes a spare, or else is broken up. If its lead leaves, the next member leads.
+- `LAPTOP` holds until the student leaves. Each arrival starts from what the roster says.
+
+### The record
+- `LEAD` covers all the time since that group last changed members. If two students had several leads, the one who led longest is recorded.
+- `WORKED` and `STRIKE` override the clock and `LEAD` for the whole day, and the latest of them wins. `WORKED` takes any students who have been here since the announcement, even two who asked to stay apart, since it seats nobody.
+- A day has Bogotá's date, and its clock runs until `CLOSE` or `CANCEL`, even overnight or while the server is down.
+- A closed day can't be reopened. Another may be opened on the same date, and counts as a day of its own.
+- Enrolling a withdrawn student's name brings back their history and requests.
+
+### Connections
+- Before signing in, a connection is closed after any refusal or an idle minute. The instructor's may be idle for 12 hours.
+- A line over 16,384 bytes closes the connection.
