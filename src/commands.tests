@@ -90,3 +90,8 @@ test "whatever follows a command, only the last line of the reply is a status" (
   expect status.starts_with("OK ") or status.starts_with("ERR ")
   expect lines[..lines.size - 1].all(line => line.starts_with("  "))
 }
+
+test "help lists every command" {
+  var class = Classroom("")
+  expect class.ask("help").ends_with("\nOK 29 commands")
+}

@@ -33,7 +33,9 @@ pub fn Classroom.ask(edit self, request: Str) -> Text {
         @state = draft
         accepted.render()
       }
-      else => panic("only a connection handles that")
+      :help => protocol.help().render()
+      // These only affect a connection, so main.tests covers them.
+      :quit | :login(_) => "OK there's no connection"
     }
   } catch refusal {
     refusal.reply()
