@@ -27,7 +27,7 @@
 - Repairs begin with the first proposal. Students with no group are first grouped with each other. Failing that, each takes a partner from a trio, or else joins a pair, or else is flagged. So each changes at most one group.
 - A trio gives up whoever joined it last, unless that would mean a worse repeat.
 - A repair never adds to a pinned group or takes from it. It flags the student instead.
-- Flagged students are tried again after every change, and its reply lists those who remain.
+- Flagged students are tried again after every change, and its reply lists those who remain. The reply to `ANNOUNCE` is exactly the board, so it's safe to show the class.
 - A new request parts two students at once, even if they're pinned. In a trio, the one who is named second moves.
 - A group that loses its laptop takes a spare, or else is broken up. If its lead leaves, the next member leads.
 - `LAPTOP` holds until the student leaves. Each arrival starts from what the roster says.

@@ -1,4 +1,4 @@
-import ./console { three_pairs }
+import ./console { Classroom, three_pairs }
 
 test "a draft isn't on the board, and nor is a day that has ended" {
   var class = three_pairs()
@@ -21,6 +21,17 @@ test "the board follows repairs, and shows no pins or reasons" {
     """
   class.run("HERE hugo")
   expect class.ask("BOARD").ends_with("desk 4: Gabi (lead) + Hugo\nOK groups for 2027-01-11")
+}
+
+test "the reply to ANNOUNCE is just the board, whatever the reason for a flag" {
+  var class = Classroom("A B C")
+  reason = each("APART A C", "APART C A; APART C B", "PIN A B")
+  class.run("OPEN; HERE A B C; {reason}; PROPOSE")
+  expect class.ask("ANNOUNCE") == """
+      desk 1: A (lead) + B
+      please see the instructor: C
+    OK groups for 2027-01-11
+    """
 }
 
 test "the announcement comes after a proposal, and rules out another" {

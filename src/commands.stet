@@ -13,17 +13,24 @@ import ./timesheet { Timesheet }
 
 // Once there are groups, every command is followed by a repair, for anyone it left without one.
 pub fn run(edit state: State, command: Command, now: Moment, min_time: Duration) -> Reply {
+  // The reply to ANNOUNCE is the board, with nothing added.
+  claim if succeeds and command is :announce { result == board.announcement(state) }
+
   state.count_time(now)
   groups_before = state.room.groups
   var reply = apply(edit state, command, now, min_time)
 
-  // A proposal has nothing to repair, and its reply already shows every group.
-  if state.has_proposal() and command is not :propose {
-    if not state.room.unseated().is_empty() { repair.repair(edit state.room, state.preferences()) }
+  // The replies to PROPOSE and ANNOUNCE already show every group.
+  if state.has_proposal() and command is not :propose | :announce {
+    seat_the_flagged(edit state)
     reply.lines += queries.changes(groups_before, state.room)
   }
 
   reply
+}
+
+fn seat_the_flagged(edit state: State) {
+  if not state.room.unseated().is_empty() { repair.repair(edit state.room, state.preferences()) }
 }
 
 fn apply(edit state: State, command: Command, now: Moment, min_time: Duration) -> Reply {
@@ -129,6 +136,7 @@ fn announce(edit state: State, now: Moment) -> Reply {
     :announced(_) => fail Refusal.announced
   }
 
+  seat_the_flagged(edit state)
   board.announcement(state)
 }
 
