@@ -5,6 +5,15 @@ import ./state { State }
 
 // It gives no reason for a flag, since that could reveal a request to stay apart.
 pub fn announcement(state: State) -> Reply {
+  // Once the day is announced, it has a line for each group, and one more if anyone is flagged.
+  spec is_announced = state.today?.is_announced() == true
+  claim if is_announced {
+    every group in state.room.groups { result.lines.has(group.line()) }
+  }
+
+  claim result.lines.size
+    == if is_announced { state.room.groups.size + min(state.room.unseated().size, 1) } else { 0 }
+
   if state.today is some(today) and today.is_announced() {
     var lines = state.room.groups_by_desk().map(group => group.line())
     flagged = state.room.unseated()

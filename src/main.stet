@@ -11,6 +11,11 @@ import server/saved_state
 import ./state { database }
 import ./talk
 
+// Every change goes through `talk.save`, which runs one command. A change that was made anywhere
+// else would escape the claims on `commands.run`.
+claim never uses saved_state.Database.change except [talk.save]
+claim never uses saved_state.Database.write
+
 data Options is cli.Cli {
   listen: net.Address,    // where clients connect
   data: cli.File?,        // the folder that holds the class's records (data by default)

@@ -117,6 +117,24 @@ test "after a power failure, requests still hold, and anyone can read the board"
   })
 }
 
+test "a stranger is told the same, whatever the reason that a student is flagged" {
+  reason = each("APART ana dani", "APART dani caro", "PIN ana caro")
+  with_server(() => {
+    begin_day("console")
+    for request in [reason, "HERE dani"] { expect send("console", request).contains("OK ") }
+
+    expect send("student", "BOARD") == """
+        desk 1: Ana (lead) + Caro
+        please see the instructor: Dani
+      OK groups for 2027-03-01
+      """
+    for request in ["REQUESTS", "PLAN", "ALLOW ana dani", "APART dani caro", "PIN ana dani"] {
+      expect send("student who sends {request}", request)
+        == "ERR not-signed-in: only the instructor may do that, so LOGIN first"
+    }
+  })
+}
+
 test "a day's time together carries on through a restart" {
   with_server(() => {
     begin_day("before")

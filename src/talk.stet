@@ -5,13 +5,14 @@ import server/auth_throttle
 import server/config
 import server/listener
 import server/rules
+import server/saved_state
 import ./board
 import ./commands
 import ./protocol
 import ./queries
 import ./refusal { Refusal }
 import ./reply { Reply }
-import ./state { database }
+import ./state { State, database }
 
 // One line can name every student of the largest class.
 const max_line_size = 16_384
@@ -66,6 +67,15 @@ fn Session.run(
 ) -> Reply {
   // Whoever hasn't signed in can't see the instructor's views, or change anything.
   claim if not old @is_instructor { queries.run never called and save never called }
+
+  // All that they're told of the class is the announcement.
+  claim if not old @is_instructor and request is not :board {
+    saved_state.Database.state never called
+  }
+
+  claim if succeeds and request is :board {
+    any saved_state.Database<State>.state(_) returned saved { result == board.announcement(saved) }
+  }
 
   // The only way to sign in is with a valid token.
   claim if @is_instructor and not old @is_instructor {
