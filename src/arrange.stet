@@ -8,6 +8,8 @@ import ./search
 
 // Regroups everyone who isn't pinned.
 pub fn propose(edit room: Room, preferences: Preferences) {
+  claim room.differs_only_in_groups(old room)
+
   for group in room.groups.filter(each => not each.is_pinned) {
     room.dissolve_group_of(group.lead())
   }
@@ -17,6 +19,8 @@ pub fn propose(edit room: Room, preferences: Preferences) {
 
 // Makes groups of the students who have none, as far as that's possible.
 pub fn group_the_unseated(edit room: Room, preferences: Preferences) {
+  claim room.differs_only_in_groups(old room)
+
   students = room.unseated()
   teams = search.split(as_problem(room, students, preferences), room.free_spares())
   for team in teams.map(each => each.sorted()).sorted() {
@@ -42,6 +46,8 @@ fn as_problem(room: Room, students: [Name], preferences: Preferences) -> Problem
 
 // It may leave other students for a repair to seat.
 pub fn pin(edit room: Room, members: [Name]) {
+  claim room.differs_only_in_groups(old room)
+
   desk = members.filter_map(name => room.group_of(name)?.desk).first()
   for name in members { room.unseat(name) }
 
@@ -63,6 +69,8 @@ pub fn unpin(edit room: Room, name: Name) {
 
 // Each takes the other's place, and one of them may have none.
 pub fn swap_places(edit room: Room, a: Name, b: Name) {
+  claim room.differs_only_in_groups(old room)
+
   if room.group_of(a) == room.group_of(b) { fail Refusal.nothing_to_swap }
   groups = [a, b].filter_map(name => room.group_of(name))
   for group in groups { room.dissolve_group_of(group.lead()) }

@@ -12,6 +12,8 @@ const uprooting_cost = 200
 type Move = join(pair: Group) | split(trio: Group, partner: Name)
 
 pub fn repair(edit room: Room, preferences: Preferences) {
+  claim room.differs_only_in_groups(old room)
+
   var has_moved = true
   while has_moved {
     // Grouping them with each other disturbs nobody, so it comes first.

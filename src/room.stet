@@ -48,6 +48,9 @@ pub type Room {
     }
   }
 
+  // No other method adds a request or loses one.
+  claim every method except [keep_apart, drop_request] { identical(@requests, old @requests) }
+
   // Every group has a laptop, and no more spares are lent than there are.
   claim every group in @groups {
     group.uses_spare or group.members.any(name => @present.get(name) == true)
@@ -109,6 +112,12 @@ pub fn Room.free_desk(self) -> Int {
 }
 
 // ## Seating
+
+pub spec fn Room.differs_only_in_groups(self, before: Room) -> Bool {
+  identical(@present, before.present)
+    and @spares == before.spares
+    and identical(@requests, before.requests)
+}
 
 // Makes a group of students who aren't in one.
 pub fn Room.seat(edit self, desk: Int, members: [Name], is_pinned: Bool = false) {
@@ -194,6 +203,7 @@ pub fn Room.send_everyone_home(edit self) {
 // If the two are together now, the second one leaves the group.
 pub fn Room.keep_apart(edit self, a: Name, b: Name) {
   claim if succeeds { @requests.has((a, b)) or @requests.has((b, a)) }
+  claim @other_requests_match(old self, a, b)
 
   if a == b { fail Refusal.not_a_group }
   if @must_stay_apart(a, b) { return }
@@ -203,6 +213,15 @@ pub fn Room.keep_apart(edit self, a: Name, b: Name) {
 }
 
 pub fn Room.drop_request(edit self, a: Name, b: Name) {
+  claim not @must_stay_apart(a, b)
+  claim @other_requests_match(old self, a, b)
+
   if not @must_stay_apart(a, b) { fail Refusal.no_request }
   @requests.retain(request => request != (a, b) and request != (b, a))
+}
+
+spec fn Room.other_requests_match(self, before: Room, a: Name, b: Name) -> Bool {
+  every request: (Name, Name) {
+    request == (a, b) or request == (b, a) or @requests.has(request) == before.requests.has(request)
+  }
 }

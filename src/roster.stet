@@ -21,6 +21,21 @@ pub fn Roster.new() -> Roster { Roster {} }
 // In alphabetical order.
 pub fn Roster.students(self) -> List<Student> { @by_key.all().values() }
 
+pub spec fn Roster.finds(self, typed: Str, name: Name) -> Bool {
+  @by_key.row(names.key(typed))?.name == name
+}
+
+// Whoever had been enrolled has the same name as before, even if they've withdrawn or come back.
+pub spec fn Roster.keeps_names(self, before: Roster) -> Bool {
+  every key: Text {
+    before.spelling(key) is none or @spelling(key) == before.spelling(key)
+  }
+}
+
+spec fn Roster.spelling(self, key: Text) -> Name? {
+  (@by_key.row(key) else @withdrawn.row(key))?.name
+}
+
 pub fn Roster.student(self, typed: Str) -> Student {
   @by_key.get(names.key(typed))
     else fail Refusal.unknown_student(names.parse(typed) else fail Refusal.bad_value("a name"))
@@ -43,7 +58,7 @@ pub fn Roster.enroll(edit self, student: Student) -> Name {
 // The name keeps its spelling.
 pub fn Roster.update(edit self, student: Student) -> Name {
   name = @name(Text(student.name))
-  @by_key.put(names.key(Text(name)), Student { ..student, name })
+  @by_key.put(names.key(Text(student.name)), Student { ..student, name })
   name
 }
 
