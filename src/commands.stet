@@ -3,13 +3,12 @@
 import ./arrange
 import ./board
 import ./day { Day }
-import ./names { Name }
+import ./promises
 import ./protocol { Command }
 import ./queries
 import ./refusal { Refusal }
 import ./repair
 import ./reply { Reply }
-import ./roster { Roster }
 import ./state { State }
 import ./timesheet { Timesheet }
 
@@ -20,20 +19,14 @@ pub fn run(edit state: State, command: Command, now: Moment, min_time: Duration)
 
   // APART stores the request that it names, and ALLOW drops the one that it names. Every other
   // request stays as it was, through every command.
-  claim if succeeds {
-    every a: Name {
-      every b: Name {
-        state.room.must_stay_apart(a, b) == match command {
-          :keep_apart(x, y) if are_named(old state.roster, x, y, a, b) => true
-          :allow(x, y) if are_named(old state.roster, x, y, a, b) => false
-          else => (old state).room.must_stay_apart(a, b)
-        }
-      }
-    }
-  }
+  claim if succeeds { promises.requests_follow(command, old state, state) }
 
   // Requests and the history are stored by name, so a new spelling would lose them.
   claim state.roster.keeps_names(old state.roster)
+
+  // Time together starts from nothing at the announcement. Each command adds the time since the
+  // last one, for just those who shared a group until now.
+  claim if succeeds { promises.time_is_counted(old state, state, now) }
 
   state.count_time(now)
   groups_before = state.room.groups
@@ -46,11 +39,6 @@ pub fn run(edit state: State, command: Command, now: Moment, min_time: Duration)
   }
 
   reply
-}
-
-// Whether the typed names x and y are those of a and b, in either order.
-spec fn are_named(roster: Roster, x: Str, y: Str, a: Name, b: Name) -> Bool {
-  (roster.finds(x, a) and roster.finds(y, b)) or (roster.finds(x, b) and roster.finds(y, a))
 }
 
 fn seat_the_flagged(edit state: State) {

@@ -69,6 +69,22 @@ fn is_pair_or_trio(members: [Name]) -> Bool {
   }
 }
 
+pub proof fn Room.groups_share_nobody(self) {
+  claim every j in 0..@groups.size {
+    every i in 0..j {
+      every name in @groups[i].members { not @groups[j].members.has(name) }
+    }
+  }
+
+  prove every name: Name {
+    every j in 0..@groups.size {
+      @groups.count(group => group.members.has(name))
+        == @groups[..j].count(group => group.members.has(name))
+          + @groups[j..].count(group => group.members.has(name))
+    }
+  }
+}
+
 // ## Looking around
 
 pub fn Room.groups_by_desk(self) -> List<Group> { @groups.sorted_by(group => group.desk) }

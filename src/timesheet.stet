@@ -5,7 +5,7 @@ import ./refusal { Refusal }
 import ./room { Room }
 
 // The names are in order. A trio is three of these.
-type Pair = (Name, Name)
+pub type Pair = (Name, Name)
 
 // A group's unbroken time together. Its latest lead is credited with all of it, so the instructor
 // can say who really led at the end of the day. The members are in order of name.
@@ -18,12 +18,22 @@ data Tally { time: Duration = 0s, time_by_lead: Map<Name, Duration> = Map() }
 type Correction = confirmed(lead: Name) | struck
 
 pub type Timesheet {
-  counted_until: Moment,
+  pub readonly counted_until: Moment,
   attended: Set<Name> = Set(),
   ongoing: List<Stint> = [],
   ended: Map<Pair, Tally> = Map(),
   corrections: Map<Pair, Correction> = Map(),
 }
+  claim every stint in @ongoing { stint.time >= 0s }
+  claim every _, tally in @ended { tally.time >= 0s }
+
+  // Nobody's time is counted in two groups at once.
+  // allow(slow-guard): these are one room's groups, whose number the roster limits.
+  claim every j in 0..@ongoing.size {
+    every i in 0..j {
+      every name in @ongoing[i].members { not @ongoing[j].members.has(name) }
+    }
+  }
 
 pub Timesheet is store.Row
 
@@ -45,12 +55,57 @@ pub fn Timesheet.new(announced_at: Moment) -> Timesheet {
   Timesheet { counted_until: announced_at }
 }
 
-fn pairs_in(members: [Name]) -> List<Pair> {
-  members.flat_map(a => members.filter(b => a < b).map(b => (a, b)))
+// ## Terms for claims
+
+pub spec fn is_pair_in(pair: Pair, members: [Name]) -> Bool {
+  pair.0 < pair.1 and members.has(pair.0) and members.has(pair.1)
+}
+
+spec fn plus(earlier: Duration?, more: Duration) -> Duration? { (earlier else 0s) + more }
+
+// It's none for two who haven't shared a group.
+pub spec fn Timesheet.time_together(self, pair: Pair) -> Duration? {
+  time_with(@ended, @ongoing, pair)
+}
+
+// Two who are in a group get the time since it was last counted, and nobody else gets any.
+pub spec fn Timesheet.time_together_by(self, now: Moment, room: Room, pair: Pair) -> Duration? {
+  if room.groups.any(group => is_pair_in(pair, group.members)) {
+    plus(@time_together(pair), max(now - @counted_until, 0s))
+  } else {
+    @time_together(pair)
+  }
+}
+
+spec fn time_with(tallies: Map<Pair, Tally>, stints: [Stint], pair: Pair) -> Duration? {
+  at = stint_of(stints, pair) else return tallies.get(pair)?.time
+  plus(tallies.get(pair)?.time, stints[at].time)
+}
+
+spec fn stint_of(stints: [Stint], pair: Pair) -> Int? {
+  stints.find_where(stint => is_pair_in(pair, stint.members))
+}
+
+spec fn goes_on(stint: Stint, later: [Stint]) -> Bool {
+  later.any(each => each.members == stint.members)
+}
+
+// ## Counting time
+
+fn pairs_in(members: [Name]) -> Set<Pair> {
+  claim every pair: Pair { result.has(pair) == is_pair_in(pair, members) }
+
+  Set.of(members.flat_map(a => members.filter(b => a < b).map(b => (a, b))))
 }
 
 // Credits the room's groups with the time since the last call, so call it before they change.
 pub fn Timesheet.count_time(edit self, room: Room, now: Moment) {
+  claim every pair: Pair {
+    @time_together(pair) == (old self).time_together_by(now, room, pair)
+  }
+
+  claim @counted_until == now
+
   elapsed = max(now - @counted_until, 0s)  // The machine's clock may have been set back.
   @counted_until = now
   @attended.extend(room.present.keys())
@@ -61,7 +116,25 @@ pub fn Timesheet.count_time(edit self, room: Room, now: Moment) {
     Stint { members, lead: group.lead(), time: earlier + elapsed }
   })
 
-  for stint in @ongoing {
+  proof room.groups_share_nobody()
+  prove ongoing.size == room.groups.size
+  prove every i in 0..ongoing.size {
+    every name: Name {
+      ongoing[i].members.has(name) == room.groups[i].members.has(name)
+    }
+  }
+
+  for at, stint in @ongoing {
+    invariant every pair: Pair {
+      earlier = (old @ended).get(pair)?.time
+      @ended.get(pair)?.time
+        == if stint_of(@ongoing, pair) is some(i) and i < at and not goes_on(@ongoing[i], ongoing) {
+          plus(earlier, @ongoing[i].time)
+        } else {
+          earlier
+        }
+    }
+
     if not ongoing.any(each => each.members == stint.members) { stint.add_to(edit @ended) }
   }
 
@@ -69,6 +142,12 @@ pub fn Timesheet.count_time(edit self, room: Room, now: Moment) {
 }
 
 fn Stint.add_to(self, edit tallies: Map<Pair, Tally>) {
+  claim every pair: Pair {
+    earlier = (old tallies).get(pair)?.time
+    tallies.get(pair)?.time
+      == if is_pair_in(pair, @members) { plus(earlier, @time) } else { earlier }
+  }
+
   for pair in pairs_in(@members) {
     edit tally = tallies.get_or_insert(pair, Tally {})
     tally.time += @time

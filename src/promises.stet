@@ -1,0 +1,45 @@
+// The terms that the claims on `commands.run` are written in. Most compare the State before a
+// command with the State after it.
+import ./names { Name }
+import ./protocol { Command }
+import ./roster { Roster }
+import ./state { State }
+import ./timesheet { Pair, Timesheet }
+
+// ## Requests to stay apart
+
+pub spec fn requests_follow(command: Command, before: State, after: State) -> Bool {
+  every a: Name {
+    every b: Name {
+      after.room.must_stay_apart(a, b) == match command {
+        :keep_apart(x, y) if are_named(before.roster, x, y, a, b) => true
+        :allow(x, y) if are_named(before.roster, x, y, a, b) => false
+        else => before.room.must_stay_apart(a, b)
+      }
+    }
+  }
+}
+
+// Whether the typed names x and y are those of a and b, in either order.
+spec fn are_named(roster: Roster, x: Str, y: Str, a: Name, b: Name) -> Bool {
+  (roster.finds(x, a) and roster.finds(y, b)) or (roster.finds(x, b) and roster.finds(y, a))
+}
+
+// ## Who worked together
+
+pub spec fn sheet_of(state: State) -> Timesheet? {
+  if state.today?.phase is some(:announced(sheet)) { sheet } else { none }
+}
+
+// Until the day is announced, nobody has any.
+spec fn time_together(state: State, pair: Pair, now: Moment) -> Duration? {
+  sheet = sheet_of(state) else return none
+  sheet.time_together_by(now, state.room, pair)
+}
+
+pub spec fn time_is_counted(before: State, after: State, now: Moment) -> Bool {
+  sheet = sheet_of(after) else return true
+  sheet.counted_until == now and every pair: Pair {
+    sheet.time_together(pair) == time_together(before, pair, now)
+  }
+}
