@@ -28,6 +28,9 @@ pub fn run(edit state: State, command: Command, now: Moment, min_time: Duration)
   // last one, for just those who shared a group until now.
   claim if succeeds { promises.time_is_counted(old state, state, now) }
 
+  // WORKED and STRIKE override the clock for just those they name, and the latest one wins.
+  claim if succeeds { promises.corrections_follow(command, old state, state) }
+
   state.count_time(now)
   groups_before = state.room.groups
   var reply = apply(edit state, command, now, min_time)

@@ -25,6 +25,10 @@ spec fn are_named(roster: Roster, x: Str, y: Str, a: Name, b: Name) -> Bool {
   (roster.finds(x, a) and roster.finds(y, b)) or (roster.finds(x, b) and roster.finds(y, a))
 }
 
+spec fn is_named(roster: Roster, typed: [Text], name: Name) -> Bool {
+  typed.any(each => roster.finds(each, name))
+}
+
 // ## Who worked together
 
 pub spec fn sheet_of(state: State) -> Timesheet? {
@@ -41,5 +45,24 @@ pub spec fn time_is_counted(before: State, after: State, now: Moment) -> Bool {
   sheet = sheet_of(after) else return true
   sheet.counted_until == now and every pair: Pair {
     sheet.time_together(pair) == time_together(before, pair, now)
+  }
+}
+
+spec fn instructors_word(state: State, pair: Pair) -> Bool? {
+  sheet = sheet_of(state) else return none
+  sheet.instructors_word(pair)
+}
+
+pub spec fn corrections_follow(command: Command, before: State, after: State) -> Bool {
+  sheet = sheet_of(after) else return true
+  every pair: Pair {
+    (a, b) = pair
+    sheet.instructors_word(pair) == match command {
+      :confirm(typed)
+        if a < b and is_named(before.roster, typed, a) and is_named(before.roster, typed, b) =>
+          some(true)
+      :strike(x, y) if a <= b and are_named(before.roster, x, y, a, b) => some(false)
+      else => instructors_word(before, pair)
+    }
   }
 }

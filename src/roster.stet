@@ -43,7 +43,13 @@ pub fn Roster.student(self, typed: Str) -> Student {
 
 pub fn Roster.name(self, typed: Str) -> Name { @student(typed).name }
 
-pub fn Roster.names(self, typed: [Text]) -> List<Name> { typed.map(each => @name(each)) }
+pub fn Roster.names(self, typed: [Text]) -> List<Name> {
+  claim if succeeds {
+    every name: Name { result.has(name) == typed.any(each => @finds(each, name)) }
+  }
+
+  typed.map(each => @name(each))
+}
 
 pub fn Roster.enroll(edit self, student: Student) -> Name {
   key = names.key(Text(student.name))

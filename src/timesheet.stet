@@ -77,6 +77,17 @@ pub spec fn Timesheet.time_together_by(self, now: Moment, room: Room, pair: Pair
   }
 }
 
+// Whether the instructor said that they worked together. It's none if they didn't say.
+pub spec fn Timesheet.instructors_word(self, pair: Pair) -> Bool? {
+  correction = @corrections.get(pair) else return none
+  correction is :confirmed(_)
+}
+
+// The instructor's word decides, and otherwise the clock does.
+pub spec fn took_place(word: Bool?, time: Duration?, min_time: Duration) -> Bool {
+  word else (time is some(together) and together >= min_time)
+}
+
 spec fn time_with(tallies: Map<Pair, Tally>, stints: [Stint], pair: Pair) -> Duration? {
   at = stint_of(stints, pair) else return tallies.get(pair)?.time
   plus(tallies.get(pair)?.time, stints[at].time)
@@ -105,6 +116,7 @@ pub fn Timesheet.count_time(edit self, room: Room, now: Moment) {
   }
 
   claim @counted_until == now
+  claim identical(@corrections, old @corrections)
 
   elapsed = max(now - @counted_until, 0s)  // The machine's clock may have been set back.
   @counted_until = now
@@ -159,15 +171,42 @@ fn Stint.add_to(self, edit tallies: Map<Pair, Tally>) {
 
 // The first member led.
 pub fn Timesheet.confirm(edit self, members: [Name]) {
+  claim if succeeds {
+    every pair: Pair {
+      @instructors_word(pair)
+        == if is_pair_in(pair, members) { some(true) } else { (old self).instructors_word(pair) }
+    }
+  }
+
   if Set.of(members).size != members.size { fail Refusal.not_a_group }
   for name in members {
     if not @attended.has(name) { fail Refusal.absent(name) }
   }
 
-  for pair in pairs_in(members) { @corrections[pair] = :confirmed(members[0]) }
+  pairs = pairs_in(members).keys()
+  for at, pair in pairs {
+    invariant every other: Pair {
+      @corrections.get(other)
+        == if pairs[..at].has(other) {
+          some(:confirmed(members[0]))
+        } else {
+          (old @corrections).get(other)
+        }
+    }
+
+    @corrections[pair] = :confirmed(members[0])
+  }
 }
 
 pub fn Timesheet.strike(edit self, a: Name, b: Name) {
+  claim if succeeds {
+    every other: Pair {
+      is_struck = other.0 <= other.1 and (other == (a, b) or other == (b, a))
+      @instructors_word(other)
+        == if is_struck { some(false) } else { (old self).instructors_word(other) }
+    }
+  }
+
   pair = if a < b { (a, b) } else { (b, a) }
   if not @tallies().has(pair) { fail Refusal.never_together }
   @corrections[pair] = :struck
@@ -176,14 +215,37 @@ pub fn Timesheet.strike(edit self, a: Name, b: Name) {
 // ## Adding it up
 
 pub fn Timesheet.partnerships(self, min_time: Duration) -> List<Partnership> {
+  claim every pair: Pair {
+    result.any(each => each.pair == pair and each.outcome.took_place)
+      == took_place(@instructors_word(pair), @time_together(pair), min_time)
+  }
+
   @tallies()
     .map((pair, tally) => tally.judge(pair, @corrections.get(pair), min_time))
     .sorted_by(each => each.pair)
 }
 
 fn Timesheet.tallies(self) -> Map<Pair, Tally> {
+  claim every pair: Pair {
+    result.has(pair) == (@time_together(pair) is not none or @corrections.has(pair))
+      and (@time_together(pair) is none or result.get(pair)?.time == @time_together(pair))
+  }
+
   var tallies = copy @ended
-  for stint in @ongoing { stint.add_to(edit tallies) }
+  for at, stint in @ongoing {
+    invariant every pair: Pair {
+      earlier = @ended.get(pair)?.time
+      tallies.get(pair)?.time
+        == if stint_of(@ongoing, pair) is some(i) and i < at {
+          plus(earlier, @ongoing[i].time)
+        } else {
+          earlier
+        }
+    }
+
+    stint.add_to(edit tallies)
+  }
+
   for pair, _ in @corrections {
     if not tallies.has(pair) { tallies[pair] = Tally {} }
   }
