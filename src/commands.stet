@@ -31,6 +31,19 @@ pub fn run(edit state: State, command: Command, now: Moment, min_time: Duration)
   // WORKED and STRIKE override the clock for just those they name, and the latest one wins.
   claim if succeeds { promises.corrections_follow(command, old state, state) }
 
+  // Only CLOSE changes the history. It adds a day on which each student has just the partners with
+  // whom a partnership took place.
+  claim command is :close or identical(state.history, old state.history)
+  claim if command is :close { succeeds == (promises.sheet_of(old state) is not none) }
+  claim if succeeds and command is :close {
+    promises.day_is_recorded(old state, state, now, min_time)
+  }
+
+  // Nothing else is left of a day that has ended, so nothing else can affect a later one.
+  claim if succeeds and command is :close | :cancel {
+    state.today is none and state.room.present.is_empty() and state.room.groups.is_empty()
+  }
+
   state.count_time(now)
   groups_before = state.room.groups
   var reply = apply(edit state, command, now, min_time)

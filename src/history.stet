@@ -17,9 +17,43 @@ pub History is store.Tables
 
 pub fn History.new() -> History { History {} }
 
+pub spec fn History.lists(self, student: Name, partner: Name, day: Int) -> Bool {
+  @entries.row((student, day)) is some(entry) and entry.partners.has(partner)
+}
+
+spec fn were_partners(a: Name, b: Name, partnerships: [Partnership]) -> Bool {
+  partnerships.any(each => each.pair == (a, b) and each.outcome.took_place)
+    or partnerships.any(each => each.pair == (b, a) and each.outcome.took_place)
+}
+
 pub fn History.record_day(edit self, date: time.Date, partnerships: [Partnership]) {
-  students = Set.of(partnerships.map(each => each.pair.0) + partnerships.map(each => each.pair.1))
-  for student in students {
+  claim @days_closed == old @days_closed + 1
+  claim every key: (Name, Int) {
+    (student, day) = key
+    if day == old @days_closed and (old @entries).row(key) is none {
+      every other: Name {
+        @lists(student, other, day) == were_partners(student, other, partnerships)
+      }
+    } else {
+      @entries.row(key) == (old @entries).row(key)
+    }
+  }
+
+  students =
+    Set.of(partnerships.map(each => each.pair.0) + partnerships.map(each => each.pair.1)).keys()
+  for at, student in students {
+    invariant @days_closed == old @days_closed
+    invariant every key: (Name, Int) {
+      (name, day) = key
+      if day == @days_closed and (old @entries).row(key) is none and students[..at].has(name) {
+        every other: Name {
+          @lists(name, other, day) == were_partners(name, other, partnerships)
+        }
+      } else {
+        @entries.row(key) == (old @entries).row(key)
+      }
+    }
+
     if entry_for(student, date, partnerships) is some(entry) {
       @entries.insert((student, @days_closed), entry)
     }
@@ -34,6 +68,16 @@ fn entry_for(student: Name, date: time.Date, partnerships: [Partnership]) -> Ent
     (result is some(entry) and entry.partners.has(other)) == any each in partnerships {
       each.outcome.took_place and (each.pair == (student, other) or each.pair == (other, student))
     }
+  }
+
+  // A student who had no partner gets no entry, so the day doesn't count toward their turn to lead.
+  claim if result is some(entry) { not entry.partners.is_empty() }
+
+  // They led if they were the lead of a partnership that took place.
+  claim (result?.led == true) == any each in partnerships {
+    each.outcome.took_place
+      and each.lead == student
+      and (each.pair.0 == student or each.pair.1 == student)
   }
 
   own = partnerships.filter(each => {

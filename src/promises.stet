@@ -66,3 +66,23 @@ pub spec fn corrections_follow(command: Command, before: State, after: State) ->
     }
   }
 }
+
+spec fn worked_together(state: State, pair: Pair, now: Moment, min_time: Duration) -> Bool {
+  timesheet.took_place(instructors_word(state, pair), time_together(state, pair, now), min_time)
+}
+
+pub spec fn day_is_recorded(before: State, after: State, now: Moment, min_time: Duration) -> Bool {
+  today = before.history.days_closed
+  after.history.days_closed == today + 1 and every key: (Name, Int) {
+    (a, day) = key
+    if day == today and before.history.entries.row(key) is none {
+      every b: Name {
+        after.history.lists(a, b, day)
+          == (worked_together(before, (a, b), now, min_time)
+            or worked_together(before, (b, a), now, min_time))
+      }
+    } else {
+      after.history.entries.row(key) == before.history.entries.row(key)
+    }
+  }
+}

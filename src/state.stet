@@ -25,11 +25,16 @@ pub State is saved_state.Stored {
   // This runs after every change, and nothing is saved if a rule is broken.
   fn rules(before: State, after: State, edit tx: saved_state.Tx) {
     past_is_fixed = after.history.entries.all_old_rows(before.history.entries, _ => false)
-    tx.guard_rule("a closed day's record never changes", past_is_fixed)
+    kept_past_is_fixed = tx.keeps_rule("a closed day's record never changes", past_is_fixed)
+    proved require kept_past_is_fixed
 
     has_grown = after.history.entries.size() > before.history.entries.size()
     is_closing = before.today?.is_announced() == true and after.today is none
-    tx.guard_rule("only closing an announced day adds to the history", is_closing or not has_grown)
+    kept_only_by_closing = tx.keeps_rule(
+      "only closing an announced day adds to the history",
+      is_closing or not has_grown,
+    )
+    proved require kept_only_by_closing
   }
 }
 
