@@ -20,6 +20,7 @@ pub fn propose(edit room: Room, preferences: Preferences) {
 // Makes groups of the students who have none, as far as that's possible.
 pub fn group_the_unseated(edit room: Room, preferences: Preferences) {
   claim room.differs_only_in_groups(old room)
+  claim every group in old room.groups { room.groups.has(group) }
 
   students = room.unseated()
   teams = search.split(as_problem(room, students, preferences), room.free_spares())

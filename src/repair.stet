@@ -1,5 +1,7 @@
 // Seats the students who have no group, and changes at most one group for each of them. It never
 // changes a pinned group. Whoever is left stays flagged, and the next repair tries them again.
+part proofs/repair
+
 import ./arrange
 import ./names { Name }
 import ./preferences { Preferences }
@@ -11,28 +13,78 @@ const uprooting_cost = 200
 
 type Move = join(pair: Group) | split(trio: Group, partner: Name)
 
+// Whether `after` has changed no more than it may of the groups in `before` that nobody has left.
+// Their members all still have seats, and the pinned ones are just as they were. Of the rest, no
+// more have changed than there are other students who now have a seat.
+pub spec fn is_small_repair(before: Room, after: Room) -> Bool {
+  keeps_seats_and_pins(before, after) and disturbed(before, after) <= helped(before, after)
+}
+
+spec fn keeps_seats_and_pins(before: Room, after: Room) -> Bool {
+  every group in before.groups {
+    if is_all_here(group, after) {
+      (after.groups.has(group) or not group.is_pinned)
+        and every name in group.members { after.is_seated(name) }
+    }
+  }
+}
+
+spec fn disturbed(before: Room, after: Room) -> Int {
+  before.groups.count(group => is_all_here(group, after) and not after.groups.has(group))
+}
+
+spec fn helped(before: Room, after: Room) -> Int {
+  after.present.keys()
+    .count(name => after.is_seated(name) and not had_whole_group(name, before, after))
+}
+
+spec fn had_whole_group(name: Name, before: Room, after: Room) -> Bool {
+  any group in before.groups { group.members.has(name) and is_all_here(group, after) }
+}
+
+pub spec fn is_all_here(group: Group, room: Room) -> Bool {
+  every name in group.members { room.present.has(name) }
+}
+
 pub fn repair(edit room: Room, preferences: Preferences) {
   claim room.differs_only_in_groups(old room)
+  claim is_small_repair(old room, room)
 
   var has_moved = true
+  proof nothing_disturbed(room, room)
   while has_moved {
+    invariant room.differs_only_in_groups(old room) and is_small_repair(old room, room)
+
+    spec ungrouped = room
+
     // Grouping them with each other disturbs nobody, so it comes first.
     arrange.group_the_unseated(edit room, preferences)
+    proof new_groups_disturb_nobody(old room, ungrouped, room)
 
     // A move may free a spare or leave a pair, which can help someone who was passed over.
     has_moved = false
-    for student in room.unseated() {
+    waiting = room.unseated()
+    for at, student in waiting {
+      invariant every i in at..waiting.size { not room.is_seated(waiting[i]) }
+      invariant room.differs_only_in_groups(old room) and is_small_repair(old room, room)
+
+      spec unmoved = room
       moves = possible_moves(room, student)
       best = moves.min_by(move => move.rank(student, preferences)) else continue
       best.apply(edit room, student) catch _ { panic("a possible move follows the room's rules") }
+      proof one_move_is_small(old room, unmoved, room, student, best.group())
       has_moved = true
     }
   }
 }
 
 fn possible_moves(room: Room, student: Name) -> List<Move> {
+  claim every move in result { move.is_possible(room, student) }
+
   var moves = List<Move>()
   for group in room.groups {
+    invariant every move in moves { move.is_possible(room, student) }
+
     if group.is_pinned { continue }
     partners = group.members.filter(member => not room.must_stay_apart(student, member))
     if group.members.size == 2 {
@@ -44,6 +96,8 @@ fn possible_moves(room: Room, student: Name) -> List<Move> {
 
     // The lead comes last, so in a tie they stay at their desk.
     for partner in partners.reversed() {
+      invariant every move in moves { move.is_possible(room, student) }
+
       pairs: List<List<Name>> = [group.without(partner), [partner, student]]
       if pairs.count(pair => room.needs_spare(pair)) <= spares {
         moves.push(:split(group, partner))
@@ -66,14 +120,62 @@ fn Move.rank(self, student: Name, preferences: Preferences) -> (Int, Int) {
   }
 }
 
+spec fn Move.group(self) -> Group {
+  match self {
+    :join(group) | :split(group, _) => group
+  }
+}
+
+spec fn Move.is_possible(self, room: Room, student: Name) -> Bool {
+  room.groups.has(@group()) and not @group().is_pinned and match self {
+    :join(pair) => can_join(room, student, pair)
+    :split(trio, partner) => can_split(room, student, trio, partner)
+  }
+}
+
+spec fn can_join(room: Room, student: Name, group: Group) -> Bool {
+  group.members.size == 2
+    and every member in group.members { not room.must_stay_apart(student, member) }
+}
+
+spec fn can_split(room: Room, student: Name, group: Group, partner: Name) -> Bool {
+  stayers_have_laptop = any name in group.members { name != partner and room.has_laptop(name) }
+  movers_have_laptop = room.has_laptop(partner) or room.has_laptop(student)
+  group.members.size == 3
+    and group.members.has(partner)
+    and not room.must_stay_apart(student, partner)
+    and Int(stayers_have_laptop)
+        + Int(movers_have_laptop)
+        + Int(group.uses_spare)
+        + room.free_spares()
+      >= 2
+}
+
 fn Move.apply(self, edit room: Room, student: Name) {
+  proved require @is_possible(room, student)
+  proved require room.present.has(student) and not room.is_seated(student)
+  claim room.differs_only_in_groups(old room)
+  claim succeeds and is_one_move(old room, room, student, @group())
+
+  proof room.groups_share_nobody()
+  prove every group in room.groups {
+    group == @group() or every name in @group().members { not group.members.has(name) }
+  }
+
   match self {
     :join(pair) => {
       room.dissolve_group_of(pair.lead())
+      prove room.allows([pair.members[0], pair.members[1], student])
+      prove pair.members + [student] == [pair.members[0], pair.members[1], student]
       room.seat(pair.desk, pair.members + [student])
     }
     :split(_, partner) => {
       room.unseat(partner)
+      prove every name: Name {
+        room.is_seated(name) == ((old room).is_seated(name) and name != partner)
+      }
+
+      prove room.allows([partner, student])
       room.seat(room.free_desk(), [partner, student])
     }
   }

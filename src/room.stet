@@ -15,7 +15,22 @@ pub data Group {
 
 pub fn Group.lead(self) -> Name { @members[0] }
 
-pub fn Group.without(self, name: Name) -> List<Name> { @members.filter(member => member != name) }
+pub fn Group.without(self, name: Name) -> List<Name> {
+  claim match @members {
+    [a, b, c] if a != b and a != c and b != c => if name == a {
+      result == [b, c]
+    } else if name == b {
+      result == [a, c]
+    } else if name == c {
+      result == [a, b]
+    } else {
+      true
+    }
+    else => true
+  }
+
+  @members.filter(member => member != name)
+}
 
 // Students see this, so it leaves out whether the group is pinned.
 pub fn Group.line(self) -> Text {
@@ -47,6 +62,9 @@ pub type Room {
       every b in group.members { not @requests.has((a, b)) }
     }
   }
+
+  // Nobody has to stay apart from themselves, which would keep them out of every group.
+  claim every request in @requests { request.0 != request.1 }
 
   // No other method adds a request or loses one.
   claim every method except [keep_apart, drop_request] { identical(@requests, old @requests) }
@@ -102,7 +120,10 @@ pub fn Room.unseated(self) -> List<Name> {
     @groups.count(group => group.members.has(name)) == if result.has(name) { 0 } else { 1 }
   }
 
-  claim every name in result { @present.has(name) }
+  claim every name in result { @present.has(name) and not @is_seated(name) }
+  claim every j in 0..result.size {
+    every i in 0..j { result[i] != result[j] }
+  }
 
   @present.keys().filter(name => not @is_seated(name)).sorted()
 }
@@ -135,9 +156,30 @@ pub spec fn Room.differs_only_in_groups(self, before: Room) -> Bool {
     and identical(@requests, before.requests)
 }
 
+pub spec fn Room.allows(self, members: [Name]) -> Bool {
+  2 <= members.size <= 3
+    and (every j in 0..members.size {
+      every i in 0..j { members[i] != members[j] }
+    })
+    and (every name in members { @present.has(name) })
+    and (every a in members {
+      every b in members { not @requests.has((a, b)) }
+    })
+    and (@free_spares() > 0 or any name in members { @present.get(name) == true })
+}
+
 // Makes a group of students who aren't in one.
 pub fn Room.seat(edit self, desk: Int, members: [Name], is_pinned: Bool = false) {
   claim identical(self, Room { ..old self, groups: @groups })
+
+  // It refuses only a group that would break a rule, and adds any other as it was given.
+  claim succeeds == (old self).allows(members)
+  claim if succeeds {
+    uses_spare = (old self).needs_spare(members)
+    @groups == old @groups + [Group { desk, members, is_pinned, uses_spare }]
+  } else {
+    @groups == old @groups
+  }
 
   if not is_pair_or_trio(members) { fail Refusal.not_a_group }
   for name in members {
@@ -157,19 +199,57 @@ pub fn Room.seat(edit self, desk: Int, members: [Name], is_pinned: Bool = false)
 
 // Breaks up a student's group, if they're in one.
 pub fn Room.dissolve_group_of(edit self, name: Name) {
+  claim identical(self, Room { ..old self, groups: @groups })
+  claim @groups == (old @groups).filter(group => not group.members.has(name))
+
+  // Its members have no other group, and its spare is free again.
+  claim every former in old @groups {
+    if former.members.has(name) {
+      (every other in former.members { not @is_seated(other) })
+        and @free_spares() == (old self).free_spares() + Int(former.uses_spare)
+    }
+  }
+
+  proof @groups_share_nobody()
   @groups.retain(group => not group.members.has(name))
 }
 
 // Takes a student out of their group. The rest of a trio stay together if they have a laptop.
 pub fn Room.unseat(edit self, name: Name) {
   claim not @is_seated(name)
+  claim every other: Name { (old self).is_seated(other) or not @is_seated(other) }
   claim identical(self, Room { ..old self, groups: @groups })
 
   // The other groups stay as they were.
   claim every other in old @groups { other.members.has(name) or @groups.has(other) }
 
+  // The rest of a trio keep their seats if they have a laptop or can have a spare.
+  claim every former in old @groups {
+    can_borrow = former.uses_spare or (old self).free_spares() > 0
+    has_laptop = any other in former.members { other != name and @has_laptop(other) }
+    if former.members.has(name) and former.members.size == 3 and (has_laptop or can_borrow) {
+      (every other in former.members { other == name or @is_seated(other) })
+        and @free_spares()
+          == (old self).free_spares() + Int(former.uses_spare) - Int(not has_laptop)
+    }
+  }
+
+  proof @groups_share_nobody()
   group = @group_of(name) else return
   @dissolve_group_of(name)
+  prove every former in old @groups { former == group or not former.members.has(name) }
+  spec rest = group.without(name)
+  prove every other in rest { @present.has(other) and group.members.has(other) }
+  prove every a in rest {
+    every b in rest { not @requests.has((a, b)) }
+  }
+
+  prove every other in group.members { other == name or rest.has(other) }
+  prove if group.members.size == 3 { rest.size == 2 and rest[0] != rest[1] }
+  prove if group.members.size == 3 and (@free_spares() > 0 or not @needs_spare(rest)) {
+    @allows(rest)
+  }
+
   @reseat_if_possible(group, group.without(name))
 }
 
