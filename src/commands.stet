@@ -24,6 +24,12 @@ pub fn run(edit state: State, command: Command, now: Moment, min_time: Duration)
   // Requests and the history are stored by name, so a new spelling would lose them.
   claim state.roster.keeps_names(old state.roster)
 
+  // An arrival or a departure changes few groups besides those that somebody left, and no pinned
+  // one. Nor does a command that isn't about the seating.
+  claim if succeeds and promises.only_repairs(command) {
+    repair.is_small_repair(old state.room, state.room)
+  }
+
   // Time together starts from nothing at the announcement. Each command adds the time since the
   // last one, for just those who shared a group until now.
   claim if succeeds { promises.time_is_counted(old state, state, now) }
@@ -47,6 +53,11 @@ pub fn run(edit state: State, command: Command, now: Moment, min_time: Duration)
   state.count_time(now)
   groups_before = state.room.groups
   var reply = apply(edit state, command, now, min_time)
+  prove if promises.only_repairs(command) and command is not :announce {
+    repair.is_small_repair(old state.room, state.room)
+  } by {
+    repair.nothing_disturbed(old state.room, state.room)
+  }
 
   // The replies to PROPOSE and ANNOUNCE already show every group.
   if state.has_proposal() and command is not :propose | :announce {
@@ -58,6 +69,10 @@ pub fn run(edit state: State, command: Command, now: Moment, min_time: Duration)
 }
 
 fn seat_the_flagged(edit state: State) {
+  claim repair.keeps_repair_small(old state.room, state.room)
+  claim repair.is_small_repair(old state.room, state.room)
+
+  proof repair.nothing_disturbed(state.room, state.room)
   if not state.room.unseated().is_empty() { repair.repair(edit state.room, state.preferences()) }
 }
 
@@ -124,8 +139,12 @@ fn apply(edit state: State, command: Command, now: Moment, min_time: Duration) -
 
 // Naming someone who is already here changes nothing, so it's safe to repeat.
 fn arrive(edit state: State, typed: [Text]) -> Reply {
+  claim state.room.groups == old state.room.groups
+
   state.check_day_is_open()
   for student in typed.map(each => state.roster.student(each)) {
+    invariant state.room.groups == old state.room.groups
+
     if state.room.present.has(student.name) { continue }
     state.room.check_in(student.name, student.brings_laptop)
   }
@@ -134,6 +153,10 @@ fn arrive(edit state: State, typed: [Text]) -> Reply {
 }
 
 fn leave(edit state: State, typed: [Text]) -> Reply {
+  claim every group in old state.room.groups {
+    state.room.groups.has(group) or not repair.is_all_here(group, state.room)
+  }
+
   state.check_day_is_open()
   for name in state.roster.names(typed) { state.room.check_out(name) }
 

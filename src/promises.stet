@@ -29,6 +29,18 @@ spec fn is_named(roster: Roster, typed: [Text], name: Name) -> Bool {
   typed.any(each => roster.finds(each, name))
 }
 
+// ## Repairs
+
+// Whether a repair is the only way that it changes a group that nobody has left.
+pub spec fn only_repairs(command: Command) -> Bool {
+  match command {
+    :arrive(_) | :leave(_) | :withdraw(_) | :enroll(_) | :update(_) | :allow(_, _) => true
+    :announce | :confirm(_) | :strike(_, _) => true
+    :keep_apart(_, _) | :set_spares(_) | :set_laptop(_, _) | :open | :close | :cancel => false
+    :propose | :pin(_) | :unpin(_) | :swap(_, _) | :set_lead(_) => false
+  }
+}
+
 // ## Who worked together
 
 pub spec fn sheet_of(state: State) -> Timesheet? {

@@ -20,6 +20,13 @@ pub spec fn is_small_repair(before: Room, after: Room) -> Bool {
   keeps_seats_and_pins(before, after) and disturbed(before, after) <= helped(before, after)
 }
 
+// Whether this step can follow any small repair, and still leave it small.
+pub spec fn keeps_repair_small(before: Room, after: Room) -> Bool {
+  every start: Room {
+    if is_small_repair(start, before) { is_small_repair(start, after) }
+  }
+}
+
 spec fn keeps_seats_and_pins(before: Room, after: Room) -> Bool {
   every group in before.groups {
     if is_all_here(group, after) {
@@ -49,30 +56,40 @@ pub spec fn is_all_here(group: Group, room: Room) -> Bool {
 pub fn repair(edit room: Room, preferences: Preferences) {
   claim room.differs_only_in_groups(old room)
   claim is_small_repair(old room, room)
+  claim keeps_repair_small(old room, room)
 
   var has_moved = true
   proof nothing_disturbed(room, room)
   while has_moved {
-    invariant room.differs_only_in_groups(old room) and is_small_repair(old room, room)
+    invariant room.differs_only_in_groups(old room) and keeps_repair_small(old room, room)
 
     spec ungrouped = room
 
     // Grouping them with each other disturbs nobody, so it comes first.
     arrange.group_the_unseated(edit room, preferences)
-    proof new_groups_disturb_nobody(old room, ungrouped, room)
+    prove every start: Room {
+      if is_small_repair(start, ungrouped) { is_small_repair(start, room) }
+    } by {
+      new_groups_disturb_nobody(start, ungrouped, room)
+    }
 
     // A move may free a spare or leave a pair, which can help someone who was passed over.
     has_moved = false
     waiting = room.unseated()
     for at, student in waiting {
       invariant every i in at..waiting.size { not room.is_seated(waiting[i]) }
-      invariant room.differs_only_in_groups(old room) and is_small_repair(old room, room)
+      invariant room.differs_only_in_groups(old room) and keeps_repair_small(old room, room)
 
       spec unmoved = room
       moves = possible_moves(room, student)
       best = moves.min_by(move => move.rank(student, preferences)) else continue
       best.apply(edit room, student) catch _ { panic("a possible move follows the room's rules") }
-      proof one_move_is_small(old room, unmoved, room, student, best.group())
+      prove every start: Room {
+        if is_small_repair(start, unmoved) { is_small_repair(start, room) }
+      } by {
+        one_move_is_small(start, unmoved, room, student, best.group())
+      }
+
       has_moved = true
     }
   }

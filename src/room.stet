@@ -263,6 +263,7 @@ fn Room.reseat_if_possible(edit self, group: Group, members: [Name]) {
 // Marks a student as present. If they already are, it only changes whether they have a laptop.
 pub fn Room.check_in(edit self, name: Name, has_laptop: Bool) {
   claim @present.get(name) == has_laptop
+  claim (old @present).has(name) or @groups == old @groups
 
   former = @group_of(name)
   @dissolve_group_of(name)
