@@ -30,6 +30,12 @@ pub fn run(edit state: State, command: Command, now: Moment, min_time: Duration)
     repair.is_small_repair(old state.room, state.room)
   }
 
+  // Nobody stays flagged who could join a pair or take a partner from a trio.
+  // - That's only tested for a proposal, and for students who could be grouped with each other.
+  claim if succeeds and state.has_proposal() and command is not :propose {
+    repair.no_group_has_room(state.room)
+  }
+
   // Time together starts from nothing at the announcement. Each command adds the time since the
   // last one, for just those who shared a group until now.
   claim if succeeds { promises.time_is_counted(old state, state, now) }
@@ -71,6 +77,7 @@ pub fn run(edit state: State, command: Command, now: Moment, min_time: Duration)
 fn seat_the_flagged(edit state: State) {
   claim repair.keeps_repair_small(old state.room, state.room)
   claim repair.is_small_repair(old state.room, state.room)
+  claim repair.no_group_has_room(state.room)
 
   proof repair.nothing_disturbed(state.room, state.room)
   if not state.room.unseated().is_empty() { repair.repair(edit state.room, state.preferences()) }

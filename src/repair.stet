@@ -53,14 +53,31 @@ pub spec fn is_all_here(group: Group, room: Room) -> Bool {
   every name in group.members { room.present.has(name) }
 }
 
+// Whoever has no seat can't join a pair or take a partner from a trio, unless it's a pinned one.
+pub spec fn no_group_has_room(room: Room) -> Bool {
+  every student, _ in room.present { room.is_seated(student) or has_no_move(room, student) }
+}
+
+spec fn has_no_move(room: Room, student: Name) -> Bool {
+  every group in room.groups { not has_room_for(room, student, group) }
+}
+
+spec fn has_room_for(room: Room, student: Name, group: Group) -> Bool {
+  not group.is_pinned
+    and (can_join(room, student, group)
+      or any partner in group.members { can_split(room, student, group, partner) })
+}
+
 pub fn repair(edit room: Room, preferences: Preferences) {
   claim room.differs_only_in_groups(old room)
   claim is_small_repair(old room, room)
   claim keeps_repair_small(old room, room)
+  claim no_group_has_room(room)
 
   var has_moved = true
   proof nothing_disturbed(room, room)
   while has_moved {
+    invariant has_moved or no_group_has_room(room)
     invariant room.differs_only_in_groups(old room) and keeps_repair_small(old room, room)
 
     spec ungrouped = room
@@ -75,8 +92,11 @@ pub fn repair(edit room: Room, preferences: Preferences) {
 
     // A move may free a spare or leave a pair, which can help someone who was passed over.
     has_moved = false
+    spec grouped = room
     waiting = room.unseated()
     for at, student in waiting {
+      invariant has_moved or identical(room, grouped)
+      invariant has_moved or every i in 0..at { has_no_move(grouped, waiting[i]) }
       invariant every i in at..waiting.size { not room.is_seated(waiting[i]) }
       invariant room.differs_only_in_groups(old room) and keeps_repair_small(old room, room)
 
@@ -97,9 +117,14 @@ pub fn repair(edit room: Room, preferences: Preferences) {
 
 fn possible_moves(room: Room, student: Name) -> List<Move> {
   claim every move in result { move.is_possible(room, student) }
+  claim if result.is_empty() { has_no_move(room, student) }
 
   var moves = List<Move>()
-  for group in room.groups {
+  for at, group in room.groups {
+    invariant if moves.is_empty() {
+      every i in 0..at { not has_room_for(room, student, room.groups[i]) }
+    }
+
     invariant every move in moves { move.is_possible(room, student) }
 
     if group.is_pinned { continue }
@@ -112,7 +137,13 @@ fn possible_moves(room: Room, student: Name) -> List<Move> {
     spares = room.free_spares() + if group.uses_spare { 1 } else { 0 }
 
     // The lead comes last, so in a tie they stay at their desk.
-    for partner in partners.reversed() {
+    spec was_empty = moves.is_empty()
+    candidates = partners.reversed()
+    for tried, partner in candidates {
+      invariant if moves.is_empty() {
+        was_empty and every i in 0..tried { not can_split(room, student, group, candidates[i]) }
+      }
+
       invariant every move in moves { move.is_possible(room, student) }
 
       pairs: List<List<Name>> = [group.without(partner), [partner, student]]
