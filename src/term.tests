@@ -1,153 +1,142 @@
-// Runs random terms of class. After each request, it checks the rules in NOTES.md against a model
-// that knows only which requests were accepted and what the board says.
+// Runs random terms of class, and after each request checks the console against the model.
 import random
 import ./console { Classroom }
+import ./model { Model }
+import ./seating { Seating, pairs_of, students, students_in }
 
-const students: List<Text> = ["A", "B", "C", "D", "E", "F", "G", "H", "I", "J", "K"]
+// ## Random requests
 
-// ## Reading the board
-
-data Desk { number: Text, members: List<Text>, has_spare: Bool }
-data Board { desks: List<Desk> = [], flagged: List<Text> = [] }
-
-fn students_in(text: Str) -> List<Text> {
-  words = text.replace(",", "").words().map(word => Text(word))
-  words.filter(word => students.has(word))
-}
-
-fn read_board(edit class: Classroom) -> Board? {
-  text = class.ask("BOARD")
-  if text == "OK no groups are announced" { return none }
-
-  var board = Board {}
-  for line in text.lines() {
-    if line.starts_with("  please see") { board.flagged = students_in(line) }
-    if line.starts_with("  desk") {
-      number = line.cut(':').0
-      board.desks.push(Desk {
-        number,
-        members: students_in(line),
-        has_spare: line.contains("spare"),
-      })
-    }
-  }
-
-  board
-}
-
-// ## The model
-// Every pair is stored both ways round.
-
-data Model {
-  laptops: Map<Text, Bool> = Map(),  // for those who are here
-  apart: Set<(Text, Text)> = Set(),
-  spares: Int = 0,
-  time_today: Map<(Text, Text), Duration> = Map(),
-  corrections: Map<(Text, Text), Bool> = Map(),
-  recorded: List<(Text, Text)> = [],
-}
-
-fn brings_laptop(name: Str) -> Bool { name < "G" }
-
-fn pairs_of(group: [Text]) -> List<(Text, Text)> {
-  group.flat_map(a => group.filter(b => b != a).map(b => (a, b)))
-}
-
-fn Model.accept(edit self, request: Str) {
-  named = students_in(request)
-  match request.words().list() {
-    ["HERE", ..] => for name in named {
-      if not @laptops.has(name) { @laptops[name] = brings_laptop(name) }
-    }
-    ["LEFT", name] => _ = @laptops.swap_remove(name)
-    ["LAPTOP", name, answer] => @laptops[name] = answer == "yes"
-    ["SPARES", count] => @spares = count.to_int() else panic("it was accepted")
-    ["APART", ..] => @apart.extend(pairs_of(named))
-    ["ALLOW", ..] => @apart.retain(pair => not pairs_of(named).has(pair))
-    ["WORKED", ..] => for pair in pairs_of(named) { @corrections[pair] = true }
-    ["STRIKE", ..] => for pair in pairs_of(named) { @corrections[pair] = false }
-    ["CLOSE"] => for pair in pairs_of(students) {
-      is_long_enough = (@time_today.get(pair) else 0s) >= 15m
-      if @corrections.get(pair) else is_long_enough { @recorded.push(pair) }
-    }
-    ["OPEN"] => self = Model { apart: @apart, spares: @spares, recorded: @recorded }
-    else => {}
-  }
-}
-
-fn Model.pass_time(edit self, board: Board, time: Duration) {
-  for pair in board.desks.flat_map(desk => pairs_of(desk.members)) {
-    @time_today.get_or_insert(pair, 0s) += time
-  }
-}
-
-fn Model.check_board(self, board: Board) {
-  listed = board.desks.flat_map(desk => desk.members) + board.flagged
-  expect listed.sorted() == @laptops.keys().sorted()
-  expect Set.of(board.desks.map(desk => desk.number)).size == board.desks.size
-  expect board.desks.count(desk => desk.has_spare) <= @spares
-  for desk in board.desks {
-    expect 2 <= desk.members.size <= 3
-    expect not pairs_of(desk.members).any(pair => @apart.has(pair))
-    expect desk.has_spare != desk.members.any(name => @laptops[name])
-  }
-}
-
-// An arrival may change one group. A departure may change the student's own, and one for each
-// partner that they leave. One more may change for each flagged student who gets a seat.
-fn check_repair_is_small(before: Board, after: Board, student: Str) {
-  own_share = before.desks.first_where(desk => desk.members.has(student))?.members.size else 1
-  newly_seated = before.flagged.count(name => not after.flagged.has(name))
-  expect before.desks.count(desk => not after.desks.has(desk)) <= own_share + newly_seated
-}
-
-// ## The test
-
-// Each _ becomes a student. The common requests are listed more than once.
+// Each _ becomes a student, and each # a skill. The common requests are listed more than once.
 const forms = """
-  HERE _;HERE _;HERE _;HERE _;HERE _ _ _ _ _ _ _ _ _;LEFT _;LEFT _;LEFT _
-  LAPTOP _ yes;LAPTOP _ no;SPARES 0;SPARES 2;APART _ _;ALLOW _ _;ALLOW _ _
+  HERE _;HERE _;HERE _;HERE _;HERE _ _;HERE *;LEFT _;LEFT _;LEFT _;LEFT _ _ _
+  LAPTOP _ yes;LAPTOP _ no;SPARES 0;SPARES 1;SPARES 2;APART _ _;ALLOW _ _;ALLOW _ _
   OPEN;OPEN;OPEN;PROPOSE;PROPOSE;ANNOUNCE;ANNOUNCE;CLOSE
-  PIN _ _;PIN _ _ _;UNPIN _;UNPIN _;SWAP _ _;LEAD _;WORKED _ _;STRIKE _ _
+  PIN _ _;PIN _ _ _;UNPIN _;UNPIN _;SWAP _ _;LEAD _;LEAD _;WORKED _ _;WORKED _ _ _;STRIKE _ _
+  ENROLL _ # yes;ENROLL _ # no;UPDATE _ # yes;UPDATE _ # no
   """
 
-fn random_request(edit rng: random.Rng) -> Text {
-  if rng.below(200) == 0 { return "CANCEL" }
+// A * becomes most of the students who are enrolled.
+pub fn random_request(model: Model, edit rng: random.Rng) -> Text {
   choices = forms.replace("\n", ";").split(';').map(form => Text(form))
-  var words = choices[rng.below(choices.size)].words().map(word => Text(word))
-  for edit word in words {
-    if word == "_" { word = students[rng.below(students.size)] }
+  form: Text = match rng.below(200) {
+    0 => "CANCEL"
+    1..=2 => "WITHDRAW _"
+    else => choices[rng.below(choices.size)]
+  }
+
+  var words = List<Text>()
+  for word in form.words() {
+    match word {
+      "_" => words.push(students[rng.below(students.size)])
+      "#" => words.push("{1 + rng.below(5)}")
+      "*" => for at, name in model.roster.keys() {
+        if at == 0 or rng.below(4) > 0 { words.push(name) }
+      }
+      else => words.push(word)
+    }
   }
 
   words.join(" ")
 }
 
+// ## Checks
+
+fn check_seating(model: Model, seating: Seating) {
+  expect (seating.seated() + seating.unseated).sorted() == model.laptops.keys().sorted()
+  expect Set.of(seating.desks.map(desk => desk.number)).size == seating.desks.size
+  expect seating.desks.count(desk => desk.has_spare) <= model.spares
+  for desk in seating.desks {
+    expect 2 <= desk.members.size <= 3
+    expect not model.has_clash(desk.members)
+    expect desk.has_spare == model.needs_spare(desk.members)
+  }
+}
+
+// An arrival may change one group. A departure may change the student's own, and one for each
+// partner that they leave. One more may change for each flagged student who gets a seat.
+fn check_repair_is_small(before: Seating, after: Seating, student: Str) {
+  own_share = before.desk_of(student)?.members.size else 1
+  newly_seated = before.unseated.count(name => not after.unseated.has(name))
+  expect before.desks.count(desk => not after.desks.has(desk)) <= own_share + newly_seated
+}
+
+// `seen` has each verb that was accepted, and each word that a request was refused with.
+data Term {
+  class: Classroom = Classroom {},
+  model: Model = Model {},
+  seating: Seating = Seating {},
+  seen: Set<Text> = Set(),
+}
+
+fn Term.send(edit self, request: Str) {
+  before = copy @seating
+  objections = @model.objections(request, before)
+  refusal = @class.refusal(request)
+  if objections.is_empty() {
+    expect (request, refusal) == (request, "")
+    @model.accept(request)
+    @seen.add(request.cut(' ').0)
+  } else {
+    expect objections.has(refusal)
+    @seen.add(refusal)
+  }
+
+  @seating = Seating.read(@class.ask("PLAN"))
+  check_seating(@model, @seating)
+  @check_board()
+  @check_lists()
+  if request.words().list() is ["HERE" | "LEFT", student] {
+    check_repair_is_small(before, @seating, student)
+  }
+}
+
+fn Term.check_board(edit self) {
+  board = @class.ask("BOARD")
+  if @model.phase is :announced {
+    expect Seating.read(board) == @seating.without_pins()
+  } else {
+    expect board == "OK no groups are announced"
+  }
+}
+
+fn Term.check_lists(edit self) {
+  requests = @class.ask("REQUESTS").lines().flat_map(line => pairs_of(students_in(line)))
+  expect requests.sorted() == @model.apart.keys().sorted()
+
+  roster = @model.roster.map((name, student) => {
+    laptop = if student.brings_laptop { "brings a laptop" } else { "no laptop" }
+    "  {name}: skill {student.skill}, {laptop}\n"
+  })
+
+  expect @class.ask("ROSTER").starts_with(roster.sorted().join("") + "OK ")
+}
+
+fn Term.wait(edit self, time: Duration) {
+  @class.now += time
+  @model.pass_time(@seating, time)
+}
+
+// ## The test
+
 test "the rules hold through a term of random requests" {
-  var rng = random.new(each(0..10)), class = Classroom(""), model = Model {}
+  set_time_limit(120s)
+  var rng = random.new(each(0..10)), term = Term {}
   for name in students {
-    class.run("ENROLL {name} {1 + rng.below(5)} {if brings_laptop(name) { "yes" } else { "no" }}")
+    term.send("ENROLL {name} {1 + rng.below(5)} {if name < "G" { "yes" } else { "no" }}")
   }
 
-  for _ in 0..1_500 {
-    before = read_board(edit class)
-    request = random_request(edit rng)
-    if class.refusal(request) == "" { model.accept(request) }
-
-    board = read_board(edit class) else continue
-    model.check_board(board)
-    if before is some(earlier) and request.words().list() is ["HERE" | "LEFT", student] {
-      check_repair_is_small(earlier, board, student)
-    }
-
-    pause = 1m * rng.below(5)
-    class.now += pause
-    model.pass_time(board, pause)
+  for _ in 0..4_000 {
+    term.send(random_request(term.model, edit rng))
+    term.wait(1m * rng.below(5))
   }
 
-  expect model.recorded.size > 100
+  // Each of the 20 commands was accepted, and each of the 15 reasons for a refusal was given.
+  expect term.seen.size == 35
+  expect term.model.recorded.size > 100
   for name in students {
-    days = class.ask("HISTORY {name}").cut_text("OK ").0
-    partners = model.recorded.filter(pair => pair.0 == name).map(pair => pair.1)
+    term.send("ENROLL {name} 3 yes")
+    days = term.class.ask("HISTORY {name}").cut_text("OK ").0
+    partners = term.model.recorded.filter(pair => pair.0 == name).map(pair => pair.1)
     expect students_in(days).sorted() == partners.sorted()
   }
 }
