@@ -33,7 +33,7 @@
 - `LAPTOP` holds until the student leaves. Each arrival starts from what the roster says.
 
 ### The record
-- `LEAD` covers all the time since that group last changed members. If two students had several leads, the one who led longest is recorded.
+- `LEAD` covers all the time since that group last changed members. If two students had several leads, the one who led longest is recorded, and in a tie the earlier one. If that was the third of their trio, neither is. A student led that day if they led any partnership that counts.
 - `WORKED` and `STRIKE` override the clock and `LEAD` for the whole day, and the latest of them wins. `WORKED` takes any students who have been here since the announcement, even two who asked to stay apart, since it seats nobody.
 - A day has Bogotá's date, and its clock runs until `CLOSE` or `CANCEL`, even overnight or while the server is down.
 - A closed day can't be reopened. Another may be opened on the same date, and counts as a day of its own.

@@ -50,10 +50,9 @@ pub fn Classroom.run(edit self, requests: Str) {
 }
 
 // Returns the word that a request is refused with, or "" if it succeeds.
-pub fn Classroom.refusal(edit self, request: Str) -> Text {
-  reply = @ask(request)
-  (reply.strip_prefix("ERR ") else "").cut(':').0
-}
+pub fn Classroom.refusal(edit self, request: Str) -> Text { refusal_in(@ask(request)) }
+
+pub fn refusal_in(reply: Str) -> Text { (reply.strip_prefix("ERR ") else "").cut(':').0 }
 
 // Returns the groups and the flagged students in alphabetical order, as in "Ana+Beto Caro".
 pub fn Classroom.seating(self) -> Text {

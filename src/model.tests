@@ -6,6 +6,13 @@ pub type Phase = no_day | roll_call | draft | announced
 
 pub data Enrollment { skill: Text, brings_laptop: Bool }
 
+// A group's time together until its members change. They're in alphabetical order.
+pub data Spell { members: List<Text>, lead: Text, time: Duration = 0s, is_over: Bool = false }
+
+pub type Word = worked(lead: Text) | struck
+
+pub data Record { student: Text, day: Int, date: Text, partners: List<Text>, led: Bool }
+
 // Every pair is stored both ways round.
 pub data Model {
   roster: Map<Text, Enrollment> = Map(),
@@ -14,9 +21,11 @@ pub data Model {
   phase: Phase = :no_day,
   laptops: Map<Text, Bool> = Map(),  // for those who are here
   attended: Set<Text> = Set(),       // since the announcement
-  time_today: Map<(Text, Text), Duration> = Map(),
-  corrections: Map<(Text, Text), Bool> = Map(),
-  recorded: List<(Text, Text)> = [],
+  date: Text = "",
+  spells: List<Spell> = [],
+  corrections: Map<(Text, Text), Word> = Map(),
+  days_closed: Int = 0,
+  records: List<Record> = [],
 }
 
 pub fn Model.needs_spare(self, members: [Text]) -> Bool {
@@ -76,12 +85,12 @@ fn seating_asked_for(verb: Str, named: [Text], seating: Seating) -> List<List<Te
 }
 
 fn Model.have_met(self, pair: (Text, Text)) -> Bool {
-  @time_today.has(pair) or @corrections.has(pair)
+  not @spells_of(pair).is_empty() or @corrections.has(pair)
 }
 
 // ## Changes
 
-pub fn Model.accept(edit self, request: Str) {
+pub fn Model.accept(edit self, request: Str, now: Moment) {
   named = students_in(request)
   match request.words().list() {
     ["ENROLL" | "UPDATE", name, skill, answer] => {
@@ -99,17 +108,16 @@ pub fn Model.accept(edit self, request: Str) {
     ["SPARES", count] => @spares = count.to_int() else panic("it was accepted")
     ["APART", ..] => @apart.extend(pairs_of(named))
     ["ALLOW", ..] => @apart.retain(pair => not pairs_of(named).has(pair))
-    ["OPEN"] => @phase = :roll_call
+    ["OPEN"] => {
+      @phase = :roll_call
+      @date = "{now - 5h}".cut('T').0  // Bogotá is five hours behind UTC.
+    }
     ["PROPOSE"] => @phase = :draft
     ["ANNOUNCE"] => @phase = :announced
-    ["WORKED", ..] => for pair in pairs_of(named) { @corrections[pair] = true }
-    ["STRIKE", ..] => for pair in pairs_of(named) { @corrections[pair] = false }
+    ["WORKED", ..] => for pair in pairs_of(named) { @corrections[pair] = :worked(named[0]) }
+    ["STRIKE", ..] => for pair in pairs_of(named) { @corrections[pair] = :struck }
     ["CLOSE"] => {
-      for pair in pairs_of(students) {
-        is_long_enough = (@time_today.get(pair) else 0s) >= 15m
-        if @corrections.get(pair) else is_long_enough { @recorded.push(pair) }
-      }
-
+      @record_day()
       @end_day()
     }
     ["CANCEL"] => @end_day()
@@ -118,13 +126,100 @@ pub fn Model.accept(edit self, request: Str) {
 }
 
 fn Model.end_day(edit self) {
-  self = Model { roster: @roster, apart: @apart, spares: @spares, recorded: @recorded }
+  self = Model {
+    roster: @roster,
+    apart: @apart,
+    spares: @spares,
+    days_closed: @days_closed,
+    records: @records,
+  }
 }
+
+// ## The record
 
 pub fn Model.pass_time(edit self, seating: Seating, time: Duration) {
   if @phase is not :announced { return }
   @attended.extend(@laptops.keys())
-  for pair in seating.desks.flat_map(desk => pairs_of(desk.members)) {
-    @time_today.get_or_insert(pair, 0s) += time
+  for edit spell in @spells {
+    if not seating.desks.any(desk => desk.members.sorted() == spell.members) {
+      spell.is_over = true
+    }
   }
+
+  for desk in seating.desks {
+    members = desk.members.sorted()
+    if edit @spells.first_where(each => each.members == members and not each.is_over)
+        is some(spell) {
+      spell.lead = desk.members[0]
+      spell.time += time
+    } else {
+      @spells.push(Spell { members, lead: desk.members[0], time })
+    }
+  }
+}
+
+fn Model.spells_of(self, pair: (Text, Text)) -> List<Spell> {
+  @spells.filter(spell => spell.members.has(pair.0) and spell.members.has(pair.1))
+}
+
+fn minutes(spells: [Spell]) -> Int { spells.sum(spell => spell.time / 1m) }
+
+fn Model.verdict(self, pair: (Text, Text)) -> Text {
+  match @corrections.get(pair) {
+    some(:worked(_)) => "confirmed"
+    some(:struck) => "struck"
+    none => if minutes(@spells_of(pair)) >= 15 { "counts" } else { "too short to count" }
+  }
+}
+
+// It may be the third member of their trio.
+fn Model.lead_of(self, pair: (Text, Text)) -> Text? {
+  if @corrections.get(pair) is some(:worked(lead)) { return lead }
+  spells = @spells_of(pair)
+  spells.max_by(spell => minutes(spells.filter(each => each.lead == spell.lead)))?.lead
+}
+
+fn Model.record_day(edit self) {
+  for student in students {
+    partners = students.filter(other => {
+      other != student and @verdict((student, other)) is "counts" | "confirmed"
+    })
+
+    if partners.is_empty() { continue }
+    led = partners.any(partner => @lead_of((student, partner)) == student)
+    @records.push(Record { student, day: @days_closed, date: @date, partners, led })
+  }
+
+  @days_closed += 1
+}
+
+// The lines that REVIEW and CLOSE should reply with.
+pub fn Model.review(self) -> Text {
+  pairs = pairs_of(students).filter(pair => pair.0 < pair.1 and @have_met(pair))
+  lines = pairs.map(pair => {
+    names =
+      [pair.0, pair.1].map(name => if @lead_of(pair) == name { "{name} (lead)" } else { name })
+    "  {names.join(" + ")}: {minutes(@spells_of(pair))} min, {@verdict(pair)}\n"
+  })
+
+  lines.join("")
+}
+
+// What HISTORY's reply should begin with.
+pub fn Model.history(self, student: Str) -> Text {
+  days = @records.filter(record => record.student == student)
+  lines = days.map(day => {
+    "  {day.date}: with {day.partners.join(", ")}{if day.led { " (took the lead)" } else { "" }}\n"
+  })
+
+  lines.join("") + "OK {student} led on {days.count(day => day.led)} of {days.size} "
+}
+
+// The lowest is the most due to lead.
+pub fn Model.turn_to_lead(self, student: Str) -> (Int, Int) {
+  days = @records.filter(record => record.student == student)
+  (
+    days.count(day => day.led) - days.count(day => not day.led),
+    days.last_where(day => day.led)?.day else -1,
+  )
 }

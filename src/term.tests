@@ -71,10 +71,12 @@ data Term {
 fn Term.send(edit self, request: Str) {
   before = copy @seating
   objections = @model.objections(request, before)
-  refusal = @class.refusal(request)
+  reply = @class.ask(request)
+  refusal = console.refusal_in(reply)
   if objections.is_empty() {
     expect (request, refusal) == (request, "")
-    @model.accept(request)
+    if request == "CLOSE" { expect reply.starts_with(@model.review() + "OK closed") }
+    @model.accept(request, @class.now)
     @seen.add(request.cut(' ').0)
   } else {
     expect objections.has(refusal)
@@ -85,6 +87,8 @@ fn Term.send(edit self, request: Str) {
   check_seating(@model, @seating)
   @check_board()
   @check_lists()
+  if request == "PROPOSE" and refusal == "" { @check_proposed_leads() }
+  if request.cut(' ').0 is "CLOSE" | "CANCEL" | "ENROLL" { @check_history() }
   if request.words().list() is ["HERE" | "LEFT", student] {
     check_repair_is_small(before, @seating, student)
   }
@@ -111,9 +115,25 @@ fn Term.check_lists(edit self) {
   expect @class.ask("ROSTER").starts_with(roster.sorted().join("") + "OK ")
 }
 
+fn Term.check_proposed_leads(self) {
+  for desk in @seating.desks.filter(each => not each.is_pinned) {
+    turns = desk.members.map(name => @model.turn_to_lead(name))
+    expect turns[0] == turns.min()
+  }
+}
+
+fn Term.check_history(edit self) {
+  for name in @model.roster.keys() {
+    expect @class.ask("HISTORY {name}").starts_with(@model.history(name))
+  }
+}
+
 fn Term.wait(edit self, time: Duration) {
   @class.now += time
   @model.pass_time(@seating, time)
+  if @model.phase is :announced {
+    expect @class.ask("REVIEW").starts_with(@model.review() + "OK ")
+  }
 }
 
 // ## The test
@@ -132,11 +152,8 @@ test "the rules hold through a term of random requests" {
 
   // Each of the 20 commands was accepted, and each of the 15 reasons for a refusal was given.
   expect term.seen.size == 35
-  expect term.model.recorded.size > 100
-  for name in students {
-    term.send("ENROLL {name} 3 yes")
-    days = term.class.ask("HISTORY {name}").cut_text("OK ").0
-    partners = term.model.recorded.filter(pair => pair.0 == name).map(pair => pair.1)
-    expect students_in(days).sorted() == partners.sorted()
-  }
+  expect term.model.records.size > 100
+
+  // This brings back those who withdrew, and so checks their history too.
+  for name in students { term.send("ENROLL {name} 3 yes") }
 }
