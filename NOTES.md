@@ -30,6 +30,8 @@
 - Flagged students are tried again after every change, and its reply lists those who remain. The reply to `ANNOUNCE` is exactly the board, so it's safe to show the class.
 - A new request parts two students at once, even if they're pinned. In a trio, the one who is named second moves.
 - A group that loses its laptop takes a spare, or else is broken up. If its lead leaves, the next member leads.
+- If `SPARES` takes back a spare that's in use, the group at the highest desk is broken up, and pinned groups come last.
+- Students who are named in one `LEFT` or `PIN` leave their groups one at a time, and the repair comes after the last.
 - `LAPTOP` holds until the student leaves. Each arrival starts from what the roster says.
 
 ### The record

@@ -2,17 +2,18 @@
 import random
 import ./console { Classroom }
 import ./model { Model }
+import ./repair_model
 import ./seating { Seating, pairs_of, students, students_in }
 
 // ## Random requests
 
 // Each _ becomes a student, and each # a skill. The common requests are listed more than once.
 const forms = """
-  HERE _;HERE _;HERE _;HERE _;HERE _ _;HERE *;LEFT _;LEFT _;LEFT _;LEFT _ _ _
+  HERE _;HERE _;HERE _;HERE _;HERE _ _;HERE _ *;LEFT _;LEFT _;LEFT _;LEFT _ _ _
   LAPTOP _ yes;LAPTOP _ no;SPARES 0;SPARES 1;SPARES 2;APART _ _;ALLOW _ _;ALLOW _ _
   OPEN;OPEN;OPEN;PROPOSE;PROPOSE;ANNOUNCE;ANNOUNCE;CLOSE
   PIN _ _;PIN _ _ _;UNPIN _;UNPIN _;SWAP _ _;LEAD _;LEAD _;WORKED _ _;WORKED _ _ _;STRIKE _ _
-  ENROLL _ # yes;ENROLL _ # no;UPDATE _ # yes;UPDATE _ # no
+  ENROLL _ # yes;ENROLL _ # no;UPDATE _ # yes;UPDATE _ # no;UPDATE _ # no;SPARES 0;SWAP _ _
   """
 
 // A * becomes most of the students who are enrolled.
@@ -29,9 +30,7 @@ pub fn random_request(model: Model, edit rng: random.Rng) -> Text {
     match word {
       "_" => words.push(students[rng.below(students.size)])
       "#" => words.push("{1 + rng.below(5)}")
-      "*" => for at, name in model.roster.keys() {
-        if at == 0 or rng.below(4) > 0 { words.push(name) }
-      }
+      "*" => words.append(model.roster.keys().filter(_ => rng.below(4) > 0))
       else => words.push(word)
     }
   }
@@ -52,14 +51,6 @@ fn check_seating(model: Model, seating: Seating) {
   }
 }
 
-// An arrival may change one group. A departure may change the student's own, and one for each
-// partner that they leave. One more may change for each flagged student who gets a seat.
-fn check_repair_is_small(before: Seating, after: Seating, student: Str) {
-  own_share = before.desk_of(student)?.members.size else 1
-  newly_seated = before.unseated.count(name => not after.unseated.has(name))
-  expect before.desks.count(desk => not after.desks.has(desk)) <= own_share + newly_seated
-}
-
 // `seen` has each verb that was accepted, and each word that a request was refused with.
 data Term {
   class: Classroom = Classroom {},
@@ -69,7 +60,7 @@ data Term {
 }
 
 fn Term.send(edit self, request: Str) {
-  before = copy @seating
+  (earlier, before) = (copy @model, copy @seating)
   objections = @model.objections(request, before)
   reply = @class.ask(request)
   refusal = console.refusal_in(reply)
@@ -87,11 +78,19 @@ fn Term.send(edit self, request: Str) {
   check_seating(@model, @seating)
   @check_board()
   @check_lists()
-  if request == "PROPOSE" and refusal == "" { @check_proposed_leads() }
   if request.cut(' ').0 is "CLOSE" | "CANCEL" | "ENROLL" { @check_history() }
-  if request.words().list() is ["HERE" | "LEFT", student] {
-    check_repair_is_small(before, @seating, student)
+  if refusal != "" {
+    expect @seating == before
+    return
   }
+
+  effects = repair_model.direct_effects(earlier, @model, request, before, @seating)
+  faults = effects.map(kept => repair_model.repair_fault(@model, kept, @seating))
+  if not faults.has(none) {
+    panic("after {request}: {faults.filter_map(fault => fault)}")
+  }
+
+  if request == "PROPOSE" { @check_proposed_leads() }
 }
 
 fn Term.check_board(edit self) {
@@ -136,7 +135,7 @@ fn Term.wait(edit self, time: Duration) {
   }
 }
 
-// ## The test
+// ## The tests
 
 test "the rules hold through a term of random requests" {
   set_time_limit(120s)
@@ -156,4 +155,13 @@ test "the rules hold through a term of random requests" {
 
   // This brings back those who withdrew, and so checks their history too.
   for name in students { term.send("ENROLL {name} 3 yes") }
+}
+
+// `stet test --for 5m` keeps trying new terms here.
+test "the rules hold from an empty roster, for any seed" (seed: u64) {
+  var rng = random.new(seed), term = Term {}
+  for _ in 0..400 {
+    term.send(random_request(term.model, edit rng))
+    term.wait(1m * rng.below(5))
+  }
 }
