@@ -1,8 +1,10 @@
 // These tests run the real main on a simulated network, disk and clock.
+import random
 import tasks
 import server/scenarios {
   checkpoint, move_clock, power_loss, send_sigterm, set_disk_fault, start, wait, write_bytes,
 }
+import ./term { Term }
 
 with scenarios
 
@@ -192,5 +194,53 @@ test "whatever fails, a day is recorded exactly once, and a confirmed close is k
     if first_try.contains("OK closed") { expect second_try == "ERR no-day: OPEN the day first" }
     expect send("after", "HISTORY ana").ends_with("OK Ana led on 1 of 1 day")
     expect send("after", "HISTORY caro").ends_with("OK Caro led on 0 of 1 day")
+  })
+}
+
+test "whatever fails, a request to stay apart that was confirmed is kept" {
+  with_server(() => {
+    begin_day("before")
+    reply = simulate(() => send("before", "APART ana caro"))
+
+    sign_in("after")
+    is_stored = send("after", "REQUESTS").contains("Ana and Caro")
+    if reply.contains("OK they'll stay apart") { expect is_stored }
+    if reply.starts_with("ERR not-saved") { expect not is_stored }
+    expect send("student", "BOARD").contains("Ana (lead) + Caro") == not is_stored
+  })
+}
+
+// Sends a request to the server and to its twin, at the same moment.
+fn compare(connection: Str, request: Str, edit twin: Term) {
+  twin.wait(Clock.now() - twin.class.now)
+  expected = twin.send(request)
+  expect send(connection, request) == expected
+}
+
+// The other tests' console discards a refused request's edits itself, and saves nothing. This shows
+// that the real server acts like it.
+test "through random requests and power failures, the server replies as the model's console does" {
+  seed = each(0..4)
+  with_server(() => {
+    var rng = random.new(seed), twin = Term {}, connection = "first"
+    sign_in(connection)
+    for request in term.enrollments(edit rng) + ["OPEN", "HERE A B C G H", "PROPOSE", "ANNOUNCE"] {
+      compare(connection, request, edit twin)
+    }
+
+    for step in 0..120 {
+      compare(connection, term.random_request(twin.model, edit rng), edit twin)
+      move_clock(1m * rng.below(5))
+      if rng.below(8) > 0 { continue }
+
+      power_loss()
+      start([])
+      connection = "after step {step}"
+      sign_in(connection)
+      for query in ["ROSTER", "REQUESTS", "PLAN", "REVIEW", "HISTORY A"] {
+        twin.wait(Clock.now() - twin.class.now)
+        expect send(connection, query) == twin.class.ask(query)
+      }
+    }
   })
 }

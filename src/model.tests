@@ -162,13 +162,13 @@ fn Model.spells_of(self, pair: (Text, Text)) -> List<Spell> {
   @spells.filter(spell => spell.members.has(pair.0) and spell.members.has(pair.1))
 }
 
-fn minutes(spells: [Spell]) -> Int { spells.sum(spell => spell.time / 1m) }
+fn total(spells: [Spell]) -> Duration { 1us * spells.sum(spell => spell.time.micros()) }
 
 fn Model.verdict(self, pair: (Text, Text)) -> Text {
   match @corrections.get(pair) {
     some(:worked(_)) => "confirmed"
     some(:struck) => "struck"
-    none => if minutes(@spells_of(pair)) >= 15 { "counts" } else { "too short to count" }
+    none => if total(@spells_of(pair)) >= 15m { "counts" } else { "too short to count" }
   }
 }
 
@@ -176,7 +176,7 @@ fn Model.verdict(self, pair: (Text, Text)) -> Text {
 fn Model.lead_of(self, pair: (Text, Text)) -> Text? {
   if @corrections.get(pair) is some(:worked(lead)) { return lead }
   spells = @spells_of(pair)
-  spells.max_by(spell => minutes(spells.filter(each => each.lead == spell.lead)))?.lead
+  spells.max_by(spell => total(spells.filter(each => each.lead == spell.lead)))?.lead
 }
 
 fn Model.record_day(edit self) {
@@ -199,7 +199,7 @@ pub fn Model.review(self) -> Text {
   lines = pairs.map(pair => {
     names =
       [pair.0, pair.1].map(name => if @lead_of(pair) == name { "{name} (lead)" } else { name })
-    "  {names.join(" + ")}: {minutes(@spells_of(pair))} min, {@verdict(pair)}\n"
+    "  {names.join(" + ")}: {total(@spells_of(pair)) / 1m} min, {@verdict(pair)}\n"
   })
 
   lines.join("")

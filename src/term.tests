@@ -38,6 +38,10 @@ pub fn random_request(model: Model, edit rng: random.Rng) -> Text {
   words.join(" ")
 }
 
+pub fn enrollments(edit rng: random.Rng) -> List<Text> {
+  students.map(name => "ENROLL {name} {1 + rng.below(5)} {if name < "G" { "yes" } else { "no" }}")
+}
+
 // ## Checks
 
 fn check_seating(model: Model, seating: Seating) {
@@ -52,14 +56,15 @@ fn check_seating(model: Model, seating: Seating) {
 }
 
 // `seen` has each verb that was accepted, and each word that a request was refused with.
-data Term {
+pub data Term {
   class: Classroom = Classroom {},
   model: Model = Model {},
   seating: Seating = Seating {},
   seen: Set<Text> = Set(),
 }
 
-fn Term.send(edit self, request: Str) {
+// Returns the reply.
+pub fn Term.send(edit self, request: Str) -> Text {
   (earlier, before) = (copy @model, copy @seating)
   objections = @model.objections(request, before)
   reply = @class.ask(request)
@@ -81,7 +86,7 @@ fn Term.send(edit self, request: Str) {
   if request.cut(' ').0 is "CLOSE" | "CANCEL" | "ENROLL" { @check_history() }
   if refusal != "" {
     expect @seating == before
-    return
+    return reply
   }
 
   effects = repair_model.direct_effects(earlier, @model, request, before, @seating)
@@ -91,6 +96,7 @@ fn Term.send(edit self, request: Str) {
   }
 
   if request == "PROPOSE" { @check_proposed_leads() }
+  reply
 }
 
 fn Term.check_board(edit self) {
@@ -127,7 +133,7 @@ fn Term.check_history(edit self) {
   }
 }
 
-fn Term.wait(edit self, time: Duration) {
+pub fn Term.wait(edit self, time: Duration) {
   @class.now += time
   @model.pass_time(@seating, time)
   if @model.phase is :announced {
@@ -140,12 +146,10 @@ fn Term.wait(edit self, time: Duration) {
 test "the rules hold through a term of random requests" {
   set_time_limit(120s)
   var rng = random.new(each(0..10)), term = Term {}
-  for name in students {
-    term.send("ENROLL {name} {1 + rng.below(5)} {if name < "G" { "yes" } else { "no" }}")
-  }
+  for request in enrollments(edit rng) { _ = term.send(request) }
 
   for _ in 0..4_000 {
-    term.send(random_request(term.model, edit rng))
+    _ = term.send(random_request(term.model, edit rng))
     term.wait(1m * rng.below(5))
   }
 
@@ -154,14 +158,14 @@ test "the rules hold through a term of random requests" {
   expect term.model.records.size > 100
 
   // This brings back those who withdrew, and so checks their history too.
-  for name in students { term.send("ENROLL {name} 3 yes") }
+  for name in students { _ = term.send("ENROLL {name} 3 yes") }
 }
 
 // `stet test --for 5m` keeps trying new terms here.
 test "the rules hold from an empty roster, for any seed" (seed: u64) {
   var rng = random.new(seed), term = Term {}
   for _ in 0..400 {
-    term.send(random_request(term.model, edit rng))
+    _ = term.send(random_request(term.model, edit rng))
     term.wait(1m * rng.below(5))
   }
 }
