@@ -21,7 +21,27 @@ pub fn split(problem: Problem, spares: Int) -> List<Team> {
     teams.append(problem.best_split(window, free_spares))
   }
 
+  while place_one_more(problem, edit teams, spares) {}
   teams
+}
+
+// The random windows can miss the one team that has room for a student who is left out, so this
+// tries them all. It returns false if there's no such team.
+fn place_one_more(problem: Problem, edit teams: List<Team>, spares: Int) -> Bool {
+  free_spares = spares - teams.count(team => problem.needs_spare(team))
+  before = copy teams
+  for alone in before.filter(team => team.size == 1) {
+    for host in before {
+      if host == alone { continue }
+      regrouped = problem.best_split(host + alone, free_spares + Int(problem.needs_spare(host)))
+      if regrouped.any(team => team.size == 1) { continue }
+      teams.retain(team => team != alone and team != host)
+      teams.append(regrouped)
+      return true
+    }
+  }
+
+  false
 }
 
 // Starts as many teams as there are laptops for, and adds each other student where it's cheapest.

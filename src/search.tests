@@ -101,3 +101,40 @@ test "forty students get ideal partners when a quarter of the choices are ideal"
   var rng = random.new(each(0..5))
   expect found(random_problem(40, 5, 100, edit rng), spares: 0) == Score {}
 }
+
+// A repair would find any of these, so a flag that they'd lift is needless.
+fn could_seat_another(problem: Problem, teams: [Team], spares: Int) -> Bool {
+  for alone in teams.filter(team => team.size == 1) {
+    for other in teams.filter(team => team != alone) {
+      spares_elsewhere = teams.count(team => team != other and problem.needs_spare(team))
+      ways: List<List<Team>> = if other.size < 3 {
+        [[other + alone]]
+      } else {
+        other.map(partner => [other.filter(each => each != partner), alone + [partner]])
+      }
+
+      if ways.any(way => score(problem, way, spares - spares_elsewhere) is not none) { return true }
+    }
+  }
+
+  false
+}
+
+test "a large class with many requests or few laptops has no flag that a repair could lift" {
+  (size, apart_chance) = each((24, 85), (40, 90), (64, 96), (120, 25), (200, 10))
+  var rng = random.new(size)
+  for _ in 0..10 {
+    problem = random_problem(size, apart_chance, rng.below(101), edit rng)
+    spares = rng.below(3)
+    _ = found(problem, spares)
+    expect not could_seat_another(problem, split(problem, spares), spares)
+  }
+}
+
+test "a student gets the one place that's open to them, even if no random window has it" {
+  (seed, laptop_chance, spares) = each((160, 10, 1), (1162, 30, 1), (1780, 10, 1), (2363, 40, 2))
+  var rng = random.new(seed)
+  problem = random_problem(64, 96, laptop_chance, edit rng)
+  _ = found(problem, spares)
+  expect not could_seat_another(problem, split(problem, spares), spares)
+}
