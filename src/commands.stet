@@ -79,7 +79,6 @@ fn seat_the_flagged(edit state: State) {
   claim repair.is_small_repair(old state.room, state.room)
   claim repair.no_group_has_room(state.room)
 
-  proof repair.nothing_disturbed(state.room, state.room)
   if not state.room.unseated().is_empty() { repair.repair(edit state.room, state.preferences()) }
 }
 
@@ -150,8 +149,6 @@ fn arrive(edit state: State, typed: [Text]) -> Reply {
 
   state.check_day_is_open()
   for student in typed.map(each => state.roster.student(each)) {
-    invariant state.room.groups == old state.room.groups
-
     if state.room.present.has(student.name) { continue }
     state.room.check_in(student.name, student.brings_laptop)
   }

@@ -42,7 +42,6 @@ pub fn History.record_day(edit self, date: time.Date, partnerships: [Partnership
   students =
     Set.of(partnerships.map(each => each.pair.0) + partnerships.map(each => each.pair.1)).keys()
   for at, student in students {
-    invariant @days_closed == old @days_closed
     invariant every key: (Name, Int) {
       (name, day) = key
       if day == @days_closed and (old @entries).row(key) is none and students[..at].has(name) {

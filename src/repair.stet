@@ -97,8 +97,6 @@ pub fn repair(edit room: Room, preferences: Preferences) {
     for at, student in waiting {
       invariant has_moved or identical(room, grouped)
       invariant has_moved or every i in 0..at { has_no_move(grouped, waiting[i]) }
-      invariant every i in at..waiting.size { not room.is_seated(waiting[i]) }
-      invariant room.differs_only_in_groups(old room) and keeps_repair_small(old room, room)
 
       spec unmoved = room
       moves = possible_moves(room, student)

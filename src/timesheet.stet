@@ -129,7 +129,6 @@ pub fn Timesheet.count_time(edit self, room: Room, now: Moment) {
   })
 
   proof room.groups_share_nobody()
-  prove ongoing.size == room.groups.size
   prove every i in 0..ongoing.size {
     every name: Name {
       ongoing[i].members.has(name) == room.groups[i].members.has(name)

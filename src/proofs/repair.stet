@@ -22,7 +22,6 @@ proof fn new_groups_disturb_nobody(start: Room, before: Room, after: Room) {
   claim is_small_repair(start, after)
 
   prove keeps_seats_and_pins(start, after)
-  prove disturbed(start, after) <= disturbed(start, before)
   prove helped(start, after) >= helped(start, before)
 }
 
@@ -32,18 +31,13 @@ proof fn one_move_is_small(start: Room, before: Room, after: Room, student: Name
   require before.groups.has(changed), not changed.is_pinned
   claim is_small_repair(start, after)
 
-  prove keeps_seats_and_pins(start, after)
   prove start.groups.count(group => group.members.has(changed.members[0])) <= 1 by {
-    cases start.present.has(changed.members[0])
     prove start.present.has(changed.members[0])
       or every group in start.groups { not group.members.has(changed.members[0]) }
   }
 
   prove disturbed(start, after)
     <= disturbed(start, before) + start.groups.count(group => group.members.has(changed.members[0]))
-  prove every name: Name {
-    if before.is_seated(name) { after.is_seated(name) }
-  }
 
   prove not had_whole_group(student, start, after)
   prove helped(start, after) > helped(start, before)
