@@ -3,6 +3,7 @@
 import ./arrange
 import ./board
 import ./day { Day }
+import ./names { Name }
 import ./promises
 import ./protocol { Command }
 import ./queries
@@ -23,6 +24,12 @@ pub fn run(edit state: State, command: Command, now: Moment, min_time: Duration)
 
   // Requests and the history are stored by name, so a new spelling would lose them.
   claim state.roster.keeps_names(old state.roster)
+
+  // HERE, LEFT and WITHDRAW mark just those they name, and otherwise everyone stays all day.
+  claim if succeeds { promises.attendance_follows(command, old state, state) }
+
+  // A day is announced from ANNOUNCE until it ends, and meanwhile there's no new proposal.
+  claim if succeeds { promises.announcement_follows(command, old state, state) }
 
   // An arrival or a departure changes few groups besides those that somebody left, and no pinned
   // one. Nor does a command that isn't about the seating.
@@ -46,7 +53,7 @@ pub fn run(edit state: State, command: Command, now: Moment, min_time: Duration)
   // Only CLOSE changes the history. It adds a day on which each student has just the partners with
   // whom a partnership took place.
   claim command is :close or identical(state.history, old state.history)
-  claim if command is :close { succeeds == (promises.sheet_of(old state) is not none) }
+  claim if command is :close { succeeds == promises.is_announced(old state) }
   claim if succeeds and command is :close {
     promises.day_is_recorded(old state, state, now, min_time)
   }
@@ -83,6 +90,9 @@ fn seat_the_flagged(edit state: State) {
 }
 
 fn apply(edit state: State, command: Command, now: Moment, min_time: Duration) -> Reply {
+  claim if succeeds { promises.attendance_follows(command, old state, state) }
+  claim if succeeds { promises.corrections_follow(command, old state, state) }
+
   match command {
     :enroll(student) => Reply { summary: "enrolled {state.roster.enroll(student)}" }
     :update(student) => Reply { summary: "updated {state.roster.update(student)}" }
@@ -146,9 +156,19 @@ fn apply(edit state: State, command: Command, now: Moment, min_time: Duration) -
 // Naming someone who is already here changes nothing, so it's safe to repeat.
 fn arrive(edit state: State, typed: [Text]) -> Reply {
   claim state.room.groups == old state.room.groups
+  claim if succeeds {
+    promises.attendance_follows(:arrive(typed), old state, state)
+  }
 
   state.check_day_is_open()
-  for student in typed.map(each => state.roster.student(each)) {
+  students = typed.map(each => state.roster.student(each))
+  prove every i in 0..typed.size { state.roster.finds(typed[i], students[i].name) }
+  for at, student in students {
+    invariant every name: Name {
+      state.room.present.has(name)
+        == ((old state).room.present.has(name) or any i in 0..at { students[i].name == name })
+    }
+
     if state.room.present.has(student.name) { continue }
     state.room.check_in(student.name, student.brings_laptop)
   }
@@ -161,8 +181,18 @@ fn leave(edit state: State, typed: [Text]) -> Reply {
     state.room.groups.has(group) or not repair.is_all_here(group, state.room)
   }
 
+  claim if succeeds { promises.attendance_follows(:leave(typed), old state, state) }
+
   state.check_day_is_open()
-  for name in state.roster.names(typed) { state.room.check_out(name) }
+  leavers = state.roster.names(typed)
+  for at, leaver in leavers {
+    invariant every name: Name {
+      state.room.present.has(name)
+        == ((old state).room.present.has(name) and not leavers[..at].has(name))
+    }
+
+    state.room.check_out(leaver)
+  }
 
   Reply { summary: "{state.room.present.size} here" }
 }

@@ -29,6 +29,31 @@ spec fn is_named(roster: Roster, typed: [Text], name: Name) -> Bool {
   typed.any(each => roster.finds(each, name))
 }
 
+// ## The course of a day
+
+pub spec fn attendance_follows(command: Command, before: State, after: State) -> Bool {
+  every name: Name {
+    after.room.present.has(name) == match command {
+      :arrive(typed) if is_named(before.roster, typed, name) => true
+      :leave(typed) if is_named(before.roster, typed, name) => false
+      :withdraw(typed) if before.roster.finds(typed, name) => false
+      :close | :cancel => false
+      else => before.room.present.has(name)
+    }
+  }
+}
+
+pub spec fn announcement_follows(command: Command, before: State, after: State) -> Bool {
+  match command {
+    :announce => not is_announced(before) and is_announced(after)
+    :propose => not is_announced(before) and not is_announced(after)
+    :close | :cancel => not is_announced(after)
+    else => is_announced(after) == is_announced(before)
+  }
+}
+
+pub spec fn is_announced(state: State) -> Bool { sheet_of(state) is not none }
+
 // ## Repairs
 
 // Whether a repair is the only way that it changes a group that nobody has left.
@@ -43,7 +68,7 @@ pub spec fn only_repairs(command: Command) -> Bool {
 
 // ## Who worked together
 
-pub spec fn sheet_of(state: State) -> Timesheet? {
+spec fn sheet_of(state: State) -> Timesheet? {
   if state.today?.phase is some(:announced(sheet)) { sheet } else { none }
 }
 
