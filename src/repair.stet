@@ -1,6 +1,6 @@
 // Seats the students who have no group, and changes at most one group for each of them. It never
 // changes a pinned group. Whoever is left stays flagged, and the next repair tries them again.
-part proofs/repair
+part repair_rules, proofs/repair
 
 import ./arrange
 import ./names { Name }
@@ -12,61 +12,6 @@ import ./room { Group, Room }
 const uprooting_cost = 200
 
 type Move = join(pair: Group) | split(trio: Group, partner: Name)
-
-// Whether `after` has changed no more than it may of the groups in `before` that nobody has left.
-// Their members all still have seats, and the pinned ones are just as they were. Of the rest, no
-// more have changed than there are other students who now have a seat.
-pub spec fn is_small_repair(before: Room, after: Room) -> Bool {
-  keeps_seats_and_pins(before, after) and disturbed(before, after) <= helped(before, after)
-}
-
-// Whether this step can follow any small repair, and still leave it small.
-pub spec fn keeps_repair_small(before: Room, after: Room) -> Bool {
-  every start: Room {
-    if is_small_repair(start, before) { is_small_repair(start, after) }
-  }
-}
-
-spec fn keeps_seats_and_pins(before: Room, after: Room) -> Bool {
-  every group in before.groups {
-    if is_all_here(group, after) {
-      (after.groups.has(group) or not group.is_pinned)
-        and every name in group.members { after.is_seated(name) }
-    }
-  }
-}
-
-spec fn disturbed(before: Room, after: Room) -> Int {
-  before.groups.count(group => is_all_here(group, after) and not after.groups.has(group))
-}
-
-spec fn helped(before: Room, after: Room) -> Int {
-  after.present.keys()
-    .count(name => after.is_seated(name) and not had_whole_group(name, before, after))
-}
-
-spec fn had_whole_group(name: Name, before: Room, after: Room) -> Bool {
-  any group in before.groups { group.members.has(name) and is_all_here(group, after) }
-}
-
-pub spec fn is_all_here(group: Group, room: Room) -> Bool {
-  every name in group.members { room.present.has(name) }
-}
-
-// Whoever has no seat can't join a pair or take a partner from a trio, unless it's a pinned one.
-pub spec fn no_group_has_room(room: Room) -> Bool {
-  every student, _ in room.present { room.is_seated(student) or has_no_move(room, student) }
-}
-
-spec fn has_no_move(room: Room, student: Name) -> Bool {
-  every group in room.groups { not has_room_for(room, student, group) }
-}
-
-spec fn has_room_for(room: Room, student: Name, group: Group) -> Bool {
-  not group.is_pinned
-    and (can_join(room, student, group)
-      or any partner in group.members { can_split(room, student, group, partner) })
-}
 
 pub fn repair(edit room: Room, preferences: Preferences) {
   claim room.differs_only_in_groups(old room)
@@ -133,9 +78,9 @@ fn possible_moves(room: Room, student: Name) -> List<Move> {
     }
 
     spares = room.free_spares() + if group.uses_spare { 1 } else { 0 }
+    spec was_empty = moves.is_empty()
 
     // The lead comes last, so in a tie they stay at their desk.
-    spec was_empty = moves.is_empty()
     candidates = partners.reversed()
     for tried, partner in candidates {
       invariant if moves.is_empty() {
@@ -164,37 +109,6 @@ fn Move.rank(self, student: Name, preferences: Preferences) -> (Int, Int) {
     }
     :join(pair) => (1, preferences.joining_cost(student, pair.members))
   }
-}
-
-spec fn Move.group(self) -> Group {
-  match self {
-    :join(group) | :split(group, _) => group
-  }
-}
-
-spec fn Move.is_possible(self, room: Room, student: Name) -> Bool {
-  room.groups.has(@group()) and not @group().is_pinned and match self {
-    :join(pair) => can_join(room, student, pair)
-    :split(trio, partner) => can_split(room, student, trio, partner)
-  }
-}
-
-spec fn can_join(room: Room, student: Name, group: Group) -> Bool {
-  group.members.size == 2
-    and every member in group.members { not room.must_stay_apart(student, member) }
-}
-
-spec fn can_split(room: Room, student: Name, group: Group, partner: Name) -> Bool {
-  stayers_have_laptop = any name in group.members { name != partner and room.has_laptop(name) }
-  movers_have_laptop = room.has_laptop(partner) or room.has_laptop(student)
-  group.members.size == 3
-    and group.members.has(partner)
-    and not room.must_stay_apart(student, partner)
-    and Int(stayers_have_laptop)
-        + Int(movers_have_laptop)
-        + Int(group.uses_spare)
-        + room.free_spares()
-      >= 2
 }
 
 fn Move.apply(self, edit room: Room, student: Name) {

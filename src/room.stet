@@ -16,17 +16,8 @@ pub data Group {
 pub fn Group.lead(self) -> Name { @members[0] }
 
 pub fn Group.without(self, name: Name) -> List<Name> {
-  claim match @members {
-    [a, b, c] if a != b and a != c and b != c => if name == a {
-      result == [b, c]
-    } else if name == b {
-      result == [a, c]
-    } else if name == c {
-      result == [a, b]
-    } else {
-      true
-    }
-    else => true
+  claim if @members is [a, b, c] and a != b and a != c and b != c and @members.has(name) {
+    result == if name == a { [b, c] } else if name == b { [a, c] } else { [a, b] }
   }
 
   @members.filter(member => member != name)

@@ -1,6 +1,19 @@
 // Why a repair stays small from one step to the next.
 part of repair
 
+spec fn Move.group(self) -> Group {
+  match self {
+    :join(group) | :split(group, _) => group
+  }
+}
+
+spec fn Move.is_possible(self, room: Room, student: Name) -> Bool {
+  room.groups.has(@group()) and not @group().is_pinned and match self {
+    :join(pair) => can_join(room, student, pair)
+    :split(trio, partner) => can_split(room, student, trio, partner)
+  }
+}
+
 // The student got a seat, nobody lost one, and no group changed but that one.
 spec fn is_one_move(before: Room, after: Room, student: Name, changed: Group) -> Bool {
   before.present.has(student)
