@@ -17,6 +17,21 @@ test "a student who withdraws leaves their group, and keeps their requests if th
   expect class.refusal("PIN sofia ana") == "kept-apart"
 }
 
+test "the day can still be corrected after one of its students withdraws" {
+  var class = Classroom("Ana Beto Caro Dani")
+  class.run("OPEN; HERE ana beto caro dani; PROPOSE; ANNOUNCE")
+  class.now += 1h
+  class.run("WITHDRAW beto; STRIKE ana beto; WORKED beto caro; CLOSE")
+  expect class.ask("HISTORY ana") == "OK Ana led on 0 of 0 days"
+  expect class.ask("HISTORY caro").starts_with("  2027-01-11: with Beto, Dani")
+}
+
+test "a withdrawn student's request can be dropped" {
+  var class = Classroom("Ana Sofía")
+  class.run("APART sofia ana; WITHDRAW sofia; ALLOW ana sofia")
+  expect class.ask("REQUESTS") == "OK 0 requests"
+}
+
 test "a full roster has room again once someone withdraws" {
   var class = Classroom(List.filled_by(200, i => "s{i}").join(" "))
   expect class.refusal("ENROLL Ana 3 yes") == "full"
