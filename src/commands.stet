@@ -50,6 +50,9 @@ pub fn run(edit state: State, command: Command, now: Moment, min_time: Duration)
   // WORKED and STRIKE override the clock for just those they name, and the latest one wins.
   claim if succeeds { promises.corrections_follow(command, old state, state) }
 
+  // A stored request can always be dropped, and two who shared a group can always be struck.
+  claim if promises.takes_back_a_record(command, old state, now) { succeeds }
+
   // Only CLOSE changes the history. It adds a day on which each student has just the partners with
   // whom a partnership took place.
   claim command is :close or identical(state.history, old state.history)

@@ -16,6 +16,7 @@ pub data Record { student: Text, day: Int, date: Text, partners: List<Text>, led
 // Every pair is stored both ways round.
 pub data Model {
   roster: Map<Text, Enrollment> = Map(),
+  ever_enrolled: Set<Text> = Set(),
   apart: Set<(Text, Text)> = Set(),
   spares: Int = 0,
   phase: Phase = :no_day,
@@ -49,9 +50,12 @@ pub fn Model.objections(self, request: Str, seating: Seating) -> List<Text> {
     is_about_seats or is_about_record or verb is "HERE" | "LEFT" | "PROPOSE" | "ANNOUNCE" | "CANCEL"
   groups = seating_asked_for(verb, named, seating)
 
+  // Whatever REQUESTS or REVIEW lists can be corrected, even after a withdrawal.
+  known = if verb is "ALLOW" | "WORKED" | "STRIKE" { @ever_enrolled.keys() } else { @roster.keys() }
+
   reasons: List<(Str, Bool)> = [
     ("already-enrolled", verb == "ENROLL" and @roster.has(named[0])),
-    ("unknown-student", verb != "ENROLL" and not named.all(name => @roster.has(name))),
+    ("unknown-student", verb != "ENROLL" and not named.all(name => known.has(name))),
     ("no-request", verb == "ALLOW" and not @has_clash(named)),
     ("not-a-group", verb is "APART" | "PIN" | "WORKED" and Set.of(named).size < named.size),
     ("no-day", needs_day and @phase is :no_day),
@@ -95,6 +99,7 @@ pub fn Model.accept(edit self, request: Str, now: Moment) {
   match request.words().list() {
     ["ENROLL" | "UPDATE", name, skill, answer] => {
       @roster[name] = Enrollment { skill, brings_laptop: answer == "yes" }
+      @ever_enrolled.add(name)
     }
     ["WITHDRAW", name] => {
       _ = @roster.swap_remove(name)
@@ -128,6 +133,7 @@ pub fn Model.accept(edit self, request: Str, now: Moment) {
 fn Model.end_day(edit self) {
   self = Model {
     roster: @roster,
+    ever_enrolled: @ever_enrolled,
     apart: @apart,
     spares: @spares,
     days_closed: @days_closed,

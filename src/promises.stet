@@ -25,6 +25,12 @@ spec fn are_named(roster: Roster, x: Str, y: Str, a: Name, b: Name) -> Bool {
   (roster.finds(x, a) and roster.finds(y, b)) or (roster.finds(x, b) and roster.finds(y, a))
 }
 
+// The same, even if they've withdrawn.
+spec fn were_named(roster: Roster, x: Str, y: Str, a: Name, b: Name) -> Bool {
+  (roster.remembers(x, a) and roster.remembers(y, b))
+    or (roster.remembers(x, b) and roster.remembers(y, a))
+}
+
 spec fn is_named(roster: Roster, typed: [Text], name: Name) -> Bool {
   typed.any(each => roster.finds(each, name))
 }
@@ -88,6 +94,22 @@ pub spec fn time_is_counted(before: State, after: State, now: Moment) -> Bool {
 spec fn instructors_word(state: State, pair: Pair) -> Bool? {
   sheet = sheet_of(state) else return none
   sheet.instructors_word(pair)
+}
+
+// Whether it drops a stored request, or strikes two who have shared a group today.
+pub spec fn takes_back_a_record(command: Command, state: State, now: Moment) -> Bool {
+  any a: Name {
+    any b: Name {
+      match command {
+        :allow(x, y) => were_named(state.roster, x, y, a, b) and state.room.must_stay_apart(a, b)
+        :strike(x, y) =>
+          were_named(state.roster, x, y, a, b)
+            and a < b
+            and time_together(state, (a, b), now) is not none
+        else => false
+      }
+    }
+  }
 }
 
 pub spec fn corrections_follow(command: Command, before: State, after: State) -> Bool {

@@ -25,6 +25,11 @@ pub spec fn Roster.finds(self, typed: Str, name: Name) -> Bool {
   @by_key.row(names.key(typed))?.name == name
 }
 
+// Unlike `finds`, this is still true once they've withdrawn.
+pub spec fn Roster.remembers(self, typed: Str, name: Name) -> Bool {
+  @spelling(names.key(typed)) == name
+}
+
 // Whoever had been enrolled has the same name as before, even if they've withdrawn or come back.
 pub spec fn Roster.keeps_names(self, before: Roster) -> Bool {
   every key: Text {
