@@ -39,7 +39,7 @@
 - `WORKED` and `STRIKE` override the clock and `LEAD` for the whole day, and the latest of them wins. `WORKED` takes any students who have been here since the announcement, even two who asked to stay apart, since it seats nobody.
 - A day has Bogotá's date, and its clock runs until `CLOSE` or `CANCEL`, even overnight or while the server is down.
 - A closed day can't be reopened. Another may be opened on the same date, and counts as a day of its own.
-- Enrolling a withdrawn student's name brings back their history and requests.
+- A withdrawn student's history and requests are kept, and enrolling their name brings them back. Meanwhile `ALLOW`, `WORKED` and `STRIKE` still take that name.
 
 ### Connections
 - Before signing in, a connection is closed after any refusal or an idle minute. The instructor's may be idle for 12 hours.

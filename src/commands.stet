@@ -109,7 +109,7 @@ fn apply(edit state: State, command: Command, now: Moment, min_time: Duration) -
       Reply { summary: "they'll stay apart" }
     }
     :allow(a, b) => {
-      state.room.drop_request(state.roster.name(a), state.roster.name(b))
+      state.room.drop_request(state.roster.name_on_record(a), state.roster.name_on_record(b))
       Reply { summary: "they may work together" }
     }
     :set_spares(count) => {
@@ -140,12 +140,12 @@ fn apply(edit state: State, command: Command, now: Moment, min_time: Duration) -
       Reply { summary: "{name} leads" }
     }
     :confirm(typed) => {
-      members = state.roster.names(typed)
+      members = state.roster.names_on_record(typed)
       state.timesheet_to_edit().confirm(members)
       Reply { summary: "confirmed" }
     }
     :strike(a, b) => {
-      (first, second) = (state.roster.name(a), state.roster.name(b))
+      (first, second) = (state.roster.name_on_record(a), state.roster.name_on_record(b))
       state.timesheet_to_edit().strike(first, second)
       Reply { summary: "struck" }
     }

@@ -20,13 +20,8 @@ pub spec fn requests_follow(command: Command, before: State, after: State) -> Bo
   }
 }
 
-// Whether the typed names x and y are those of a and b, in either order.
+// Whether the typed names x and y are those of a and b, in either order. They may have withdrawn.
 spec fn are_named(roster: Roster, x: Str, y: Str, a: Name, b: Name) -> Bool {
-  (roster.finds(x, a) and roster.finds(y, b)) or (roster.finds(x, b) and roster.finds(y, a))
-}
-
-// The same, even if they've withdrawn.
-spec fn were_named(roster: Roster, x: Str, y: Str, a: Name, b: Name) -> Bool {
   (roster.remembers(x, a) and roster.remembers(y, b))
     or (roster.remembers(x, b) and roster.remembers(y, a))
 }
@@ -101,11 +96,10 @@ pub spec fn takes_back_a_record(command: Command, state: State, now: Moment) -> 
   any a: Name {
     any b: Name {
       match command {
-        :allow(x, y) => were_named(state.roster, x, y, a, b) and state.room.must_stay_apart(a, b)
-        :strike(x, y) =>
-          were_named(state.roster, x, y, a, b)
-            and a < b
-            and time_together(state, (a, b), now) is not none
+        :allow(x, y) => are_named(state.roster, x, y, a, b) and state.room.must_stay_apart(a, b)
+        :strike(x, y) => are_named(state.roster, x, y, a, b)
+          and a < b
+          and time_together(state, (a, b), now) is not none
         else => false
       }
     }
@@ -118,8 +112,9 @@ pub spec fn corrections_follow(command: Command, before: State, after: State) ->
     (a, b) = pair
     sheet.instructors_word(pair) == match command {
       :confirm(typed)
-        if a < b and is_named(before.roster, typed, a) and is_named(before.roster, typed, b) =>
-          some(true)
+        if a < b
+          and typed.any(each => before.roster.remembers(each, a))
+          and typed.any(each => before.roster.remembers(each, b)) => some(true)
       :strike(x, y) if a <= b and are_named(before.roster, x, y, a, b) => some(false)
       else => instructors_word(before, pair)
     }

@@ -42,8 +42,12 @@ spec fn Roster.spelling(self, key: Text) -> Name? {
 }
 
 pub fn Roster.student(self, typed: Str) -> Student {
-  @by_key.get(names.key(typed))
-    else fail Refusal.unknown_student(names.parse(typed) else fail Refusal.bad_value("a name"))
+  @by_key.get(names.key(typed)) else fail unknown(typed)
+}
+
+// Only a valid name is echoed, since other text could act on the terminal.
+fn unknown(typed: Str) -> Refusal {
+  if names.parse(typed) is some(name) { :unknown_student(name) } else { :bad_value("a name") }
 }
 
 pub fn Roster.name(self, typed: Str) -> Name { @student(typed).name }
@@ -54,6 +58,22 @@ pub fn Roster.names(self, typed: [Text]) -> List<Name> {
   }
 
   typed.map(each => @name(each))
+}
+
+// For a command that corrects what's stored about a student, which outlasts their withdrawal.
+pub fn Roster.name_on_record(self, typed: Str) -> Name {
+  key = names.key(typed)
+  (@by_key.get(key) else @withdrawn.get(key))?.name else fail unknown(typed)
+}
+
+pub fn Roster.names_on_record(self, typed: [Text]) -> List<Name> {
+  claim if succeeds {
+    every name: Name {
+      result.has(name) == typed.any(each => @remembers(each, name))
+    }
+  }
+
+  typed.map(each => @name_on_record(each))
 }
 
 pub fn Roster.enroll(edit self, student: Student) -> Name {

@@ -198,6 +198,7 @@ pub fn Timesheet.confirm(edit self, members: [Name]) {
 }
 
 pub fn Timesheet.strike(edit self, a: Name, b: Name) {
+  claim if (old self).time_together(if a < b { (a, b) } else { (b, a) }) is not none { succeeds }
   claim if succeeds {
     every other: Pair {
       is_struck = other.0 <= other.1 and (other == (a, b) or other == (b, a))
