@@ -60,3 +60,9 @@ test "a pair whose only laptop dies join other pairs" {
   class.run("LAPTOP caro no")
   expect class.seating() == "Ana+Beto+Caro Dani+Eva+Fer"
 }
+
+test "a trio gives up its latecomer, though the lead has changed since they came" {
+  var class = three_pairs()
+  class.run("ANNOUNCE; HERE gabi; LEAD gabi; LEAD caro; HERE hugo")
+  expect class.seating() == "Ana+Beto Caro+Dani Eva+Fer Gabi+Hugo"
+}
