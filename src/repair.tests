@@ -1,4 +1,5 @@
-import ./console { three_pairs }
+import random
+import ./console { Classroom, three_pairs }
 
 test "a latecomer joins the pair that suits them, until another comes" {
   var class = three_pairs()
@@ -65,4 +66,27 @@ test "a trio gives up its latecomer, though the lead has changed since they came
   var class = three_pairs()
   class.run("ANNOUNCE; HERE gabi; LEAD gabi; LEAD caro; HERE hugo")
   expect class.seating() == "Ana+Beto Caro+Dani Eva+Fer Gabi+Hugo"
+}
+
+test "whatever happens to a trio in between, it gives up whoever joined it last" (seed: u64) {
+  var rng = random.new(seed), class = Classroom("A B C D E F")
+  class.run("OPEN; HERE A B E F; PIN E F; PROPOSE; ANNOUNCE; SPARES 2; HERE C")
+  for _ in 0..rng.below(6) {
+    var order = ["A", "B", "C"]
+    rng.shuffle(edit order)
+    name = order[0]
+    requests: List<Text> = [
+      "LEAD {name}",
+      "PIN {order.join(" ")}; UNPIN {name}",
+      "LAPTOP {name} no",
+      "UPDATE {name} {1 + rng.below(5)} yes",
+      "LEFT C; HERE C",
+      "LEFT C; PIN A B; HERE C; PIN {order.join(" ")}; UNPIN {name}",
+      "SWAP {name} E; SWAP {name} E",
+    ]
+    class.run(requests[rng.below(requests.size)])
+  }
+
+  class.run("HERE D")
+  expect class.seating() == "A+B C+D E+F"
 }
