@@ -20,12 +20,12 @@
 - If laptops are short, it makes more trios, and then flags whoever is left.
 - The proposed lead is whoever has led least, compared with the days that they didn't. In a tie, it's whoever led longest ago.
 - `PROPOSE` may be repeated before the announcement. It keeps pins, and undoes swaps outside them.
-- In a swap, each student takes the other's place, including the lead and the pin.
+- In a swap, each student takes the other's place, including the lead, the pin and who joined last.
 - A pin takes its students from any group, and may take a spare from a group that isn't pinned.
 
 ### Repairs
 - Repairs begin with the first proposal. Students with no group are first grouped with each other. Failing that, each takes a partner from a trio, or else joins a pair, or else is flagged. So each changes at most one group.
-- A trio gives up whoever joined it last, unless that would mean a worse repeat.
+- A trio gives up whoever joined it last, even if they now lead, unless that would mean a worse repeat. If all three began together, it's the one who is listed last.
 - A repair never adds to a pinned group or takes from it. It flags the student instead.
 - Flagged students are tried again after every change, and its reply lists those who remain. The reply to `ANNOUNCE` is exactly the board, so it's safe to show the class.
 - A new request parts two students at once, even if they're pinned. In a trio, the one who is named second moves.

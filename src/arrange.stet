@@ -3,7 +3,7 @@ import ./names { Name }
 import ./preferences { Preferences }
 import ./problem { Problem }
 import ./refusal { Refusal }
-import ./room { Room }
+import ./room { Group, Room }
 import ./search
 
 // Regroups everyone who isn't pinned.
@@ -50,6 +50,7 @@ pub fn pin(edit room: Room, members: [Name]) {
   claim room.differs_only_in_groups(old room)
 
   desk = members.filter_map(name => room.group_of(name)?.desk).first()
+  newcomer = newcomer_among(room, members)
   for name in members { room.unseat(name) }
 
   // A pinned group has first call on the spares.
@@ -59,13 +60,20 @@ pub fn pin(edit room: Room, members: [Name]) {
   }
 
   new_desk = if desk is some(former) and room.is_free(former) { former } else { room.free_desk() }
-  room.seat(new_desk, members, is_pinned: true)
+  room.seat(new_desk, members, is_pinned: true, newcomer: newcomer)
+}
+
+// If two of a trio are already together, the third joins them. If all three are, nothing changes.
+fn newcomer_among(room: Room, members: [Name]) -> Name? {
+  if members.size < 3 { return none }
+  core = try room.groups.first_where(group => members.count(name => group.members.has(name)) >= 2)
+  members.first_where(name => not core.members.has(name)) else core.newcomer
 }
 
 pub fn unpin(edit room: Room, name: Name) {
   group = room.group_of(name) else fail Refusal.no_group(name)
   room.dissolve_group_of(name)
-  room.seat(group.desk, group.members, is_pinned: false)
+  room.reseat(Group { ..group, is_pinned: false })
 }
 
 // Each takes the other's place, and one of them may have none.
@@ -76,13 +84,21 @@ pub fn swap_places(edit room: Room, a: Name, b: Name) {
   groups = [a, b].filter_map(name => room.group_of(name))
   for group in groups { room.dissolve_group_of(group.lead()) }
   for group in groups {
-    members = group.members.map(name => if name == a { b } else if name == b { a } else { name })
-    room.seat(group.desk, members, group.is_pinned)
+    members = group.members.map(name => swapped(name, a, b))
+    room.reseat(Group {
+      ..group,
+      members,
+      newcomer: group.newcomer.map(name => swapped(name, a, b)),
+    })
   }
+}
+
+fn swapped(name: Name, a: Name, b: Name) -> Name {
+  if name == a { b } else if name == b { a } else { name }
 }
 
 pub fn set_lead(edit room: Room, name: Name) {
   group = room.group_of(name) else fail Refusal.no_group(name)
   room.dissolve_group_of(name)
-  room.seat(group.desk, [name] + group.without(name), group.is_pinned)
+  room.reseat(Group { ..group, members: [name] + group.without(name) })
 }

@@ -103,7 +103,7 @@ fn possible_moves(room: Room, student: Name) -> List<Move> {
 fn Move.rank(self, student: Name, preferences: Preferences) -> (Int, Int) {
   match self {
     :split(trio, partner) => {
-      uprooting = if trio.members.last() == partner { 0 } else { uprooting_cost }
+      uprooting = if trio.last_to_join() == partner { 0 } else { uprooting_cost }
       saving = preferences.joining_cost(partner, trio.without(partner))
       (0, preferences.partner_cost(student, partner) + uprooting - saving)
     }
@@ -127,7 +127,7 @@ fn Move.apply(self, edit room: Room, student: Name) {
       room.dissolve_group_of(pair.lead())
       prove room.allows([pair.members[0], pair.members[1], student])
       prove pair.members + [student] == [pair.members[0], pair.members[1], student]
-      room.seat(pair.desk, pair.members + [student])
+      room.seat(pair.desk, pair.members + [student], newcomer: student)
     }
     :split(_, partner) => {
       room.unseat(partner)

@@ -8,12 +8,16 @@ pub const max_requests = 2_000
 
 pub data Group {
   desk: Int,            // A group keeps its desk through repairs.
-  members: List<Name>,  // The lead comes first, and whoever joins later goes last.
+  members: List<Name>,  // The lead comes first.
   is_pinned: Bool,
   uses_spare: Bool,
+  newcomer: Name? = none,  // In a trio that began as a pair, it's whoever joined them.
 }
 
 pub fn Group.lead(self) -> Name { @members[0] }
+
+// In a trio that began as one, that's whoever is listed last.
+pub fn Group.last_to_join(self) -> Name? { @newcomer else @members.last() }
 
 pub fn Group.without(self, name: Name) -> List<Name> {
   claim if @members is [a, b, c] and a != b and a != c and b != c and @members.has(name) {
@@ -160,14 +164,20 @@ pub spec fn Room.allows(self, members: [Name]) -> Bool {
 }
 
 // Makes a group of students who aren't in one.
-pub fn Room.seat(edit self, desk: Int, members: [Name], is_pinned: Bool = false) {
+pub fn Room.seat(
+  edit self,
+  desk: Int,
+  members: [Name],
+  is_pinned: Bool = false,
+  newcomer: Name? = none,
+) {
   claim identical(self, Room { ..old self, groups: @groups })
 
   // It refuses only a group that would break a rule, and adds any other as it was given.
   claim succeeds == (old self).allows(members)
   claim if succeeds {
     uses_spare = (old self).needs_spare(members)
-    @groups == old @groups + [Group { desk, members, is_pinned, uses_spare }]
+    @groups == old @groups + [Group { desk, members, is_pinned, uses_spare, newcomer }]
   } else {
     @groups == old @groups
   }
@@ -185,7 +195,12 @@ pub fn Room.seat(edit self, desk: Int, members: [Name], is_pinned: Bool = false)
   if members.any(a => members.any(b => @requests.has((a, b)))) { fail Refusal.kept_apart }
   uses_spare = @needs_spare(members)
   if uses_spare and @free_spares() <= 0 { fail Refusal.no_laptop }
-  @groups.push(Group { desk, members, is_pinned, uses_spare })
+  @groups.push(Group { desk, members, is_pinned, uses_spare, newcomer })
+}
+
+// Brings back a dissolved group, or a changed copy of it. It works out `uses_spare` afresh.
+pub fn Room.reseat(edit self, group: Group) {
+  @seat(group.desk, group.members, group.is_pinned, group.newcomer)
 }
 
 // Breaks up a student's group, if they're in one.
@@ -241,12 +256,12 @@ pub fn Room.unseat(edit self, name: Name) {
     @allows(rest)
   }
 
-  @reseat_if_possible(group, group.without(name))
+  @reseat_if_possible(Group { ..group, members: group.without(name), newcomer: none })
 }
 
-// If these members of a dissolved group can't work together, they're left for a repair to seat.
-fn Room.reseat_if_possible(edit self, group: Group, members: [Name]) {
-  @seat(group.desk, members, group.is_pinned) catch _ {}
+// If its members can't work together, they're left for a repair to seat.
+fn Room.reseat_if_possible(edit self, group: Group) {
+  @reseat(group) catch _ {}
 }
 
 // ## Attendance and laptops
@@ -259,7 +274,7 @@ pub fn Room.check_in(edit self, name: Name, has_laptop: Bool) {
   former = @group_of(name)
   @dissolve_group_of(name)
   @present[name] = has_laptop
-  if former is some(group) { @reseat_if_possible(group, group.members) }
+  if former is some(group) { @reseat_if_possible(group) }
 }
 
 pub fn Room.check_out(edit self, name: Name) {
