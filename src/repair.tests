@@ -90,3 +90,12 @@ test "whatever happens to a trio in between, it gives up whoever joined it last"
   class.run("HERE D")
   expect class.seating() == "A+B C+D E+F"
 }
+
+test "the rest of a trio get the spare that another group frees, whoever is named first" {
+  var class = Classroom("Ana Fer")
+  for name in "Beto Caro Dani Eva Gabi".words() { class.run("ENROLL {name} 3 no") }
+  class.run("SPARES 1; OPEN; HERE ana beto caro dani eva fer gabi; PIN ana beto caro; PIN dani eva")
+  class.run("PROPOSE; ANNOUNCE")
+  class.run(each("LEFT dani ana", "LEFT ana dani", "PIN dani ana", "PIN ana dani"))
+  expect class.ask("PLAN").contains("desk 1: Beto (lead) + Caro, on a spare laptop, pinned\n")
+}
