@@ -48,6 +48,9 @@ fn as_problem(room: Room, students: [Name], preferences: Preferences) -> Problem
 // It may leave other students for a repair to seat.
 pub fn pin(edit room: Room, members: [Name]) {
   claim room.differs_only_in_groups(old room)
+  claim if succeeds {
+    every group in old room.groups { room.keeps_the_rest(group, members) }
+  }
 
   desk = members.filter_map(name => room.group_of(name)?.desk).first()
   newcomer = newcomer_among(room, members)

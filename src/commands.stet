@@ -185,6 +185,14 @@ fn leave(edit state: State, typed: [Text]) -> Reply {
   }
 
   claim if succeeds { promises.attendance_follows(:leave(typed), old state, state) }
+  claim if succeeds {
+    every group in old state.room.groups {
+      state.room.keeps_the_rest(
+        group,
+        group.members.filter(name => not state.room.present.has(name)),
+      )
+    }
+  }
 
   state.check_day_is_open()
   leavers = state.roster.names(typed)

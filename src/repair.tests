@@ -1,5 +1,7 @@
 import random
 import ./console { Classroom, three_pairs }
+import ./names
+import ./seating
 
 test "a latecomer joins the pair that suits them, until another comes" {
   var class = three_pairs()
@@ -98,4 +100,21 @@ test "the rest of a trio get the spare that another group frees, whoever is name
   class.run("PROPOSE; ANNOUNCE")
   class.run(each("LEFT dani ana", "LEFT ana dani", "PIN dani ana", "PIN ana dani"))
   expect class.ask("PLAN").contains("desk 1: Beto (lead) + Caro, on a spare laptop, pinned\n")
+}
+
+test "in a room that's short of laptops, the order of a LEFT's names never matters" (seed: u64) {
+  var rng = random.new(seed), class = Classroom(""), everyone = copy seating.students
+  for name in everyone {
+    class.run("ENROLL {name} 3 {if name < "D" { "yes" } else { "no" }}")
+  }
+
+  class.run("SPARES 1; OPEN; HERE {everyone.join(" ")}; PROPOSE; ANNOUNCE")
+  for group in copy class.state.room.groups {
+    if rng.below(2) == 0 { class.run("PIN {names.join(group.members, " ")}") }
+  }
+
+  rng.shuffle(edit everyone)
+  leavers = everyone[..2 + rng.below(4)]
+  var twin = copy class
+  expect class.ask("LEFT {leavers.join(" ")}") == twin.ask("LEFT {leavers.reversed().join(" ")}")
 }

@@ -4,11 +4,9 @@ import ./seating { Desk, Seating, pairs_of, students_in }
 
 // ## The request's own effect
 
-// Returns each way that an accepted request may leave the groups before any repair. `earlier` is
-// the model before it took the request. A pin's desk is up to the program, so it's read from
-// `after`.
+// Returns each way that an accepted request may leave the groups before any repair. A pin's desk is
+// up to the program, so it's read from `after`.
 pub fn direct_effects(
-  earlier: Model,
   model: Model,
   request: Str,
   before: Seating,
@@ -17,9 +15,9 @@ pub fn direct_effects(
   named = students_in(request)
   var desks = copy before.desks
   match request.cut(' ').0 {
-    "LEFT" | "WITHDRAW" => for name in named { remove(edit desks, name, earlier) }
+    "LEFT" | "WITHDRAW" => remove(edit desks, named, model)
     "APART" => if before.desk_of(named[0]) == before.desk_of(named[1]) {
-      remove(edit desks, named[1], model)
+      remove(edit desks, named[1..], model)
     }
     "LAPTOP" => lend_spares(edit desks, model)
     "SPARES" => while desks.count(desk => desk.has_spare) > model.spares {
@@ -46,23 +44,27 @@ pub fn direct_effects(
   [Seating { desks }]
 }
 
-fn remove(edit desks: List<Desk>, name: Text, model: Model) {
-  for edit desk in desks { desk.members.retain(member => member != name) }
+fn remove(edit desks: List<Desk>, names: [Text], model: Model) {
+  for edit desk in desks { desk.members.retain(member => not names.has(member)) }
   desks.retain(desk => desk.members.size > 1)
   lend_spares(edit desks, model)
 }
 
-// Only one group has changed. If it has lost its laptop, it takes a spare or else is broken up.
+// A group that has lost its laptop takes a spare. If there are too few, such groups are broken up,
+// from the highest desk down, and pinned ones last.
 fn lend_spares(edit desks: List<Desk>, model: Model) {
-  if desks.count(desk => model.needs_spare(desk.members)) > model.spares {
-    desks.retain(desk => desk.has_spare or not model.needs_spare(desk.members))
+  while desks.count(desk => model.needs_spare(desk.members)) > model.spares {
+    losers = desks
+      .filter(desk => model.needs_spare(desk.members) and not desk.has_spare)
+      .sorted_by(desk => (desk.is_pinned, -desk.number))
+    desks.retain(desk => desk != losers[0])
   }
 
   for edit desk in desks { desk.has_spare = model.needs_spare(desk.members) }
 }
 
 fn pin(take desks: List<Desk>, members: [Text], number: Int, model: Model) -> List<Seating> {
-  for name in members { remove(edit desks, name, model) }
+  remove(edit desks, members, model)
   desks.push(Desk { number, members, has_spare: model.needs_spare(members), is_pinned: true })
   if desks.count(desk => desk.has_spare) <= model.spares { return [Seating { desks }] }
 

@@ -220,6 +220,17 @@ pub fn Room.dissolve_group_of(edit self, name: Name) {
   @groups.retain(group => not group.members.has(name))
 }
 
+// Those who stay in a group keep its desk and its pin, unless just one stays, or they need a spare
+// and none is free.
+pub spec fn Room.keeps_the_rest(self, former: Group, movers: [Name]) -> Bool {
+  rest = former.members.filter(name => not movers.has(name))
+  rest.size < 2
+    or (@free_spares() <= 0 and (former.uses_spare or @needs_spare(rest)))
+    or any group in @groups {
+      group.members == rest and group.desk == former.desk and group.is_pinned == former.is_pinned
+    }
+}
+
 // Takes a student out of their group. The rest of a trio stay together if they have a laptop.
 pub fn Room.unseat(edit self, name: Name) {
   claim not @is_seated(name)

@@ -65,7 +65,7 @@ pub data Term {
 
 // Returns the reply.
 pub fn Term.send(edit self, request: Str) -> Text {
-  (earlier, before) = (copy @model, copy @seating)
+  before = copy @seating
   objections = @model.objections(request, before)
   reply = @class.ask(request)
   refusal = console.refusal_in(reply)
@@ -89,7 +89,7 @@ pub fn Term.send(edit self, request: Str) -> Text {
     return reply
   }
 
-  effects = repair_model.direct_effects(earlier, @model, request, before, @seating)
+  effects = repair_model.direct_effects(@model, request, before, @seating)
   faults = effects.map(kept => repair_model.repair_fault(@model, kept, @seating))
   if not faults.has(none) {
     panic("after {request}: {faults.filter_map(fault => fault)}")
