@@ -31,7 +31,7 @@
 - A new request parts two students at once, even if they're pinned. In a trio, the one who is named second moves.
 - A group that loses its laptop takes a spare, or else is broken up. If its lead leaves, the next member leads.
 - If `SPARES` takes back a spare that's in use, the group at the highest desk is broken up, and pinned groups come last.
-- Students who are named in one `LEFT` or `PIN` leave their groups one at a time, and the repair comes after the last.
+- Students who are named in one `LEFT` or `PIN` leave their groups all at once. If several groups then need a spare, pinned ones come first, and then the lowest desk.
 - `LAPTOP` holds until the student leaves. Each arrival starts from what the roster says.
 
 ### The record

@@ -93,6 +93,8 @@ fn seat_the_flagged(edit state: State) {
 }
 
 fn apply(edit state: State, command: Command, now: Moment, min_time: Duration) -> Reply {
+  claim state.roster.keeps_names(old state.roster)
+  claim if succeeds { promises.requests_follow(command, old state, state) }
   claim if succeeds { promises.attendance_follows(command, old state, state) }
   claim if succeeds { promises.corrections_follow(command, old state, state) }
 
@@ -101,7 +103,7 @@ fn apply(edit state: State, command: Command, now: Moment, min_time: Duration) -
     :update(student) => Reply { summary: "updated {state.roster.update(student)}" }
     :withdraw(typed) => {
       name = state.roster.withdraw(typed)
-      state.room.check_out(name)
+      state.room.check_out([name])
       Reply { summary: "withdrew {name}" }
     }
     :keep_apart(a, b) => {
@@ -195,16 +197,7 @@ fn leave(edit state: State, typed: [Text]) -> Reply {
   }
 
   state.check_day_is_open()
-  leavers = state.roster.names(typed)
-  for at, leaver in leavers {
-    invariant every name: Name {
-      state.room.present.has(name)
-        == ((old state).room.present.has(name) and not leavers[..at].has(name))
-    }
-
-    state.room.check_out(leaver)
-  }
-
+  state.room.check_out(state.roster.names(typed))
   Reply { summary: "{state.room.present.size} here" }
 }
 

@@ -129,8 +129,10 @@ fn Move.apply(self, edit room: Room, student: Name) {
       prove pair.members + [student] == [pair.members[0], pair.members[1], student]
       room.seat(pair.desk, pair.members + [student], newcomer: student)
     }
-    :split(_, partner) => {
-      room.unseat(partner)
+    :split(trio, partner) => {
+      room.dissolve_group_of(partner)
+      prove room.allows(trio.without(partner))
+      room.seat(trio.desk, trio.without(partner))
       prove every name: Name {
         room.is_seated(name) == ((old room).is_seated(name) and name != partner)
       }

@@ -19,6 +19,8 @@ pub fn Group.lead(self) -> Name { @members[0] }
 // In a trio that began as one, that's whoever is listed last.
 pub fn Group.last_to_join(self) -> Name? { @newcomer else @members.last() }
 
+fn Group.has_any(self, students: [Name]) -> Bool { @members.any(name => students.has(name)) }
+
 pub fn Group.without(self, name: Name) -> List<Name> {
   claim if @members is [a, b, c] and a != b and a != c and b != c and @members.has(name) {
     result == if name == a { [b, c] } else if name == b { [a, c] } else { [a, b] }
@@ -224,50 +226,52 @@ pub fn Room.dissolve_group_of(edit self, name: Name) {
 // and none is free.
 pub spec fn Room.keeps_the_rest(self, former: Group, movers: [Name]) -> Bool {
   rest = former.members.filter(name => not movers.has(name))
-  rest.size < 2
-    or (@free_spares() <= 0 and (former.uses_spare or @needs_spare(rest)))
-    or any group in @groups {
-      group.members == rest and group.desk == former.desk and group.is_pinned == former.is_pinned
-    }
+  may_need_spare = former.uses_spare or @needs_spare(rest)
+  rest.size < 2 or (may_need_spare and @free_spares() <= 0) or any group in @groups {
+    group.members == rest
+      and group.desk == former.desk
+      and group.is_pinned == former.is_pinned
+      and (may_need_spare or not group.uses_spare)
+  }
 }
 
-// Takes a student out of their group. The rest of a trio stay together if they have a laptop.
-pub fn Room.unseat(edit self, name: Name) {
-  claim not @is_seated(name)
-  claim every other: Name { (old self).is_seated(other) or not @is_seated(other) }
+// Takes students out of their groups, all at once, so a spare that one frees can go to another's.
+pub fn Room.unseat(edit self, movers: [Name]) {
+  claim every name in movers { not @is_seated(name) }
   claim identical(self, Room { ..old self, groups: @groups })
+  claim every former in old @groups { @keeps_the_rest(former, movers) }
 
   // The other groups stay as they were.
-  claim every other in old @groups { other.members.has(name) or @groups.has(other) }
+  claim every former in old @groups { former.has_any(movers) or @groups.has(former) }
 
-  // The rest of a trio keep their seats if they have a laptop or can have a spare.
-  claim every former in old @groups {
-    can_borrow = former.uses_spare or (old self).free_spares() > 0
-    has_laptop = any other in former.members { other != name and @has_laptop(other) }
-    if former.members.has(name) and former.members.size == 3 and (has_laptop or can_borrow) {
-      (every other in former.members { other == name or @is_seated(other) })
-        and @free_spares()
-          == (old self).free_spares() + Int(former.uses_spare) - Int(not has_laptop)
+  // A group that had a spare keeps it, and pinned groups have first call on any others.
+  affected = @groups
+    .filter(group => group.has_any(movers))
+    .sorted_by(group => (not group.uses_spare, not group.is_pinned, group.desk))
+  @groups.retain(group => not group.has_any(movers))
+  for at, group in affected {
+    invariant every name in movers { not @is_seated(name) }
+    invariant every former in old @groups { former.has_any(movers) or @groups.has(former) }
+    invariant every i in 0..at { @keeps_the_rest(affected[i], movers) }
+
+    members = group.members.filter(name => not movers.has(name))
+    prove (old @groups).has(group)
+    prove every name in members { group.members.has(name) and @present.has(name) }
+    prove every a in members {
+      every b in members { not @requests.has((a, b)) }
+    }
+
+    prove members.size < 2 or is_pair_or_trio(members)
+    prove members.size < 2 or @allows(members) or (@free_spares() <= 0 and @needs_spare(members))
+    spec before = self
+    @reseat_if_possible(Group { ..group, members, newcomer: none })
+    prove @keeps_the_rest(group, movers)
+    prove @free_spares() <= before.free_spares()
+    prove every other in before.groups { @groups.has(other) }
+    prove every other: Group {
+      if before.keeps_the_rest(other, movers) { @keeps_the_rest(other, movers) }
     }
   }
-
-  proof @groups_share_nobody()
-  group = @group_of(name) else return
-  @dissolve_group_of(name)
-  prove every former in old @groups { former == group or not former.members.has(name) }
-  spec rest = group.without(name)
-  prove every other in rest { @present.has(other) and group.members.has(other) }
-  prove every a in rest {
-    every b in rest { not @requests.has((a, b)) }
-  }
-
-  prove every other in group.members { other == name or rest.has(other) }
-  prove if group.members.size == 3 { rest.size == 2 and rest[0] != rest[1] }
-  prove if group.members.size == 3 and (@free_spares() > 0 or not @needs_spare(rest)) {
-    @allows(rest)
-  }
-
-  @reseat_if_possible(Group { ..group, members: group.without(name), newcomer: none })
 }
 
 // If its members can't work together, they're left for a repair to seat.
@@ -288,11 +292,17 @@ pub fn Room.check_in(edit self, name: Name, has_laptop: Bool) {
   if former is some(group) { @reseat_if_possible(group) }
 }
 
-pub fn Room.check_out(edit self, name: Name) {
-  claim not @present.has(name)
+pub fn Room.check_out(edit self, leavers: [Name]) {
+  claim every name: Name {
+    @present.has(name) == ((old @present).has(name) and not leavers.has(name))
+  }
 
-  @unseat(name)
-  _ = @present.swap_remove(name)
+  claim every former in old @groups {
+    @keeps_the_rest(former, former.members.filter(name => not @present.has(name)))
+  }
+
+  @unseat(leavers)
+  @present.retain((name, _) => not leavers.has(name))
 }
 
 // If too many spares are out, it dissolves groups that have one, and pinned groups last.
@@ -322,7 +332,7 @@ pub fn Room.keep_apart(edit self, a: Name, b: Name) {
   if a == b { fail Refusal.not_a_group }
   if @must_stay_apart(a, b) { return }
   if @requests.size >= max_requests { fail Refusal.full(max_requests, "requests") }
-  if @groups.any(group => group.members.has(a) and group.members.has(b)) { @unseat(b) }
+  if @groups.any(group => group.members.has(a) and group.members.has(b)) { @unseat([b]) }
   @requests.add((a, b))
 }
 

@@ -43,11 +43,11 @@ test "the rest of a trio keep their desk, unless the laptop left" {
   var room = room_of_four()
   room.seat(7, [ana, beto, caro], is_pinned: true)
   if each(true, false) {
-    room.check_out(beto)
+    room.check_out([beto])
     expect room.groups
       == [Group { desk: 7, members: [ana, caro], is_pinned: true, uses_spare: false }]
   } else {
-    room.check_out(ana)
+    room.check_out([ana])
     expect room.unseated() == [beto, caro, dani]
   }
 }
