@@ -1,3 +1,4 @@
+import random
 import ./console { Classroom }
 
 fn hold_class(edit class: Classroom, present: Str) {
@@ -26,6 +27,22 @@ test "eight students all meet before any two repeat" {
   for name in everyone.words() {
     days = class.state.history.entries.all().under(Name(name)).values()
     expect Set.of(days.flat_map(entry => entry.partners)).size == 7
+  }
+}
+
+// Each pair needs one of each kind. However they've been paired so far, that leaves a way to give
+// everyone someone new, until they've met all 15.
+test "thirty students who share fifteen laptops have no repeat in fifteen days" {
+  var rng = random.new(each(0..6)), class = Classroom(""), everyone = ""
+  for i in 0..30 {
+    class.run("ENROLL s{i} {1 + rng.below(5)} {if i < 15 { "yes" } else { "no" }}")
+    everyone.add(" s{i}")
+  }
+
+  for _ in 0..15 { hold_class(edit class, everyone) }
+  for name in everyone.words() {
+    days = class.state.history.entries.all().under(Name(name)).values()
+    expect Set.of(days.flat_map(entry => entry.partners)).size == 15
   }
 }
 
