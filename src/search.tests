@@ -138,3 +138,38 @@ test "a student gets the one place that's open to them, even if no random window
   _ = found(problem, spares)
   expect not could_seat_another(problem, split(problem, spares), spares)
 }
+
+// Students 0 and 1, 2 and 3 and so on haven't met, and have a laptop. Nearly all the other pairs
+// are repeats or have to stay apart.
+fn late_in_the_term(size: Size, edit rng: random.Rng) -> Problem {
+  var problem = random_problem(size, 0, rng.below(101), edit rng)
+  for a in 0..size {
+    if a % 2 == 1 and not problem.has_laptop[a - 1] { problem.has_laptop[a] = true }
+    for b in 0..a {
+      gap = [0, 5, 20, 45][rng.below(4)]
+      cost: Int? = if a / 2 == b / 2 or rng.below(size) < 3 {
+        gap
+      } else if rng.below(20) > 0 {
+        gap + 300 + rng.below(301)
+      } else {
+        none
+      }
+
+      problem.partner_costs[a][b] = cost
+      problem.partner_costs[b][a] = cost
+    }
+  }
+
+  problem
+}
+
+test "if everyone can have a new partner without a spare, they all get one" {
+  size = each(8, 12, 20, 30, 60)
+  var rng = random.new(size)
+  for _ in 0..10 {
+    problem = late_in_the_term(size, edit rng)
+    for team in split(problem, spares: rng.below(3)) {
+      expect team is [a, b] and problem.partner_costs[a][b] is some(cost) and cost < 300
+    }
+  }
+}
