@@ -17,6 +17,7 @@
 ## Other rules
 ### Proposals
 - A proposal tries first for the fewest flagged students, then for the fewest trios, and then for the best partners. A repeat is worse than any one gap in skill, and a recent repeat is worse than an old one.
+- If everyone who isn't pinned can have a new partner without a spare, they all get one.
 - If laptops are short, it makes more trios, and then flags whoever is left.
 - The proposed lead is whoever has led least, compared with the days that they didn't. In a tie, it's whoever led longest ago.
 - `PROPOSE` may be repeated before the announcement. It keeps pins, and undoes swaps outside them.

@@ -1,6 +1,7 @@
 // Which partners suit each other. Unlike the room's rules, these give way when they have to.
 import ./history { History }
 import ./names { Name }
+import ./problem { min_repeat_cost }
 import ./roster { Skill, Student }
 
 pub data Profile {
@@ -45,7 +46,7 @@ pub fn Preferences.in_lead_order(self, members: [Name]) -> List<Name> {
 }
 
 // Each day together costs more than any gap in skill, and a recent one costs up to twice as much.
-fn repeat_cost(days_ago: Int) -> Int { 300 + 300 / days_ago }
+fn repeat_cost(days_ago: Int) -> Int { min_repeat_cost + min_repeat_cost / days_ago }
 
 // Across a wide gap, one student types and the other only watches.
 table skill_gap_cost(gap: Int) -> Int {

@@ -5,6 +5,9 @@
 const left_out_cost = 1_000_000_000_000_000
 const trio_cost = 1_000_000_000_000
 
+// Two who have been partners cost at least this, and no others do.
+pub const min_repeat_cost = 300
+
 // Other things being equal, a spare is kept for whoever comes late.
 const spare_cost = 1
 
@@ -20,6 +23,11 @@ pub fn Problem.size(self) -> Size { @has_laptop.size }
 
 pub fn Problem.needs_spare(self, team: [Size]) -> Bool {
   team.size > 1 and not team.any(student => @has_laptop[student])
+}
+
+// Whether they may work together, and never have.
+pub fn Problem.is_new_pair(self, a: Size, b: Size) -> Bool {
+  @partner_costs[a][b] is some(cost) and cost < min_repeat_cost
 }
 
 // Returns none if two of the team have to stay apart, or it would have no laptop.

@@ -1,5 +1,7 @@
 // Splits a class of any size into teams. It starts from a greedy split, and then over and over
-// finds the best split of a few teams' students, which never makes the whole worse.
+// finds the best split of a few teams' students, which never makes the whole worse. Unless that
+// puts everyone in a new pair, it tries again from a matching of students who haven't met.
+import graph
 import random
 import ./problem { Problem, Team }
 
@@ -14,14 +16,58 @@ pub fn split(problem: Problem, spares: Int) -> List<Team> {
   everyone: List<Size> = List.filled_by(problem.size(), student => student)
   if everyone.size <= window_size { return problem.best_split(everyone, spares) }
 
-  var teams = greedy_split(problem, everyone, spares), rng = random.new(0)
-  for _ in 0..rounds_per_student * everyone.size {
+  teams = improve(problem, greedy_split(problem, everyone, spares), spares)
+  if teams.all(team => team.size == 2) and not has_repeat(problem, teams) { return teams }
+
+  // The way out may be a chain of trades that's too long for a window.
+  fresh = improve(problem, match_new_partners(problem), spares)
+  if rank(problem, fresh) < rank(problem, teams) { fresh } else { teams }
+}
+
+fn improve(problem: Problem, take teams: List<Team>, spares: Int) -> List<Team> {
+  var rng = random.new(0)
+  for _ in 0..rounds_per_student * problem.size() {
     window = take_window(edit teams, edit rng)
     free_spares = spares - teams.count(team => problem.needs_spare(team))
     teams.append(problem.best_split(window, free_spares))
   }
 
   while place_one_more(problem, edit teams, spares) {}
+  teams
+}
+
+// The lowest is best. It goes by cost, except that no sum of gaps in skill is worth a first repeat.
+fn rank(problem: Problem, teams: [Team]) -> (Int, Int, Bool, Int) {
+  (
+    teams.count(team => team.size == 1),
+    teams.count(team => team.size == 3),
+    has_repeat(problem, teams),
+    teams.sum(team => problem.cost(team, spares: 1) else panic("the team is allowed")),
+  )
+}
+
+fn has_repeat(problem: Problem, teams: [Team]) -> Bool {
+  teams.any(team => team.any(a => team.any(b => a < b and not problem.is_new_pair(a, b))))
+}
+
+// Makes as many pairs as there can be without a repeat or a spare, and leaves the others out.
+fn match_new_partners(problem: Problem) -> List<Team> {
+  var edges = List<(Int, Int)>()
+  for b in 0..problem.size() {
+    for a in 0..b {
+      if problem.is_new_pair(a, b) and not problem.needs_spare([a, b]) { edges.push((a, b)) }
+    }
+  }
+
+  network = graph.Network.undirected(problem.size(), edges) else panic("each end is a student")
+  var teams = List<Team>()
+  for student, match_found in network.maximum_matching() {
+    match match_found {
+      none => teams.push([student])
+      some(partner) => if student < partner { teams.push([student, partner]) }
+    }
+  }
+
   teams
 }
 

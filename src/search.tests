@@ -141,7 +141,7 @@ test "a student gets the one place that's open to them, even if no random window
 
 // Students 0 and 1, 2 and 3 and so on haven't met, and have a laptop. Nearly all the other pairs
 // are repeats or have to stay apart.
-fn late_in_the_term(size: Size, edit rng: random.Rng) -> Problem {
+fn late_in_the_term(size: Size, apart_chance: Int, edit rng: random.Rng) -> Problem {
   var problem = random_problem(size, 0, rng.below(101), edit rng)
   for a in 0..size {
     if a % 2 == 1 and not problem.has_laptop[a - 1] { problem.has_laptop[a] = true }
@@ -149,7 +149,7 @@ fn late_in_the_term(size: Size, edit rng: random.Rng) -> Problem {
       gap = [0, 5, 20, 45][rng.below(4)]
       cost: Int? = if a / 2 == b / 2 or rng.below(size) < 3 {
         gap
-      } else if rng.below(20) > 0 {
+      } else if rng.below(100) >= apart_chance {
         gap + 300 + rng.below(301)
       } else {
         none
@@ -164,10 +164,10 @@ fn late_in_the_term(size: Size, edit rng: random.Rng) -> Problem {
 }
 
 test "if everyone can have a new partner without a spare, they all get one" {
-  size = each(8, 12, 20, 30, 60)
+  (size, apart_chance) = (each(8, 12, 20, 30, 60), each(5, 100))
   var rng = random.new(size)
   for _ in 0..10 {
-    problem = late_in_the_term(size, edit rng)
+    problem = late_in_the_term(size, apart_chance, edit rng)
     for team in split(problem, spares: rng.below(3)) {
       expect team is [a, b] and problem.partner_costs[a][b] is some(cost) and cost < 300
     }
