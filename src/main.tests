@@ -47,6 +47,14 @@ test "the roster survives a power failure" {
   })
 }
 
+test "the instructor can sign in with a token of several words" {
+  phrase = "cuatro palabras muy secretas"
+  scenarios.run(main, settings: ["--listen", "127.0.0.1:8090", "INSTRUCTOR_TOKEN={phrase}"], () => {
+    expect send("console", "LOGIN {phrase}") == "OK signed in"
+    expect send("stranger", "LOGIN cuatro").starts_with("ERR wrong-token")
+  })
+}
+
 test "the console forgives case, spacing and typos" {
   with_server(() => {
     sign_in("console")
