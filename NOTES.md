@@ -43,5 +43,6 @@
 - A withdrawn student's history and requests are kept, and enrolling their name brings them back. Meanwhile `ALLOW`, `WORKED` and `STRIKE` still take that name.
 
 ### Connections
+- `LOGIN` takes the rest of its line, so the token may have spaces in it.
 - Before signing in, a connection is closed after any refusal or an idle minute. The instructor's may be idle for 12 hours.
 - A line over 16,384 bytes closes the connection.

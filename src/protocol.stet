@@ -72,14 +72,15 @@ pub fn help() -> Reply {
 }
 
 pub fn parse(line: [u8]) -> Request {
-  words = (line.utf8() else fail Refusal.bad_value("text in UTF-8")).words().map(word => Text(word))
+  text = (line.utf8() else fail Refusal.bad_value("text in UTF-8")).trim()
+  words = text.words().map(word => Text(word))
   first = words.first() else fail Refusal.unknown_command
   verb = Verb.from_name(first.lower_ascii()) else fail Refusal.unknown_command
   match (verb, words[1..]) {
     (:help, []) => :help
     (:quit, []) => :quit
     (:board, []) => :board
-    (:login, [token]) => :login(token)
+    (:login, [_, ..]) => :login(text.trim_prefix(first).trim())  // A token may have spaces in it.
     (:enroll, [name, skill, laptop]) => :command(:enroll(parse_student(name, skill, laptop)))
     (:update, [name, skill, laptop]) => :command(:update(parse_student(name, skill, laptop)))
     (:withdraw, [name]) => :command(:withdraw(name))
