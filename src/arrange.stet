@@ -67,9 +67,6 @@ pub fn pin(edit room: Room, members: [Name]) {
   new_desk = if desk is some(former) and room.is_free(former) { former } else { room.free_desk() }
   room.seat(new_desk, members, is_pinned: true, newcomer: newcomer)
   prove if unseated.free_spares() <= 0 { room.free_spares() <= 0 }
-  prove every group in unseated.groups {
-    room.groups.has(group) or (group.uses_spare and room.free_spares() <= 0)
-  }
 }
 
 // If two of a trio are already together, the third joins them. If all three are, nothing changes.

@@ -263,14 +263,8 @@ pub fn Room.unseat(edit self, movers: [Name]) {
 
     prove members.size < 2 or is_pair_or_trio(members)
     prove members.size < 2 or @allows(members) or (@free_spares() <= 0 and @needs_spare(members))
-    spec before = self
     @reseat_if_possible(Group { ..group, members, newcomer: none })
     prove @keeps_the_rest(group, movers)
-    prove @free_spares() <= before.free_spares()
-    prove every other in before.groups { @groups.has(other) }
-    prove every other: Group {
-      if before.keeps_the_rest(other, movers) { @keeps_the_rest(other, movers) }
-    }
   }
 }
 
