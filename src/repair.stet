@@ -7,7 +7,7 @@ import ./names { Name }
 import ./preferences { Preferences }
 import ./room { Group, Room }
 
-// A trio gives up the student who joined it last, unless that would mean a worse repeat. So this is
+// A trio gives up the student who joined it last, unless that would mean another repeat. So this is
 // more than any gap in skill costs, and less than a repeat does.
 const uprooting_cost = 200
 
