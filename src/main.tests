@@ -210,6 +210,8 @@ test "whatever fails, a request to stay apart that was confirmed is kept" {
     begin_day("before")
     reply = simulate(() => send("before", "APART ana caro"))
 
+    // A request whose connection was cut may still be on its way to the disk.
+    if reply.is_empty() { wait(5s) }
     sign_in("after")
     is_stored = send("after", "REQUESTS").contains("Ana and Caro")
     if reply.contains("OK they'll stay apart") { expect is_stored }
