@@ -8,6 +8,7 @@
 - **Should the board name flagged students?** It does, so that they know to see the instructor. But in a room with enough laptops, classmates can guess that a request is the reason. It could leave them out.
 - **May a repair move more students to avoid a flag?** It seats latecomers one at a time in order of name, so the first may take the only group that the second could join. The instructor can then `PIN` or `SWAP`.
 - **How much disruption is a repeat worth after the announcement?** For a latecomer, we'd part two who have been together all morning if they're a repeat, but not to trade yesterday's partner for the day before's. A trio could always give up whoever joined it last.
+- **Will students share the server's network?** Whoever can reach the port can fill every connection, and then a new console gets `ERR busy`, though an open one carries on. The board could have a port of its own.
 
 ## Rules that must always hold
 1. Everyone who is here is in exactly one pair or trio, or is flagged for the instructor. Nobody who is absent is in one.
