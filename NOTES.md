@@ -1,14 +1,8 @@
 # Notes
 
 ## Open questions
-- **When has a partnership "actually taken place"?** We count two students once they've shared an announced group for 15 minutes of the day, and the instructor can correct that before closing.
-- **Is a skill gap good or bad?** We take a gap of one level or none as ideal, and avoid wider ones.
-- **May the instructor pin or swap after announcing?** We allow it, since it's how a flagged student gets a seat. Only a whole new proposal is refused.
 - **Should a day that's left open stop counting?** Its clock runs on, so a pair who sat together for the last two minutes count as partners if `CLOSE` comes the next morning, unless they're struck first. It could stop at midnight, or at a set hour.
-- **Should the board name flagged students?** It does, so that they know to see the instructor. But in a room with enough laptops, classmates can guess that a request is the reason. It could leave them out.
-- **May a repair move more students to avoid a flag?** It seats latecomers one at a time in order of name, so the first may take the only group that the second could join. The instructor can then `PIN` or `SWAP`.
 - **How much disruption is a repeat worth after the announcement?** For a latecomer, we'd part two who have been together all morning if they're a repeat, but not to trade yesterday's partner for the day before's. A trio could always give up whoever joined it last.
-- **Will students share the server's network?** Whoever can reach the port can fill every connection, and then a new console gets `ERR busy`, though an open one carries on. The board could have a port of its own.
 
 ## Rules that must always hold
 1. Everyone who is here is in exactly one pair or trio, or is flagged for the instructor. Nobody who is absent is in one.
@@ -22,18 +16,22 @@
 ## Other rules
 ### Proposals
 - A proposal tries first for the fewest flagged students, then for the fewest trios, and then for the best partners. A repeat is worse than any one gap in skill, and other things being equal, a recent repeat is worse than an old one. After about three weeks, a day's difference may not count.
-- If everyone who isn't pinned can have a new partner without a spare, they all get one.
+- A gap in skill of one level or none is ideal, and wider ones are avoided.
+- If everyone who isn't pinned can have a new partner without a spare, they all get one. A large class of odd size may, rarely, get a needless repeat.
 - If laptops are short, it makes more trios, and then flags whoever is left.
 - The proposed lead is whoever has led least, compared with the days that they didn't. In a tie, it's whoever led longest ago.
 - `PROPOSE` may be repeated before the announcement. It keeps pins, and undoes swaps outside them.
+- `PIN` and `SWAP` also work after the announcement, which is how the instructor seats a flagged student.
 - In a swap, each student takes the other's place, including the lead, the pin and who joined last.
 - A pin takes its students from any group, and may take a spare from a group that isn't pinned.
 
 ### Repairs
 - Repairs begin with the first proposal. Students with no group are first grouped with each other. Failing that, each takes a partner from a trio, or else joins a pair, or else is flagged. So each changes at most one group.
+- Latecomers are seated one at a time, in order of name, so the first may take the only group that the second could join. A repair moves no more students to avoid that flag.
 - A trio gives up whoever joined it last, even if they now lead, unless moving another member would mean fewer repeats, or a much older one in place of yesterday's. If all three began together, it's the one who is listed last.
 - A repair never adds to a pinned group or takes from it. It flags the student instead.
 - Flagged students are tried again after every change, and its reply lists those who remain. The reply to `ANNOUNCE` is exactly the board, so it's safe to show the class.
+- The board names flagged students, with no reason.
 - A new request parts two students at once, even if they're pinned. In a trio, the one who is named second moves.
 - A group that loses its laptop takes a spare, or else is broken up. If its lead leaves, the next member leads.
 - If `SPARES` takes back a spare that's in use, the group at the highest desk is broken up, and pinned groups come last.
@@ -41,6 +39,7 @@
 - `LAPTOP` holds until the student leaves. Each arrival starts from what the roster says, so `UPDATE` doesn't change the laptop of someone who is here.
 
 ### The record
+- A partnership has taken place once two students have shared an announced group for 15 minutes of the day, or for what `--min-minutes` says. The instructor can correct that before closing.
 - `LEAD`, or a `PIN` that names another lead, covers all the time since that group last changed members. If two students had several leads, the one who led longest is recorded, and in a tie the earlier one. If that was the third of their trio, neither is. A student led that day if they led any partnership that counts.
 - `WORKED` and `STRIKE` override the clock and `LEAD` for the whole day, and the latest of them wins. `WORKED` takes any students who have been here since the announcement, even two who asked to stay apart, since it seats nobody.
 - A day has Bogotá's date, and its clock runs until `CLOSE` or `CANCEL`, even overnight or while the server is down.
@@ -48,6 +47,7 @@
 - A withdrawn student's history and requests are kept, and enrolling their name brings them back. Meanwhile `ALLOW`, `WORKED` and `STRIKE` still take that name.
 
 ### Connections
+- There's one port, for the instructor and the board alike.
 - `LOGIN` takes the rest of its line, so the token may have spaces in it.
 - Before signing in, a connection is closed after any refusal or an idle minute. The instructor's may be idle for 12 hours.
 - A line over 16,384 bytes closes the connection.
