@@ -103,3 +103,24 @@ test "a correction has to be possible" {
   expect class.refusal("WORKED ana beto") == "not-announced"
   expect class.refusal("LEAD ana") == "no-group"
 }
+
+// ## A day that's left open
+
+// Ana and Beto are announced at 08:00, and Caro joins them at 15:58. It's now 07:30 the next day.
+fn left_open() -> Classroom {
+  var class = one_pair()
+  class.now += 7h + 58m
+  class.run("HERE caro")
+  class.now += 15h + 32m
+  class
+}
+
+test "a day that's left open stops counting at midnight" {
+  var class = left_open()
+  expect class.ask("CLOSE") == """
+      Ana (lead) + Beto: 960 min, counts
+      Ana (lead) + Caro: 482 min, counts
+      Beto + Caro: 482 min, counts
+    OK closed 2027-01-11, and recorded 3 partnerships
+    """
+}
