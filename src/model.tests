@@ -23,6 +23,7 @@ pub data Model {
   laptops: Map<Text, Bool> = Map(),  // for those who are here
   attended: Set<Text> = Set(),       // since the announcement
   date: Text = "",
+  time_left: Duration = 0s,  // until the day's clock stops
   spells: List<Spell> = [],
   corrections: Map<(Text, Text), Word> = Map(),
   days_closed: Int = 0,
@@ -118,7 +119,10 @@ pub fn Model.accept(edit self, request: Str, now: Moment) {
       @date = "{now - 5h}".cut('T').0  // Bogotá is five hours behind UTC.
     }
     ["PROPOSE"] => @phase = :draft
-    ["ANNOUNCE"] => @phase = :announced
+    ["ANNOUNCE"] => {
+      @phase = :announced
+      @time_left = 24h - 1us * ((now - 5h).micros() % 24h.micros())
+    }
     ["WORKED", ..] => for pair in pairs_of(named) { @corrections[pair] = :worked(named[0]) }
     ["STRIKE", ..] => for pair in pairs_of(named) { @corrections[pair] = :struck }
     ["CLOSE"] => {
@@ -143,8 +147,10 @@ fn Model.end_day(edit self) {
 
 // ## The record
 
-pub fn Model.pass_time(edit self, seating: Seating, time: Duration) {
+pub fn Model.pass_time(edit self, seating: Seating, wait: Duration) {
   if @phase is not :announced { return }
+  time = min(wait, @time_left)
+  @time_left -= time
   @attended.extend(@laptops.keys())
   for edit spell in @spells {
     if not seating.desks.any(desk => desk.members.sorted() == spell.members) {

@@ -38,6 +38,11 @@ pub fn random_request(model: Model, edit rng: random.Rng) -> Text {
   words.join(" ")
 }
 
+// It's usually a few minutes, but now and then the day is left open for hours, or overnight.
+pub fn random_wait(edit rng: random.Rng) -> Duration {
+  1m * rng.below(if rng.below(100) == 0 { 36 * 60 } else { 5 })
+}
+
 pub fn enrollments(edit rng: random.Rng) -> List<Text> {
   students.map(name => "ENROLL {name} {1 + rng.below(5)} {if name < "G" { "yes" } else { "no" }}")
 }
@@ -150,7 +155,7 @@ test "the rules hold through a term of random requests" {
 
   for _ in 0..4_000 {
     _ = term.send(random_request(term.model, edit rng))
-    term.wait(1m * rng.below(5))
+    term.wait(random_wait(edit rng))
   }
 
   // Each of the 20 commands was accepted, and each of the 15 reasons for a refusal was given.
@@ -166,6 +171,6 @@ test "the rules hold from an empty roster, for any seed" (seed: u64) {
   var rng = random.new(seed), term = Term {}
   for _ in 0..400 {
     _ = term.send(random_request(term.model, edit rng))
-    term.wait(1m * rng.below(5))
+    term.wait(random_wait(edit rng))
   }
 }
