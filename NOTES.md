@@ -1,7 +1,6 @@
 # Notes
 
 ## Open questions
-- **Should a day that's left open stop counting?** Its clock runs on, so a pair who sat together for the last two minutes count as partners if `CLOSE` comes the next morning, unless they're struck first. It could stop at midnight, or at a set hour.
 - **How much disruption is a repeat worth after the announcement?** For a latecomer, we'd part two who have been together all morning if they're a repeat, but not to trade yesterday's partner for the day before's. A trio could always give up whoever joined it last.
 
 ## Rules that must always hold
@@ -12,6 +11,7 @@
 5. After the announcement, an arrival or a departure only changes the few groups that it has to.
 6. Only partnerships that really took place affect later days.
 7. Nothing that the console has confirmed is lost in a crash.
+8. No time after the day's clock has stopped counts toward a partnership or a lead.
 
 ## Other rules
 ### Proposals
@@ -42,7 +42,9 @@
 - A partnership has taken place once two students have shared an announced group for 15 minutes of the day, or for what `--min-minutes` says. The instructor can correct that before closing.
 - `LEAD`, or a `PIN` that names another lead, covers all the time since that group last changed members. If two students had several leads, the one who led longest is recorded, and in a tie the earlier one. If that was the third of their trio, neither is. A student led that day if they led any partnership that counts.
 - `WORKED` and `STRIKE` override the clock and `LEAD` for the whole day, and the latest of them wins. `WORKED` takes any students who have been here since the announcement, even two who asked to stay apart, since it seats nobody.
-- A day has Bogotá's date, and its clock runs until `CLOSE` or `CANCEL`, even overnight or while the server is down.
+- A day has Bogotá's date. Its clock runs from the announcement until the first midnight there, even while the server is down.
+- Once the clock has stopped, the day stays open and every command works. A group that's made then has 0 minutes, which is enough only with `--min-minutes 0`.
+- If an earlier version announced the open day, its longest partnership dates the announcement. Time that it had already counted stays.
 - A closed day can't be reopened. Another may be opened on the same date, and counts as a day of its own.
 - A withdrawn student's history and requests are kept, and enrolling their name brings them back. Meanwhile `ALLOW`, `WORKED` and `STRIKE` still take that name.
 

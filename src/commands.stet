@@ -44,21 +44,25 @@ pub fn run(edit state: State, command: Command, now: Moment, min_time: Duration)
   }
 
   // Time together starts from nothing at the announcement. Each command adds the time since the
-  // last one, for just those who shared a group until now.
-  claim if succeeds { promises.time_is_counted(old state, state, now) }
+  // last one, by the day's clock, for just those who shared a group until now.
+  spec clock = promises.clock(old state, now)
+  claim if succeeds { promises.time_is_counted(old state, state, clock) }
+
+  // No time counts after the day's clock has stopped.
+  claim if succeeds { promises.stop_is_kept(old state, state, now) }
 
   // WORKED and STRIKE override the clock for just those they name, and the latest one wins.
   claim if succeeds { promises.corrections_follow(command, old state, state) }
 
   // A stored request can always be dropped, and two who shared a group can always be struck.
-  claim if promises.takes_back_a_record(command, old state, now) { succeeds }
+  claim if promises.takes_back_a_record(command, old state, clock) { succeeds }
 
   // Only CLOSE changes the history. It adds a day on which each student has just the partners with
   // whom a partnership took place.
   claim command is :close or identical(state.history, old state.history)
   claim if command is :close { succeeds == promises.is_announced(old state) }
   claim if succeeds and command is :close {
-    promises.day_is_recorded(old state, state, now, min_time)
+    promises.day_is_recorded(old state, state, clock, min_time)
   }
 
   // Nothing else is left of a day that has ended, so nothing else can affect a later one.

@@ -1,6 +1,7 @@
 // One day of class, from the roll call until it's closed.
 import time
 import tzdata
+import zone
 import ./timesheet { Timesheet }
 
 // Only an announced day has a timesheet, so time in a draft can't be counted.
@@ -10,9 +11,16 @@ pub data Day { date: time.Date, phase: Phase = :roll_call }
 
 pub fn Day.is_announced(self) -> Bool { @phase is :announced(_) }
 
-pub fn date_in_bogota(now: Moment) -> time.Date {
-  bogota = tzdata.load("America/Bogota") else panic("the time zone data has Bogotá")
-  bogota.to_local(now).date
+fn bogota() -> zone.Zone {
+  tzdata.load("America/Bogota") else panic("the time zone data has Bogotá")
+}
+
+pub fn date_in_bogota(now: Moment) -> time.Date { bogota().to_local(now).date }
+
+// When the day's clock stops.
+pub fn stop_time(announced_at: Moment) -> Moment {
+  tomorrow = date_in_bogota(announced_at).plus_days(1) else panic("it's before the year 10000")
+  bogota().start_of_day(tomorrow)
 }
 
 test "an evening class has Bogotá's date, though it's tomorrow in UTC" {

@@ -1,5 +1,6 @@
 // The terms that the claims on `commands.run` are written in. Most compare the State before a
 // command with the State after it.
+import ./day
 import ./names { Name }
 import ./protocol { Command }
 import ./roster { Roster }
@@ -71,6 +72,24 @@ pub spec fn only_repairs(command: Command) -> Bool {
 
 spec fn sheet_of(state: State) -> Timesheet? {
   if state.today?.phase is some(:announced(sheet)) { sheet } else { none }
+}
+
+// What the day's clock reads. It starts from the machine's, at the announcement.
+pub spec fn clock(state: State, now: Moment) -> Moment {
+  sheet = sheet_of(state) else return now
+  stop = sheet.stop_time()
+  if sheet.counted_until < stop { min(now, stop) } else { sheet.counted_until }
+}
+
+// The announcement sets when the clock stops, and nothing moves that. No two students gain more
+// time than was left until then.
+pub spec fn stop_is_kept(before: State, after: State, now: Moment) -> Bool {
+  sheet = sheet_of(after) else return true
+  earlier = sheet_of(before) else return sheet.stops_at == day.stop_time(now)
+  time_left = max(earlier.stop_time() - earlier.counted_until, 0s)
+  sheet.stops_at == earlier.stop_time() and every pair: Pair {
+    (sheet.time_together(pair) else 0s) <= (earlier.time_together(pair) else 0s) + time_left
+  }
 }
 
 // Until the day is announced, nobody has any.

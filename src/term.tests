@@ -14,6 +14,7 @@ const forms = """
   OPEN;OPEN;OPEN;PROPOSE;PROPOSE;ANNOUNCE;ANNOUNCE;CLOSE
   PIN _ _;PIN _ _ _;UNPIN _;UNPIN _;SWAP _ _;LEAD _;LEAD _;WORKED _ _;WORKED _ _ _;STRIKE _ _
   ENROLL _ # yes;ENROLL _ # no;UPDATE _ # yes;UPDATE _ # no;UPDATE _ # no;SPARES 0;SWAP _ _
+  STRIKE _ _
   """
 
 // A * becomes most of the students who are enrolled.

@@ -1,5 +1,6 @@
 // How long each two students have shared a group since the day's announcement.
 import server/store
+import ./day
 import ./names { Name }
 import ./refusal { Refusal }
 import ./room { Room }
@@ -23,6 +24,7 @@ pub type Timesheet {
   ongoing: List<Stint> = [],
   ended: Map<Pair, Tally> = Map(),
   corrections: Map<Pair, Correction> = Map(),
+  pub readonly stops_at: Moment? = none,  // It's none if an earlier version saved the day.
 }
   claim every stint in @ongoing { stint.time >= 0s }
   claim every _, tally in @ended { tally.time >= 0s }
@@ -52,7 +54,7 @@ pub data Partnership {
 }
 
 pub fn Timesheet.new(announced_at: Moment) -> Timesheet {
-  Timesheet { counted_until: announced_at }
+  Timesheet { counted_until: announced_at, stops_at: day.stop_time(announced_at) }
 }
 
 // ## Terms for claims
@@ -109,17 +111,35 @@ fn pairs_in(members: [Name]) -> Set<Pair> {
   Set.of(members.flat_map(a => members.filter(b => a < b).map(b => (a, b))))
 }
 
+// An earlier version didn't save when it announced the day, so the longest partnership dates that.
+pub fn Timesheet.stop_time(self) -> Moment {
+  @stops_at else day.stop_time(@counted_until - @longest_time())
+}
+
+fn Timesheet.longest_time(self) -> Duration {
+  @tallies().map((_, tally) => tally.time).max() else 0s
+}
+
+// What the day's clock reads. Once it has stopped, setting the machine's back doesn't restart it.
+pub fn Timesheet.clock(self, now: Moment) -> Moment {
+  stops_at = @stop_time()
+  if @counted_until >= stops_at { @counted_until } else { min(now, stops_at) }
+}
+
 // Credits the room's groups with the time since the last call, so call it before they change.
 pub fn Timesheet.count_time(edit self, room: Room, now: Moment) {
   claim every pair: Pair {
-    @time_together(pair) == (old self).time_together_by(now, room, pair)
+    @time_together(pair) == (old self).time_together_by((old self).clock(now), room, pair)
   }
 
-  claim @counted_until == now
+  claim @counted_until == (old self).clock(now)
+  claim @stops_at == (old self).stop_time()
   claim identical(@corrections, old @corrections)
 
-  elapsed = max(now - @counted_until, 0s)  // The machine's clock may have been set back.
-  @counted_until = now
+  @stops_at = @stop_time()
+  until = @clock(now)
+  elapsed = max(until - @counted_until, 0s)  // The machine's clock may have been set back.
+  @counted_until = until
   @attended.extend(room.present.keys())
 
   ongoing = room.groups.map(group => {

@@ -124,3 +124,35 @@ test "a day that's left open stops counting at midnight" {
     OK closed 2027-01-11, and recorded 3 partnerships
     """
 }
+
+test "a clock that has stopped isn't restarted by setting the machine's back" {
+  var class = left_open()
+  class.run("SPARES 0")
+  class.now -= 12h
+  class.run("SPARES 0")
+  class.now += 1h
+  expect class.ask("REVIEW").starts_with("  Ana (lead) + Beto: 960 min")
+}
+
+test "the clock stops at the first midnight after the announcement, whenever the day was opened" {
+  var class = Classroom("Ana Beto")
+  class.run("OPEN; HERE ana beto; PROPOSE")
+  (delay, minutes) = each((15h + 59m, 1), (16h, 1440), (24h, 960))
+  class.now += delay
+  class.run("ANNOUNCE")
+  class.now += 72h
+  expect class.ask("REVIEW").starts_with("  Ana (lead) + Beto: {minutes} min")
+}
+
+fn as_an_earlier_version_saved_it(edit class: Classroom) {
+  edit sheet = class.state.timesheet_to_edit()
+  sheet.stops_at = none
+}
+
+test "a day that an earlier version left open stops too" {
+  var class = left_open()
+  as_an_earlier_version_saved_it(edit class)
+  class.run("SPARES 0")
+  class.now += 48h
+  expect class.ask("CLOSE").starts_with("  Ana (lead) + Beto: 960 min")
+}
