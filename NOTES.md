@@ -42,7 +42,8 @@
 - A partnership has taken place once two students have shared an announced group for 15 minutes of the day, or for what `--min-minutes` says. The instructor can correct that before closing.
 - `LEAD`, or a `PIN` that names another lead, covers all the time since that group last changed members. If two students had several leads, the one who led longest is recorded, and in a tie the earlier one. If that was the third of their trio, neither is. A student led that day if they led any partnership that counts.
 - `WORKED` and `STRIKE` override the clock and `LEAD` for the whole day, and the latest of them wins. `WORKED` takes any students who have been here since the announcement, even two who asked to stay apart, since it seats nobody.
-- A day has Bogotá's date. Its clock runs from the announcement until the first midnight there, even while the server is down.
+- A day has Bogotá's date. Its clock runs from the announcement until the first midnight there, or until `--class-ends` if that comes after the announcement and before that midnight. It does so even while the server is down.
+- The announcement fixes when the clock stops, so a restart with another `--class-ends` applies from the next one.
 - Once the clock has stopped, the day stays open and every command works. A group that's made then has 0 minutes, which is enough only with `--min-minutes 0`.
 - If an earlier version announced the open day, its longest partnership dates the announcement. Time that it had already counted stays.
 - A closed day can't be reopened. Another may be opened on the same date, and counts as a day of its own.

@@ -2,7 +2,7 @@
 // refused, so a command doesn't have to undo its earlier edits.
 import ./arrange
 import ./board
-import ./day { Day }
+import ./day { ClassEnd, Day, Timing }
 import ./names { Name }
 import ./promises
 import ./protocol { Command }
@@ -14,7 +14,7 @@ import ./state { State }
 import ./timesheet { Timesheet }
 
 // Once there are groups, every command is followed by a repair, for anyone it left without one.
-pub fn run(edit state: State, command: Command, now: Moment, min_time: Duration) -> Reply {
+pub fn run(edit state: State, command: Command, now: Moment, timing: Timing) -> Reply {
   // The reply to ANNOUNCE is the board, with nothing added.
   claim if succeeds and command is :announce { result == board.announcement(state) }
 
@@ -45,11 +45,13 @@ pub fn run(edit state: State, command: Command, now: Moment, min_time: Duration)
 
   // Time together starts from nothing at the announcement. Each command adds the time since the
   // last one, by the day's clock, for just those who shared a group until now.
-  spec clock = promises.clock(old state, now)
+  spec clock = promises.clock(old state, now, timing.class_ends)
   claim if succeeds { promises.time_is_counted(old state, state, clock) }
 
   // No time counts after the day's clock has stopped.
-  claim if succeeds { promises.stop_is_kept(old state, state, now) }
+  claim if succeeds {
+    promises.stop_is_kept(old state, state, now, timing.class_ends)
+  }
 
   // WORKED and STRIKE override the clock for just those they name, and the latest one wins.
   claim if succeeds { promises.corrections_follow(command, old state, state) }
@@ -62,7 +64,7 @@ pub fn run(edit state: State, command: Command, now: Moment, min_time: Duration)
   claim command is :close or identical(state.history, old state.history)
   claim if command is :close { succeeds == promises.is_announced(old state) }
   claim if succeeds and command is :close {
-    promises.day_is_recorded(old state, state, clock, min_time)
+    promises.day_is_recorded(old state, state, clock, timing.min_time)
   }
 
   // Nothing else is left of a day that has ended, so nothing else can affect a later one.
@@ -70,9 +72,9 @@ pub fn run(edit state: State, command: Command, now: Moment, min_time: Duration)
     state.today is none and state.room.present.is_empty() and state.room.groups.is_empty()
   }
 
-  state.count_time(now)
+  state.count_time(now, timing.class_ends)
   groups_before = state.room.groups
-  var reply = apply(edit state, command, now, min_time)
+  var reply = apply(edit state, command, now, timing)
   prove if promises.only_repairs(command) and command is not :announce {
     repair.is_small_repair(old state.room, state.room)
   } by {
@@ -96,7 +98,7 @@ fn seat_the_flagged(edit state: State) {
   if not state.room.unseated().is_empty() { repair.repair(edit state.room, state.preferences()) }
 }
 
-fn apply(edit state: State, command: Command, now: Moment, min_time: Duration) -> Reply {
+fn apply(edit state: State, command: Command, now: Moment, timing: Timing) -> Reply {
   claim state.roster.keeps_names(old state.roster)
   claim if succeeds { promises.requests_follow(command, old state, state) }
   claim if succeeds { promises.attendance_follows(command, old state, state) }
@@ -139,7 +141,7 @@ fn apply(edit state: State, command: Command, now: Moment, min_time: Duration) -
       arrange.swap_places(edit state.room, state.present_student(a), state.present_student(b))
       Reply { summary: "swapped" }
     }
-    :announce => announce(edit state, now)
+    :announce => announce(edit state, now, timing.class_ends)
     :set_lead(typed) => {
       name = state.present_student(typed)
       arrange.set_lead(edit state.room, name)
@@ -155,7 +157,7 @@ fn apply(edit state: State, command: Command, now: Moment, min_time: Duration) -
       state.timesheet_to_edit().strike(first, second)
       Reply { summary: "struck" }
     }
-    :close => close_day(edit state, now, min_time)
+    :close => close_day(edit state, now, timing)
     :cancel => cancel_day(edit state)
   }
 }
@@ -221,11 +223,11 @@ fn propose(edit state: State) -> Reply {
   queries.plan(state)
 }
 
-fn announce(edit state: State, now: Moment) -> Reply {
+fn announce(edit state: State, now: Moment, class_ends: ClassEnd?) -> Reply {
   edit today = state.today else fail Refusal.no_day
   match today.phase {
     :roll_call => fail Refusal.no_proposal
-    :draft => today.phase = :announced(Timesheet(now))
+    :draft => today.phase = :announced(Timesheet(now, class_ends))
     :announced(_) => fail Refusal.announced
   }
 
@@ -242,8 +244,8 @@ fn open_day(edit state: State, now: Moment) -> Reply {
   Reply { summary: "roll call for {date}" }
 }
 
-fn close_day(edit state: State, now: Moment, min_time: Duration) -> Reply {
-  partnerships = state.partnerships(now, min_time)
+fn close_day(edit state: State, now: Moment, timing: Timing) -> Reply {
+  partnerships = state.partnerships(now, timing)
   today = state.end_day()
   state.history.record_day(today.date, partnerships)
   queries.list_partnerships("closed {today.date}, and recorded", partnerships)

@@ -2,16 +2,16 @@
 import time
 import ./board
 import ./commands
+import ./day { ClassEnd, Timing }
 import ./names
 import ./protocol
 import ./queries
 import ./state { State }
 
-const min_time = 15m
-
 pub data Classroom {
   state: State = State {},
   now: Moment = time.Date { year: 2027, month: 1, day: 11 }.start_of_day() + 13h,
+  timing: Timing = Timing { min_time: 15m, class_ends: none },
 }
 
 // Enrolls students who have the same skill and bring a laptop.
@@ -21,15 +21,20 @@ pub fn Classroom.new(students: Str) -> Classroom {
   class
 }
 
+// As if the server were started with `--class-ends`.
+pub fn Classroom.end_class_at(edit self, text: Str) {
+  @timing.class_ends = ClassEnd.read(text) else panic("it's a time of day")
+}
+
 // Returns the reply.
 pub fn Classroom.ask(edit self, request: Str) -> Text {
   reply = {
     match protocol.parse(request) {
       :board => board.announcement(@state).render()
-      :query(query) => queries.run(@state, query, @now, min_time).render()
+      :query(query) => queries.run(@state, query, @now, @timing).render()
       :command(command) => {
         var draft = copy @state
-        accepted = commands.run(edit draft, command, @now, min_time)
+        accepted = commands.run(edit draft, command, @now, @timing)
         @state = draft
         accepted.render()
       }

@@ -1,4 +1,5 @@
 // INSTRUCTOR_TOKEN=… rollcall --listen HOST:PORT [--data DIR] [--min-minutes N]
+//   [--class-ends HH:MM]
 //
 // A console that pairs a class's students each morning. README.md lists the commands.
 import cli
@@ -8,6 +9,7 @@ import tasks
 import server/config
 import server/listener
 import server/saved_state
+import ./day { ClassEnd, Timing }
 import ./state { database }
 import ./talk
 
@@ -20,6 +22,7 @@ data Options is cli.Cli {
   listen: net.Address,    // where clients connect
   data: cli.File?,        // the folder that holds the class's records (data by default)
   min_minutes: u16 = 15,  // how long two students have to share a group for it to count
+  class_ends: ClassEnd?,  // HH:MM in Bogotá, when the day's clock stops (midnight by default)
 }
 
 fn serve(address: net.Address, settings: talk.Settings) {
@@ -39,7 +42,7 @@ fn main() {
   options = cli.read<Options>("rollcall")
   settings = talk.Settings {
     tokens: config.token_from_env("INSTRUCTOR_TOKEN", "instructor"),
-    min_time: 1m * options.min_minutes,
+    timing: Timing { min_time: 1m * options.min_minutes, class_ends: options.class_ends },
   }
 
   data: Path = options.data?.path() else "data"

@@ -1,6 +1,7 @@
 // These tests run the real main on a simulated network, disk and clock.
 import random
 import tasks
+import time
 import server/scenarios {
   checkpoint, move_clock, power_loss, send_sigterm, set_disk_fault, start, wait, write_bytes,
 }
@@ -155,6 +156,31 @@ test "a day's time together carries on through a restart" {
     move_clock(10m)
     sign_in("after")
     expect send("after", "CLOSE").starts_with("  Ana + Caro (lead): 20 min, counts\n")
+  })
+}
+
+fn move_clock_to(bogota_time: Str) {
+  move_clock((time.parse("{bogota_time}:00-05:00") else panic("it's a time")) - Clock.now())
+}
+
+test "the day's clock stops when class ends, even if the server is down" {
+  is_down_overnight = each(false, true)
+  with_server(() => {
+    start(["--listen", "127.0.0.1:8090", "--class-ends", "16:00"])
+    move_clock_to("2027-03-02T07:59")
+    begin_day("before")
+    move_clock_to("2027-03-02T15:57")
+    expect send("before", "HERE dani").ends_with("OK 3 here")
+    if is_down_overnight { power_loss() }
+    move_clock_to("2027-03-03T07:00")
+    if is_down_overnight { start([]) }
+    sign_in("after")
+    expect send("after", "CLOSE") == """
+        Ana (lead) + Caro: 480 min, counts
+        Ana (lead) + Dani: 2 min, too short to count
+        Caro + Dani: 2 min, too short to count
+      OK closed 2027-03-02, and recorded 1 partnership
+      """
   })
 }
 

@@ -19,6 +19,7 @@ pub data Model {
   ever_enrolled: Set<Text> = Set(),
   apart: Set<(Text, Text)> = Set(),
   spares: Int = 0,
+  class_ends: Duration = 24h,  // since midnight
   phase: Phase = :no_day,
   laptops: Map<Text, Bool> = Map(),  // for those who are here
   attended: Set<Text> = Set(),       // since the announcement
@@ -121,7 +122,8 @@ pub fn Model.accept(edit self, request: Str, now: Moment) {
     ["PROPOSE"] => @phase = :draft
     ["ANNOUNCE"] => {
       @phase = :announced
-      @time_left = 24h - 1us * ((now - 5h).micros() % 24h.micros())
+      time_of_day = 1us * ((now - 5h).micros() % 24h.micros())
+      @time_left = (if time_of_day < @class_ends { @class_ends } else { 24h }) - time_of_day
     }
     ["WORKED", ..] => for pair in pairs_of(named) { @corrections[pair] = :worked(named[0]) }
     ["STRIKE", ..] => for pair in pairs_of(named) { @corrections[pair] = :struck }
@@ -140,6 +142,7 @@ fn Model.end_day(edit self) {
     ever_enrolled: @ever_enrolled,
     apart: @apart,
     spares: @spares,
+    class_ends: @class_ends,
     days_closed: @days_closed,
     records: @records,
   }

@@ -1,6 +1,6 @@
 // The terms that the claims on `commands.run` are written in. Most compare the State before a
 // command with the State after it.
-import ./day
+import ./day { ClassEnd }
 import ./names { Name }
 import ./protocol { Command }
 import ./roster { Roster }
@@ -75,19 +75,20 @@ spec fn sheet_of(state: State) -> Timesheet? {
 }
 
 // What the day's clock reads. It starts from the machine's, at the announcement.
-pub spec fn clock(state: State, now: Moment) -> Moment {
+pub spec fn clock(state: State, now: Moment, class_ends: ClassEnd?) -> Moment {
   sheet = sheet_of(state) else return now
-  stop = sheet.stop_time()
+  stop = sheet.stop_time(class_ends)
   if sheet.counted_until < stop { min(now, stop) } else { sheet.counted_until }
 }
 
 // The announcement sets when the clock stops, and nothing moves that. No two students gain more
 // time than was left until then.
-pub spec fn stop_is_kept(before: State, after: State, now: Moment) -> Bool {
+pub spec fn stop_is_kept(before: State, after: State, now: Moment, class_ends: ClassEnd?) -> Bool {
   sheet = sheet_of(after) else return true
-  earlier = sheet_of(before) else return sheet.stops_at == day.stop_time(now)
-  time_left = max(earlier.stop_time() - earlier.counted_until, 0s)
-  sheet.stops_at == earlier.stop_time() and every pair: Pair {
+  earlier = sheet_of(before) else return sheet.stops_at == day.stop_time(now, class_ends)
+  stop = earlier.stop_time(class_ends)
+  time_left = max(stop - earlier.counted_until, 0s)
+  sheet.stops_at == stop and every pair: Pair {
     (sheet.time_together(pair) else 0s) <= (earlier.time_together(pair) else 0s) + time_left
   }
 }

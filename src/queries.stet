@@ -1,4 +1,5 @@
 // What the instructor can look at.
+import ./day { Timing }
 import ./names { Name }
 import ./protocol { Query }
 import ./reply { Reply }
@@ -6,12 +7,12 @@ import ./room { Group, Room }
 import ./state { State }
 import ./timesheet { Partnership }
 
-pub fn run(state: State, query: Query, now: Moment, min_time: Duration) -> Reply {
+pub fn run(state: State, query: Query, now: Moment, timing: Timing) -> Reply {
   match query {
     :roster => list_students(state)
     :requests => list_requests(state)
     :plan => plan(state)
-    :review => list_partnerships("closing now would record", state.partnerships(now, min_time))
+    :review => list_partnerships("closing now would record", state.partnerships(now, timing))
     :history(typed) => list_days(state, state.roster.name(typed))
   }
 }

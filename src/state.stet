@@ -1,7 +1,7 @@
 // Everything that's saved.
 import server/saved_state
 import server/store
-import ./day { Day }
+import ./day { ClassEnd, Day, Timing }
 import ./history { History }
 import ./names { Name }
 import ./preferences { Preferences, Profile }
@@ -58,9 +58,9 @@ pub fn State.preferences(self) -> Preferences {
   Preferences { profiles: Map.of(present, student => (student.name, Profile(student, @history))) }
 }
 
-pub fn State.count_time(edit self, now: Moment) {
+pub fn State.count_time(edit self, now: Moment, class_ends: ClassEnd?) {
   if edit @today is some(today) {
-    if edit today.phase is :announced(sheet) { sheet.count_time(@room, now) }
+    if edit today.phase is :announced(sheet) { sheet.count_time(@room, now, class_ends) }
   }
 }
 
@@ -71,11 +71,11 @@ pub fn State.timesheet_to_edit(edit self) -> edit Timesheet fails Refusal {
 }
 
 // Today's partnerships up to now, including those that don't count.
-pub fn State.partnerships(self, now: Moment, min_time: Duration) -> List<Partnership> {
+pub fn State.partnerships(self, now: Moment, timing: Timing) -> List<Partnership> {
   :announced(saved) = @current_day().phase else fail Refusal.not_announced
   var sheet = copy saved
-  sheet.count_time(@room, now)
-  sheet.partnerships(min_time)
+  sheet.count_time(@room, now, timing.class_ends)
+  sheet.partnerships(timing.min_time)
 }
 
 // Returns the day that has ended.

@@ -8,6 +8,7 @@ import server/rules
 import server/saved_state
 import ./board
 import ./commands
+import ./day { Timing }
 import ./protocol
 import ./queries
 import ./refusal { Refusal }
@@ -27,10 +28,7 @@ pub const options: listener.Options = listener.Options {
   memory_per_connection: 128 << 10,
 }
 
-pub data Settings {
-  tokens: config.Tokens,
-  min_time: Duration,  // how long two students have to share a group for it to count
-}
+pub data Settings { tokens: config.Tokens, timing: Timing }
 
 type Session { is_instructor: Bool = false, is_over: Bool = false }
 
@@ -99,15 +97,15 @@ fn Session.run(
       Reply { summary: "signed in" }
     }
     :query(_) | :command(_) if not @is_instructor => fail Refusal.not_signed_in
-    :query(query) => queries.run(database.state(), query, Clock.now(), settings.min_time)
-    :command(command) => save(command, settings.min_time)
+    :query(query) => queries.run(database.state(), query, Clock.now(), settings.timing)
+    :command(command) => save(command, settings.timing)
   }
 }
 
-fn save(command: protocol.Command, min_time: Duration) -> Reply {
+fn save(command: protocol.Command, timing: Timing) -> Reply {
   database.change(
     rules.no_caller(),
-    (state, tx) => commands.run(edit state, command, tx.now, min_time),
+    (state, tx) => commands.run(edit state, command, tx.now, timing),
   )
 }
 

@@ -69,6 +69,18 @@ pub data Term {
   seen: Set<Text> = Set(),
 }
 
+// Most terms have a time at which class ends.
+fn random_term(edit rng: random.Rng) -> Term {
+  var term = Term {}
+  if rng.below(4) > 0 {
+    (hour, minute) = (rng.below(24), rng.below(60))
+    term.class.end_class_at("{hour.zero_pad(2)}:{minute.zero_pad(2)}")
+    term.model.class_ends = 1h * hour + 1m * minute
+  }
+
+  term
+}
+
 // Returns the reply.
 pub fn Term.send(edit self, request: Str) -> Text {
   before = copy @seating
@@ -151,7 +163,8 @@ pub fn Term.wait(edit self, time: Duration) {
 
 test "the rules hold through a term of random requests" {
   set_time_limit(120s)
-  var rng = random.new(each(0..10)), term = Term {}
+  var rng = random.new(each(0..10))
+  var term = random_term(edit rng)
   for request in enrollments(edit rng) { _ = term.send(request) }
 
   for _ in 0..4_000 {
@@ -169,7 +182,8 @@ test "the rules hold through a term of random requests" {
 
 // `stet test --for 5m` keeps trying new terms here.
 test "the rules hold from an empty roster, for any seed" (seed: u64) {
-  var rng = random.new(seed), term = Term {}
+  var rng = random.new(seed)
+  var term = random_term(edit rng)
   for _ in 0..400 {
     _ = term.send(random_request(term.model, edit rng))
     term.wait(random_wait(edit rng))

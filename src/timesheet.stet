@@ -1,6 +1,6 @@
 // How long each two students have shared a group since the day's announcement.
 import server/store
-import ./day
+import ./day { ClassEnd }
 import ./names { Name }
 import ./refusal { Refusal }
 import ./room { Room }
@@ -53,8 +53,8 @@ pub data Partnership {
   outcome: Outcome,
 }
 
-pub fn Timesheet.new(announced_at: Moment) -> Timesheet {
-  Timesheet { counted_until: announced_at, stops_at: day.stop_time(announced_at) }
+pub fn Timesheet.new(announced_at: Moment, class_ends: ClassEnd?) -> Timesheet {
+  Timesheet { counted_until: announced_at, stops_at: day.stop_time(announced_at, class_ends) }
 }
 
 // ## Terms for claims
@@ -112,8 +112,8 @@ fn pairs_in(members: [Name]) -> Set<Pair> {
 }
 
 // An earlier version didn't save when it announced the day, so the longest partnership dates that.
-pub fn Timesheet.stop_time(self) -> Moment {
-  @stops_at else day.stop_time(@counted_until - @longest_time())
+pub fn Timesheet.stop_time(self, class_ends: ClassEnd?) -> Moment {
+  @stops_at else day.stop_time(@counted_until - @longest_time(), class_ends)
 }
 
 fn Timesheet.longest_time(self) -> Duration {
@@ -121,23 +121,24 @@ fn Timesheet.longest_time(self) -> Duration {
 }
 
 // What the day's clock reads. Once it has stopped, setting the machine's back doesn't restart it.
-pub fn Timesheet.clock(self, now: Moment) -> Moment {
-  stops_at = @stop_time()
+pub fn Timesheet.clock(self, now: Moment, class_ends: ClassEnd?) -> Moment {
+  stops_at = @stop_time(class_ends)
   if @counted_until >= stops_at { @counted_until } else { min(now, stops_at) }
 }
 
 // Credits the room's groups with the time since the last call, so call it before they change.
-pub fn Timesheet.count_time(edit self, room: Room, now: Moment) {
+pub fn Timesheet.count_time(edit self, room: Room, now: Moment, class_ends: ClassEnd?) {
   claim every pair: Pair {
-    @time_together(pair) == (old self).time_together_by((old self).clock(now), room, pair)
+    @time_together(pair)
+      == (old self).time_together_by((old self).clock(now, class_ends), room, pair)
   }
 
-  claim @counted_until == (old self).clock(now)
-  claim @stops_at == (old self).stop_time()
+  claim @counted_until == (old self).clock(now, class_ends)
+  claim @stops_at == (old self).stop_time(class_ends)
   claim identical(@corrections, old @corrections)
 
-  @stops_at = @stop_time()
-  until = @clock(now)
+  @stops_at = @stop_time(class_ends)
+  until = @clock(now, class_ends)
   elapsed = max(until - @counted_until, 0s)  // The machine's clock may have been set back.
   @counted_until = until
   @attended.extend(room.present.keys())

@@ -107,8 +107,10 @@ test "a correction has to be possible" {
 // ## A day that's left open
 
 // Ana and Beto are announced at 08:00, and Caro joins them at 15:58. It's now 07:30 the next day.
-fn left_open() -> Classroom {
-  var class = one_pair()
+fn left_open(class_ends: Str? = none) -> Classroom {
+  var class = Classroom("Ana Beto Caro Dani")
+  if class_ends is some(text) { class.end_class_at(text) }
+  class.run("OPEN; HERE ana beto; PROPOSE; ANNOUNCE")
   class.now += 7h + 58m
   class.run("HERE caro")
   class.now += 15h + 32m
@@ -123,6 +125,45 @@ test "a day that's left open stops counting at midnight" {
       Beto + Caro: 482 min, counts
     OK closed 2027-01-11, and recorded 3 partnerships
     """
+}
+
+test "a day that's left open stops counting when class ends" {
+  var class = left_open(class_ends: "16:00")
+  expect class.ask("CLOSE") == """
+      Ana (lead) + Beto: 480 min, counts
+      Ana (lead) + Caro: 2 min, too short to count
+      Beto + Caro: 2 min, too short to count
+    OK closed 2027-01-11, and recorded 1 partnership
+    """
+}
+
+test "a day can be corrected after its clock has stopped, and the night counts for no lead" {
+  var class = left_open(class_ends: "16:00")
+  class.run("LEAD beto; WORKED caro ana")
+  class.now += each(0h, 10h)
+  expect class.ask("CLOSE") == """
+      Ana (lead) + Beto: 480 min, counts
+      Ana + Caro (lead): 2 min, confirmed
+      Beto (lead) + Caro: 2 min, too short to count
+    OK closed 2027-01-11, and recorded 2 partnerships
+    """
+}
+
+test "a class that's announced once the usual one has ended counts until midnight" {
+  (class_ends, minutes) =
+    each(("16:00", 360), ("18:00", 360), ("00:00", 360), ("18:01", 1), ("23:59", 359))
+  var class = Classroom("Ana Beto")
+  class.end_class_at(class_ends)
+  class.now += 10h
+  class.run("OPEN; HERE ana beto; PROPOSE; ANNOUNCE")
+  class.now += 14h
+  expect class.ask("CLOSE").starts_with("  Ana (lead) + Beto: {minutes} min")
+}
+
+test "a day keeps the end of class that it was announced with" {
+  var class = left_open(class_ends: "16:00")
+  class.timing.class_ends = day.ClassEnd.read(each("12:00", "20:00", "none"))
+  expect class.ask("CLOSE").starts_with("  Ana (lead) + Beto: 480 min")
 }
 
 test "a clock that has stopped isn't restarted by setting the machine's back" {
@@ -150,9 +191,11 @@ fn as_an_earlier_version_saved_it(edit class: Classroom) {
 }
 
 test "a day that an earlier version left open stops too" {
+  (class_ends, minutes) = each(("00:00", 960), ("16:00", 480), ("15:00", 478), ("07:00", 960))
   var class = left_open()
   as_an_earlier_version_saved_it(edit class)
+  class.end_class_at(class_ends)
   class.run("SPARES 0")
   class.now += 48h
-  expect class.ask("CLOSE").starts_with("  Ana (lead) + Beto: 960 min")
+  expect class.ask("CLOSE").starts_with("  Ana (lead) + Beto: {minutes} min")
 }

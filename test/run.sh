@@ -18,7 +18,7 @@ ask() {
 }
 
 start_server() {
-  "$PROGRAM" --listen "127.0.0.1:$PORT" --data data --min-minutes 0 &
+  "$PROGRAM" --listen "127.0.0.1:$PORT" --data data --min-minutes 0 --class-ends 16:00 &
   pid=$!
   for _ in $(seq 300); do
     (connect) 2> /dev/null && break
@@ -27,6 +27,12 @@ start_server() {
   connect
   ask "LOGIN $INSTRUCTOR_TOKEN"
 }
+
+for value in 24:00 4pm; do
+  status=0
+  timeout 10 "$PROGRAM" --listen "127.0.0.1:$PORT" --class-ends "$value" 2> refusal || status=$?
+  [ "$status" = 2 ] && grep -q 'class-ends.*00:00 to 23:59' refusal || fail "$value wasn't refused"
+done
 
 start_server
 
