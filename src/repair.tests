@@ -118,3 +118,25 @@ test "in a room that's short of laptops, the order of a LEFT's names never matte
   var twin = copy class
   expect class.ask("LEFT {leavers.join(" ")}") == twin.ask("LEFT {leavers.reversed().join(" ")}")
 }
+
+// ## Whom a trio gives up
+
+// Closes a day on which just these students, if any, worked together.
+fn hold_class(edit class: Classroom, present: Str = "") {
+  class.run(if present.is_empty() { "OPEN" } else { "OPEN; HERE {present}" })
+  class.run("PROPOSE; ANNOUNCE")
+  class.now += 4h
+  class.run("CLOSE")
+  class.now += 20h
+}
+
+test "a latecomer leaves the morning's pair together, though they're a repeat" {
+  var class = Classroom("Ana Beto Caro Dani")
+  hold_class(edit class, "ana beto")
+  class.run("OPEN; HERE ana beto; PROPOSE; ANNOUNCE; HERE caro")
+  expect class.ask("HERE dani") == """
+      desk 1: Beto (lead) + Ana
+      desk 2: Caro (lead) + Dani
+    OK 4 here
+    """
+}
