@@ -230,6 +230,10 @@ pub fn Model.history(self, student: Str) -> Text {
   lines.join("") + "OK {student} led on {days.count(day => day.led)} of {days.size} "
 }
 
+pub fn Model.were_recent_partners(self, a: Text, b: Text) -> Bool {
+  @records.any(day => day.student == a and day.partners.has(b) and day.day >= @days_closed - 5)
+}
+
 // The lowest is the most due to lead.
 pub fn Model.turn_to_lead(self, student: Str) -> (Int, Int) {
   days = @records.filter(record => record.student == student)

@@ -72,6 +72,7 @@ test "a trio gives up its latecomer, though the lead has changed since they came
 
 test "whatever happens to a trio in between, it gives up whoever joined it last" (seed: u64) {
   var rng = random.new(seed), class = Classroom("A B C D E F")
+  for _ in 0..rng.below(3) { hold_class(edit class, "A B") }
   class.run("OPEN; HERE A B E F; PIN E F; PROPOSE; ANNOUNCE; SPARES 2; HERE C")
   for _ in 0..rng.below(6) {
     var order = ["A", "B", "C"]

@@ -120,10 +120,28 @@ fn can_join(model: Model, seating: Seating, name: Text) -> Bool {
 }
 
 fn can_split(model: Model, seating: Seating, name: Text) -> Bool {
-  seating.desks.filter(desk => desk.members.size == 3 and not desk.is_pinned).any(trio => {
-    trio.members.any(partner => {
+  not partners_from_trios(model, seating, name).is_empty()
+}
+
+fn partners_from_trios(model: Model, seating: Seating, name: Text) -> List<Text> {
+  seating.desks.filter(desk => desk.members.size == 3 and not desk.is_pinned).flat_map(trio => {
+    trio.members.filter(partner => {
       rest = trio.members.filter(member => member != partner)
       can_add(model, seating.desks.filter(desk => desk != trio), [rest, [partner, name]])
     })
   })
+}
+
+// If one student took a partner from a trio, whether there was a better one to take. Each of the
+// `newcomers` made a trio by joining a pair.
+pub fn took_wrong_partner(model: Model, kept: Seating, after: Seating, newcomers: [Text]) -> Bool {
+  [name] = model.laptops.keys().filter(each => kept.desk_of(each) is none) else return false
+  faults = Map.of(partners_from_trios(model, kept, name), partner => {
+    trio = kept.desk_of(partner) else panic("they're in a trio")
+    parts_a_pair = trio.members.any(member => member != partner and newcomers.has(member))
+    (partner, (model.were_recent_partners(name, partner), parts_a_pair))
+  })
+
+  desk = after.desk_of(name) else return false
+  faults.any((partner, fault) => desk.members.has(partner) and fault != faults.values().min())
 }

@@ -50,10 +50,11 @@ pub fn Seating.without_pins(self) -> Seating {
 }
 
 pub fn Desk.swapped(self, a: Text, b: Text) -> Desk {
-  Desk {
-    ..self,
-    members: @members.map(name => if name == a { b } else if name == b { a } else { name }),
-  }
+  Desk { ..self, members: swapped(@members, a, b) }
+}
+
+pub fn swapped(names: [Text], a: Text, b: Text) -> List<Text> {
+  names.map(name => if name == a { b } else if name == b { a } else { name })
 }
 
 test "a plan reads back" {

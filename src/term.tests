@@ -3,7 +3,7 @@ import random
 import ./console { Classroom }
 import ./model { Model }
 import ./repair_model
-import ./seating { Seating, pairs_of, students, students_in }
+import ./seating { Seating, pairs_of, students, students_in, swapped }
 
 // ## Random requests
 
@@ -85,6 +85,7 @@ fn random_term(edit rng: random.Rng) -> Term {
 pub fn Term.send(edit self, request: Str) -> Text {
   before = copy @seating
   objections = @model.objections(request, before)
+  newcomers = @newcomers_for(request)
   reply = @class.ask(request)
   refusal = console.refusal_in(reply)
   if objections.is_empty() {
@@ -113,8 +114,19 @@ pub fn Term.send(edit self, request: Str) -> Text {
     panic("after {request}: {faults.filter_map(fault => fault)}")
   }
 
+  if effects.all(kept => repair_model.took_wrong_partner(@model, kept, @seating, newcomers)) {
+    panic("after {request}: a trio gave up the wrong student")
+  }
+
   if request == "PROPOSE" { @check_proposed_leads() }
   reply
+}
+
+// Who joined each trio, as the repair after this request will find them. No reply shows that, so
+// repair.tests checks that it's kept right.
+fn Term.newcomers_for(self, request: Str) -> List<Text> {
+  newcomers = @class.state.room.groups.filter_map(group => group.newcomer).map(name => Text(name))
+  if request.words().list() is ["SWAP", a, b] { swapped(newcomers, a, b) } else { newcomers }
 }
 
 fn Term.check_board(edit self) {
@@ -187,5 +199,30 @@ test "the rules hold from an empty roster, for any seed" (seed: u64) {
   for _ in 0..400 {
     _ = term.send(random_request(term.model, edit rng))
     term.wait(random_wait(edit rng))
+  }
+}
+
+// Those terms seldom have several trios at once, or much history among a few students.
+test "the rules hold through a term in which students come one by one" (seed: u64) {
+  var rng = random.new(seed), term = Term {}
+  for request in enrollments(edit rng) + ["SPARES 1", "APART A B", "APART C G"] {
+    _ = term.send(request)
+  }
+
+  for _ in 0..10 {
+    var order = copy students
+    rng.shuffle(edit order)
+    early = 4 + rng.below(4)
+    var requests: List<Text> = ["OPEN", "HERE {order[..early].join(" ")}"]
+    requests.append(["PIN {order[0]} {order[1]} {order[2]}", "PROPOSE", "ANNOUNCE"])
+    for name in order[early..] {
+      requests.push("HERE {name}")
+      if rng.below(2) == 0 { requests.push("UNPIN {order[0]}") }
+    }
+
+    for request in requests + ["CLOSE"] {
+      _ = term.send(request)
+      term.wait(10m)
+    }
   }
 }
