@@ -1,7 +1,7 @@
 # Notes
 
 ## Open questions
-- **How much disruption is a repeat worth after the announcement?** For a latecomer, we'd part two who have been together all morning if they're a repeat, but not to trade yesterday's partner for the day before's. A trio could always give up whoever joined it last.
+None.
 
 ## Rules that must always hold
 1. Everyone who is here is in exactly one pair or trio, or is flagged for the instructor. Nobody who is absent is in one.
@@ -12,6 +12,7 @@
 6. Only partnerships that really took place affect later days.
 7. Nothing that the console has confirmed is lost in a crash.
 8. No time after the day's clock has stopped counts toward a partnership or a lead.
+9. A repair parts two who were a pair before a third joined them only if every other allowed move from a trio would do so too, or would give the student a partner from the last five closed days where this move doesn't.
 
 ## Other rules
 ### Proposals
@@ -22,13 +23,16 @@
 - The proposed lead is whoever has led least, compared with the days that they didn't. In a tie, it's whoever led longest ago.
 - `PROPOSE` may be repeated before the announcement. It keeps pins, and undoes swaps outside them.
 - `PIN` and `SWAP` also work after the announcement, which is how the instructor seats a flagged student.
-- In a swap, each student takes the other's place, including the lead, the pin and who joined last.
+- In a swap, each student takes the other's place, including the lead, the pin, and being one of a trio's first pair or the one who joined them.
 - A pin takes its students from any group, and may take a spare from a group that isn't pinned.
 
 ### Repairs
 - Repairs begin with the first proposal. Students with no group are first grouped with each other. Failing that, each takes a partner from a trio, or else joins a pair, or else is flagged. So each changes at most one group.
 - Latecomers are seated one at a time, in order of name, so the first may take the only group that the second could join. A repair moves no more students to avoid that flag.
-- A trio gives up whoever joined it last, even if they now lead, unless moving another member would mean fewer repeats, or a much older one in place of yesterday's. If all three began together, it's the one who is listed last.
+- A partner from a trio is chosen among all the allowed moves, from any unpinned trio, in this order:
+  1. Someone with whom the student has no recorded partnership on any of the last five closed days.
+  2. A move that doesn't part two who were a pair before the third joined them. If all three began together, no move parts anyone.
+  3. The best partners. A trio gives up whoever joined it last, even if they now lead, unless moving another member would mean fewer repeats, or a much older one in place of yesterday's. If all three began together, it's the one who is listed last.
 - A repair never adds to a pinned group or takes from it. It flags the student instead.
 - Flagged students are tried again after every change, and its reply lists those who remain. The reply to `ANNOUNCE` is exactly the board, so it's safe to show the class.
 - The board names flagged students, with no reason.

@@ -4,11 +4,15 @@ import ./names { Name }
 import ./problem { min_repeat_cost }
 import ./roster { Skill, Student }
 
+// A partner is recent if they were one on any of this many closed days.
+const recent_days = 5
+
 pub data Profile {
   skill: Skill,
   repeat_costs: Map<Name, Int> = Map(),  // for each past partner
-  lead_balance: Int = 0,                 // the days that they led, less the days that they didn't
-  last_led: Int = -1,                    // that day's number, or -1 if they never have
+  recent_partners: Set<Name> = Set(),
+  lead_balance: Int = 0,  // the days that they led, less the days that they didn't
+  last_led: Int = -1,     // that day's number, or -1 if they never have
 }
 
 pub fn Profile.new(student: Student, history: History) -> Profile {
@@ -16,8 +20,10 @@ pub fn Profile.new(student: Student, history: History) -> Profile {
   for row in history.entries.all().under(student.name) {
     (_, day) = row.key()
     entry = row.value()
+    days_ago = history.days_closed - day
     for partner in entry.partners {
-      profile.repeat_costs.get_or_insert(partner, 0) += repeat_cost(history.days_closed - day)
+      profile.repeat_costs.get_or_insert(partner, 0) += repeat_cost(days_ago)
+      if days_ago <= recent_days { profile.recent_partners.add(partner) }
     }
 
     profile.lead_balance += if entry.led { 1 } else { -1 }
@@ -34,6 +40,10 @@ pub data Preferences { profiles: Map<Name, Profile> }
 pub fn Preferences.partner_cost(self, a: Name, b: Name) -> Int {
   repeats = @profiles[a].repeat_costs.get(b) else 0
   repeats + skill_gap_cost((@profiles[a].skill - @profiles[b].skill).abs())
+}
+
+pub fn Preferences.are_recent_partners(self, a: Name, b: Name) -> Bool {
+  @profiles[a].recent_partners.has(b)
 }
 
 pub fn Preferences.joining_cost(self, student: Name, members: [Name]) -> Int {

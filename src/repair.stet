@@ -7,11 +7,22 @@ import ./names { Name }
 import ./preferences { Preferences }
 import ./room { Group, Room }
 
-// A trio gives up the student who joined it last, unless that would mean another repeat. So this is
-// more than any gap in skill costs, and less than a repeat does.
+// Between moves that otherwise rank the same, a trio gives up the student who joined it last,
+// unless that would mean another repeat. So this is more than any gap in skill costs, and less than
+// a repeat does.
 const uprooting_cost = 200
 
 type Move = join(pair: Group) | split(trio: Group, partner: Name)
+
+// The lowest is best, and an earlier field outweighs all the later ones.
+data Rank {
+  makes_a_trio: Bool,  // Two pairs are better than two trios.
+  has_recent_partner: Bool = false,
+  parts_a_pair: Bool = false,
+  cost: Int,
+}
+
+Rank is Ordered
 
 pub fn repair(edit room: Room, preferences: Preferences) {
   claim room.differs_only_in_groups(old room)
@@ -99,15 +110,22 @@ fn possible_moves(room: Room, student: Name) -> List<Move> {
   moves
 }
 
-// The lowest is best. Two pairs are better than two trios, so any split comes before any join.
-fn Move.rank(self, student: Name, preferences: Preferences) -> (Int, Int) {
+fn Move.rank(self, student: Name, preferences: Preferences) -> Rank {
   match self {
     :split(trio, partner) => {
       uprooting = if trio.last_to_join() == partner { 0 } else { uprooting_cost }
       saving = preferences.joining_cost(partner, trio.without(partner))
-      (0, preferences.partner_cost(student, partner) + uprooting - saving)
+      Rank {
+        makes_a_trio: false,
+        has_recent_partner: preferences.are_recent_partners(student, partner),
+        parts_a_pair: trio.newcomer is some(newcomer) and newcomer != partner,
+        cost: preferences.partner_cost(student, partner) + uprooting - saving,
+      }
     }
-    :join(pair) => (1, preferences.joining_cost(student, pair.members))
+    :join(pair) => Rank {
+      makes_a_trio: true,
+      cost: preferences.joining_cost(student, pair.members),
+    }
   }
 }
 

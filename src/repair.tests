@@ -141,3 +141,42 @@ test "a latecomer leaves the morning's pair together, though they're a repeat" {
     OK 4 here
     """
 }
+
+test "the morning's pair is parted if the latecomers have asked to stay apart" {
+  var class = Classroom("Ana Beto Caro Dani")
+  hold_class(edit class, "ana beto")
+  class.run("APART caro dani; OPEN; HERE ana beto; PROPOSE; ANNOUNCE; HERE caro; HERE dani")
+  expect class.seating() == "Ana+Dani Beto+Caro"
+}
+
+test "two latecomers aren't paired again within five closed days" {
+  (days_since, first_desk) =
+    each((0, "Ana (lead) + Caro"), (4, "Ana (lead) + Caro"), (5, "Ana (lead) + Beto"))
+  var class = Classroom("Ana Beto Caro Dani")
+  hold_class(edit class, "caro dani")
+  for _ in 0..days_since { hold_class(edit class) }
+  class.run("OPEN; HERE ana beto; PROPOSE; ANNOUNCE; HERE caro")
+  expect class.ask("HERE dani").starts_with("  desk 1: {first_desk}\n")
+}
+
+test "if every partner is a recent one, the morning's pair stays together" {
+  var class = Classroom("Ana Beto Caro Dani")
+  for present in ["ana beto dani", "caro dani", "caro dani"] { hold_class(edit class, present) }
+  class.run("OPEN; HERE ana beto; PROPOSE; ANNOUNCE; HERE caro; HERE dani")
+  expect class.seating() == "Ana+Beto Caro+Dani"
+}
+
+test "a trio that began together gives up whoever ends a repeat" {
+  var class = Classroom("Ana Beto Caro Dani")
+  hold_class(edit class, "ana beto")
+  class.run("OPEN; HERE ana beto caro; PROPOSE; ANNOUNCE; HERE dani")
+  expect class.seating() == "Ana+Dani Beto+Caro"
+}
+
+test "a partner comes from another trio, if that parts no pair" {
+  var class = Classroom("A B C D E F G")
+  hold_class(edit class, "A B")
+  class.run("APART C G; OPEN; HERE A B D E F; PIN D E F; PROPOSE; ANNOUNCE; HERE C; UNPIN D")
+  class.run("HERE G")
+  expect class.seating() == "A+B+C D+E F+G"
+}
