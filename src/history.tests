@@ -54,6 +54,18 @@ test "a skill gap is better than a repeat, and the oldest repeat comes first" {
   expect names.join(days.flat_map(entry => entry.partners)) == "Dani, Beto, Caro, Dani, Beto"
 }
 
+test "of two old repeats, the older is proposed" {
+  (first, second, proposal) =
+    each(("caro", "beto", "Ana+Caro Beto+Dani"), ("beto", "caro", "Ana+Beto Caro+Dani"))
+  var class = Classroom("Ana Beto Caro Dani Eva Fer")
+  class.run("APART beto caro; APART ana dani")
+  hold_class(edit class, "ana {first}")
+  hold_class(edit class, "ana {second}")
+  for _ in 0..each(39, 118) { hold_class(edit class, "eva fer") }
+  class.run("OPEN; HERE ana beto caro dani; PROPOSE")
+  expect class.seating() == proposal
+}
+
 test "a partnership that didn't take place has no effect on the next day" {
   morning = "OPEN; HERE ana beto caro dani; PROPOSE"
   var class = Classroom("Ana Beto Caro Dani")
