@@ -66,6 +66,44 @@ test "of two old repeats, the older is proposed" {
   expect class.seating() == proposal
 }
 
+// In each four, requests leave A a choice of B or C. A has worked with both as often, and on the
+// same days but for one, which is longer ago for C.
+test "through a course of 120 days, the older of two repeats is proposed" (seed: u64) {
+  var rng = random.new(seed), class = Classroom(""), everyone = List<Text>()
+  var corrections = List.filled(120, List<Text>()), expected = List<Text>()
+  for four in 0..1 + rng.below(4) {
+    var members = ["p", "q", "r", "s"].map(letter => "{letter}{four}")
+    everyone.extend(members)
+    for name in members { class.run("ENROLL {name} 3 yes") }
+    rng.shuffle(edit members)
+    [a, b, c, d] = members else panic("there are four")
+    class.run("APART {a} {d}; APART {b} {c}")
+    for other in everyone[..4 * four] {
+      for name in members { class.run("APART {name} {other}") }
+    }
+
+    older = rng.below(119)
+    newer = older + 1 + rng.below(min(3, 119 - older))
+    corrections[older].push("WORKED {a} {c}")
+    corrections[newer].push("WORKED {a} {b}")
+    for _ in 0..rng.below(3) {
+      day = rng.below(120)
+      if day != older and day != newer { corrections[day].push("WORKED {a} {b}; WORKED {a} {c}") }
+    }
+
+    expected.append([[a, c].sorted().join("+"), [b, d].sorted().join("+")])
+  }
+
+  for requests in corrections {
+    class.run("OPEN; PROPOSE; ANNOUNCE")
+    for request in requests { class.run("HERE {everyone.join(" ")}; {request}") }
+    class.run("CLOSE")
+  }
+
+  class.run("OPEN; HERE {everyone.join(" ")}; PROPOSE")
+  expect class.seating() == expected.sorted().join(" ")
+}
+
 test "a partnership that didn't take place has no effect on the next day" {
   morning = "OPEN; HERE ana beto caro dani; PROPOSE"
   var class = Classroom("Ana Beto Caro Dani")
