@@ -16,7 +16,7 @@ None.
 
 ## Other rules
 ### Proposals
-- A proposal tries first for the fewest flagged students, then for the fewest trios, and then for the best partners. A repeat is worse than any one gap in skill, and other things being equal, a recent repeat is worse than an old one. After about three weeks, a day's difference may not count.
+- A proposal tries first for the fewest flagged students, then for the fewest trios, and then for the best partners. A repeat is worse than any one gap in skill, and other things being equal, a recent repeat is worse than an old one.
 - A gap in skill of one level or none is ideal, and wider ones are avoided.
 - If everyone who isn't pinned can have a new partner without a spare, they all get one. A large class of odd size may, rarely, get a needless repeat.
 - If laptops are short, it makes more trios, and then flags whoever is left.
@@ -33,6 +33,7 @@ None.
   1. Someone with whom the student has no recorded partnership on any of the last five closed days.
   2. A move that doesn't part two who were a pair before the third joined them. If all three began together, no move parts anyone.
   3. The best partners. A trio gives up whoever joined it last, even if they now lead, unless moving another member would mean fewer repeats, or a much older one in place of yesterday's. If all three began together, it's the one who is listed last.
+- Students are grouped with each other as a proposal would do it. But in choosing a pair to join or a partner from a trio, a day's difference between repeats may not count after about three weeks.
 - A repair never adds to a pinned group or takes from it. It flags the student instead.
 - Flagged students are tried again after every change, and its reply lists those who remain. The reply to `ANNOUNCE` is exactly the board, so it's safe to show the class.
 - The board names flagged students, with no reason.

@@ -35,7 +35,7 @@ fn as_problem(room: Room, students: [Name], preferences: Preferences) -> Problem
   var partner_costs = List.filled(students.size, List<Int?>.filled(students.size, none))
   for i, a in students {
     for j, b in students {
-      if not room.must_stay_apart(a, b) { partner_costs[i][j] = preferences.partner_cost(a, b) }
+      if not room.must_stay_apart(a, b) { partner_costs[i][j] = preferences.search_cost(a, b) }
     }
   }
 

@@ -1,18 +1,29 @@
 // Which partners suit each other. Unlike the room's rules, these give way when they have to.
 import ./history { History }
 import ./names { Name }
-import ./problem { min_repeat_cost }
+import ./problem { cost_unit, min_repeat_cost }
 import ./roster { Skill, Student }
 
 // A partner is recent if they were one on any of this many closed days.
 const recent_days = 5
 
+// The longest course. Within it, a proposal tells repeats apart by a single day.
+const course_days = 120
+
+// What two students' days together add up to.
+pub data Repeats {
+  cost: Int = 0,
+  is_recent: Bool = false,
+  // Old repeats can cost the same, but a later one has more of this. It's at most 7,260, so its sum
+  // over the eight students that the search splits at a time stays under one `cost_unit`.
+  freshness: Int = 0,
+}
+
 pub data Profile {
   skill: Skill,
-  repeat_costs: Map<Name, Int> = Map(),  // for each past partner
-  recent_partners: Set<Name> = Set(),
-  lead_balance: Int = 0,  // the days that they led, less the days that they didn't
-  last_led: Int = -1,     // that day's number, or -1 if they never have
+  repeats: Map<Name, Repeats> = Map(),  // for each past partner
+  lead_balance: Int = 0,                // the days that they led, less the days that they didn't
+  last_led: Int = -1,                   // that day's number, or -1 if they never have
 }
 
 pub fn Profile.new(student: Student, history: History) -> Profile {
@@ -22,8 +33,10 @@ pub fn Profile.new(student: Student, history: History) -> Profile {
     entry = row.value()
     days_ago = history.days_closed - day
     for partner in entry.partners {
-      profile.repeat_costs.get_or_insert(partner, 0) += repeat_cost(days_ago)
-      if days_ago <= recent_days { profile.recent_partners.add(partner) }
+      edit repeats = profile.repeats.get_or_insert(partner, Repeats {})
+      repeats.cost += repeat_cost(days_ago)
+      if days_ago <= recent_days { repeats.is_recent = true }
+      if days_ago <= course_days { repeats.freshness += course_days + 1 - days_ago }
     }
 
     profile.lead_balance += if entry.led { 1 } else { -1 }
@@ -38,12 +51,17 @@ pub data Preferences { profiles: Map<Name, Profile> }
 
 // Ideal partners cost 0.
 pub fn Preferences.partner_cost(self, a: Name, b: Name) -> Int {
-  repeats = @profiles[a].repeat_costs.get(b) else 0
+  repeats = @profiles[a].repeats.get(b)?.cost else 0
   repeats + skill_gap_cost((@profiles[a].skill - @profiles[b].skill).abs())
 }
 
+// The same cost as the search counts it, with ties going to the older repeat.
+pub fn Preferences.search_cost(self, a: Name, b: Name) -> Int {
+  @partner_cost(a, b) * cost_unit + (@profiles[a].repeats.get(b)?.freshness else 0)
+}
+
 pub fn Preferences.are_recent_partners(self, a: Name, b: Name) -> Bool {
-  @profiles[a].recent_partners.has(b)
+  @profiles[a].repeats.get(b)?.is_recent else false
 }
 
 pub fn Preferences.joining_cost(self, student: Name, members: [Name]) -> Int {

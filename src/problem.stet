@@ -2,14 +2,17 @@
 
 // These are far enough apart that a split is judged first by how many students it leaves out, then
 // by how many trios it has, and only then by who is with whom.
-const left_out_cost = 1_000_000_000_000_000
-const trio_cost = 1_000_000_000_000
+const left_out_cost = 10_000_000_000_000_000
+const trio_cost = 100_000_000_000_000
 
-// Two who have been partners cost at least this, and no others do.
+// Partners and spares cost whole units. Anything less only breaks a tie.
+pub const cost_unit = 100_000
+
+// Two who have been partners cost at least this many units, and no others do.
 pub const min_repeat_cost = 300
 
 // Other things being equal, a spare is kept for whoever comes late.
-const spare_cost = 1
+const spare_cost = cost_unit
 
 // A pair or a trio, or one student who is left out.
 pub type Team = List<Size>
@@ -27,7 +30,7 @@ pub fn Problem.needs_spare(self, team: [Size]) -> Bool {
 
 // Whether they may work together, and never have.
 pub fn Problem.is_new_pair(self, a: Size, b: Size) -> Bool {
-  @partner_costs[a][b] is some(cost) and cost < min_repeat_cost
+  @partner_costs[a][b] is some(cost) and cost < min_repeat_cost * cost_unit
 }
 
 // Returns none if two of the team have to stay apart, or it would have no laptop.

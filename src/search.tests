@@ -1,3 +1,5 @@
+import ./problem { cost_unit }
+
 // Each chance is a percentage.
 fn random_problem(
   size: Size,
@@ -9,7 +11,7 @@ fn random_problem(
   for a in 0..size {
     for b in 0..a {
       if rng.below(100) < apart_chance { continue }
-      partner_costs[a][b] = rng.below(4) * 100
+      partner_costs[a][b] = rng.below(4) * 100 * cost_unit
       partner_costs[b][a] = partner_costs[a][b]
     }
   }
@@ -148,9 +150,9 @@ fn late_in_the_term(size: Size, apart_chance: Int, edit rng: random.Rng) -> Prob
     for b in 0..a {
       gap = [0, 5, 20, 45][rng.below(4)]
       cost: Int? = if a / 2 == b / 2 or rng.below(size) < 3 {
-        gap
+        gap * cost_unit
       } else if rng.below(100) >= apart_chance {
-        gap + 300 + rng.below(301)
+        (gap + 300 + rng.below(301)) * cost_unit
       } else {
         none
       }
@@ -169,7 +171,7 @@ test "if everyone can have a new partner without a spare, they all get one" {
   for _ in 0..10 {
     problem = late_in_the_term(size, apart_chance, edit rng)
     for team in split(problem, spares: rng.below(3)) {
-      expect team is [a, b] and problem.partner_costs[a][b] is some(cost) and cost < 300
+      expect team is [a, b] and problem.partner_costs[a][b] is some(cost) and cost < 300 * cost_unit
     }
   }
 }
