@@ -73,6 +73,9 @@ pub fn run(edit state: State, command: Command, now: Moment, timing: Timing) -> 
   }
 
   state.count_time(now, timing.class_ends)
+  prove promises.time_is_counted(old state, state, clock)
+  prove promises.stop_is_kept(old state, state, now, timing.class_ends)
+  prove promises.clock(state, now, timing.class_ends) == clock
   groups_before = state.room.groups
   var reply = apply(edit state, command, now, timing)
   prove if promises.only_repairs(command) and command is not :announce {
@@ -103,6 +106,20 @@ fn apply(edit state: State, command: Command, now: Moment, timing: Timing) -> Re
   claim if succeeds { promises.requests_follow(command, old state, state) }
   claim if succeeds { promises.attendance_follows(command, old state, state) }
   claim if succeeds { promises.corrections_follow(command, old state, state) }
+  claim if succeeds { promises.announcement_follows(command, old state, state) }
+  claim if succeeds {
+    promises.adds_no_time(old state, state, now, timing.class_ends)
+  }
+
+  claim if command is :close { succeeds == promises.is_announced(old state) }
+  claim if succeeds and command is :close and promises.has_saved_stop(old state) {
+    clock = promises.clock(old state, now, timing.class_ends)
+    promises.day_is_recorded(old state, state, clock, timing.min_time)
+  }
+
+  claim if succeeds and command is :close | :cancel {
+    state.today is none and state.room.present.is_empty() and state.room.groups.is_empty()
+  }
 
   match command {
     :enroll(student) => Reply { summary: "enrolled {state.roster.enroll(student)}" }

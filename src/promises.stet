@@ -74,11 +74,15 @@ spec fn sheet_of(state: State) -> Timesheet? {
   if state.today?.phase is some(:announced(sheet)) { sheet } else { none }
 }
 
+pub spec fn has_saved_stop(state: State) -> Bool {
+  sheet = sheet_of(state) else return true
+  sheet.stops_at is not none
+}
+
 // What the day's clock reads. It starts from the machine's, at the announcement.
 pub spec fn clock(state: State, now: Moment, class_ends: ClassEnd?) -> Moment {
   sheet = sheet_of(state) else return now
-  stop = sheet.stop_time(class_ends)
-  if sheet.counted_until < stop { min(now, stop) } else { sheet.counted_until }
+  sheet.clock(now, class_ends)
 }
 
 // The announcement sets when the clock stops, and nothing moves that. No two students gain more
@@ -91,6 +95,15 @@ pub spec fn stop_is_kept(before: State, after: State, now: Moment, class_ends: C
   sheet.stops_at == stop and every pair: Pair {
     (sheet.time_together(pair) else 0s) <= (earlier.time_together(pair) else 0s) + time_left
   }
+}
+
+// Once the time has been counted, a command leaves it alone, or else starts it from nothing.
+pub spec fn adds_no_time(before: State, after: State, now: Moment, class_ends: ClassEnd?) -> Bool {
+  sheet = sheet_of(after) else return true
+  earlier = sheet_of(before) else Timesheet(now, class_ends)
+  sheet.counted_until == earlier.counted_until
+    and sheet.stops_at == earlier.stops_at
+    and every pair: Pair { sheet.time_together(pair) == earlier.time_together(pair) }
 }
 
 // Until the day is announced, nobody has any.

@@ -70,6 +70,16 @@ pub spec fn Timesheet.time_together(self, pair: Pair) -> Duration? {
   time_with(@ended, @ongoing, pair)
 }
 
+pub spec fn Timesheet.stop_time(self, class_ends: ClassEnd?) -> Moment {
+  @stops_at else @estimate_stop(class_ends)
+}
+
+// What the day's clock reads. Once it has stopped, setting the machine's back doesn't restart it.
+pub spec fn Timesheet.clock(self, now: Moment, class_ends: ClassEnd?) -> Moment {
+  stop = @stop_time(class_ends)
+  if @counted_until < stop { min(now, stop) } else { @counted_until }
+}
+
 // Two who are in a group get the time since it was last counted, and nobody else gets any.
 pub spec fn Timesheet.time_together_by(self, now: Moment, room: Room, pair: Pair) -> Duration? {
   if room.groups.any(group => is_pair_in(pair, group.members)) {
@@ -111,21 +121,6 @@ fn pairs_in(members: [Name]) -> Set<Pair> {
   Set.of(members.flat_map(a => members.filter(b => a < b).map(b => (a, b))))
 }
 
-// An earlier version didn't save when it announced the day, so the longest partnership dates that.
-pub fn Timesheet.stop_time(self, class_ends: ClassEnd?) -> Moment {
-  @stops_at else day.stop_time(@counted_until - @longest_time(), class_ends)
-}
-
-fn Timesheet.longest_time(self) -> Duration {
-  @tallies().map((_, tally) => tally.time).max() else 0s
-}
-
-// What the day's clock reads. Once it has stopped, setting the machine's back doesn't restart it.
-pub fn Timesheet.clock(self, now: Moment, class_ends: ClassEnd?) -> Moment {
-  stops_at = @stop_time(class_ends)
-  if @counted_until >= stops_at { @counted_until } else { min(now, stops_at) }
-}
-
 // Credits the room's groups with the time since the last call, so call it before they change.
 pub fn Timesheet.count_time(edit self, room: Room, now: Moment, class_ends: ClassEnd?) {
   claim every pair: Pair {
@@ -137,9 +132,10 @@ pub fn Timesheet.count_time(edit self, room: Room, now: Moment, class_ends: Clas
   claim @stops_at == (old self).stop_time(class_ends)
   claim identical(@corrections, old @corrections)
 
-  @stops_at = @stop_time(class_ends)
-  until = @clock(now, class_ends)
+  stop = @stops_at else @estimate_stop(class_ends)
+  until = if @counted_until >= stop { @counted_until } else { min(now, stop) }
   elapsed = max(until - @counted_until, 0s)  // The machine's clock may have been set back.
+  @stops_at = stop
   @counted_until = until
   @attended.extend(room.present.keys())
 
@@ -171,6 +167,12 @@ pub fn Timesheet.count_time(edit self, room: Room, now: Moment, class_ends: Clas
   }
 
   @ongoing = ongoing
+}
+
+// An earlier version didn't save when it announced the day, so the longest partnership dates that.
+fn Timesheet.estimate_stop(self, class_ends: ClassEnd?) -> Moment {
+  longest = @tallies().map((_, tally) => tally.time).max() else 0s
+  day.stop_time(@counted_until - longest, class_ends)
 }
 
 fn Stint.add_to(self, edit tallies: Map<Pair, Tally>) {
