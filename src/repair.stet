@@ -30,6 +30,12 @@ pub fn repair(edit room: Room, preferences: Preferences) {
   claim keeps_repair_small(old room, room)
   claim no_group_has_room(room)
 
+  // Only a move breaks up a group, and each is the one that it should be.
+  claim never uses Room.dissolve_group_of except [Move.apply]
+  claim before Move.apply(move, current, student) {
+    move.is_considerate(current, student, preferences)
+  }
+
   var has_moved = true
   proof nothing_disturbed(room, room)
   while has_moved {
@@ -55,8 +61,7 @@ pub fn repair(edit room: Room, preferences: Preferences) {
       invariant has_moved or every i in 0..at { has_no_move(grouped, waiting[i]) }
 
       spec unmoved = room
-      moves = possible_moves(room, student)
-      best = moves.min_by(move => move.rank(student, preferences)) else continue
+      best = best_move(room, student, preferences) else continue
       best.apply(edit room, student) catch _ { panic("a possible move follows the room's rules") }
       prove every start: Room {
         if is_small_repair(start, unmoved) { is_small_repair(start, room) }
@@ -69,7 +74,18 @@ pub fn repair(edit room: Room, preferences: Preferences) {
   }
 }
 
+fn best_move(room: Room, student: Name, preferences: Preferences) -> Move? {
+  claim if result is some(move) {
+    move.is_possible(room, student) and move.is_considerate(room, student, preferences)
+  } else {
+    has_no_move(room, student)
+  }
+
+  possible_moves(room, student).min_by(move => move.rank(student, preferences))
+}
+
 fn possible_moves(room: Room, student: Name) -> List<Move> {
+  claim every group in room.groups { has_splits_of(result, room, student, group) }
   claim every move in result { move.is_possible(room, student) }
   claim if result.is_empty() { has_no_move(room, student) }
 
@@ -80,6 +96,7 @@ fn possible_moves(room: Room, student: Name) -> List<Move> {
     }
 
     invariant every move in moves { move.is_possible(room, student) }
+    invariant every i in 0..at { has_splits_of(moves, room, student, room.groups[i]) }
 
     if group.is_pinned { continue }
     partners = group.members.filter(member => not room.must_stay_apart(student, member))
@@ -99,6 +116,12 @@ fn possible_moves(room: Room, student: Name) -> List<Move> {
       }
 
       invariant every move in moves { move.is_possible(room, student) }
+      invariant every i in 0..at { has_splits_of(moves, room, student, room.groups[i]) }
+      invariant every i in 0..tried {
+        if can_split(room, student, group, candidates[i]) {
+          moves.has(:split(group, candidates[i]))
+        }
+      }
 
       pairs: List<List<Name>> = [group.without(partner), [partner, student]]
       if pairs.count(pair => room.needs_spare(pair)) <= spares {
@@ -134,6 +157,12 @@ fn Move.apply(self, edit room: Room, student: Name) {
   proved require room.present.has(student) and not room.is_seated(student)
   claim room.differs_only_in_groups(old room)
   claim succeeds and is_one_move(old room, room, student, @group())
+  claim any group in room.groups {
+    group.desk == @group().desk and match self {
+      :join(pair) => group.members == pair.members + [student] and group.newcomer == student
+      :split(trio, partner) => group.members == trio.without(partner)
+    }
+  }
 
   proof room.groups_share_nobody()
   prove every group in room.groups {

@@ -75,3 +75,28 @@ spec fn can_split(room: Room, student: Name, group: Group, partner: Name) -> Boo
     and not room.must_stay_apart(student, partner)
     and Int(stayers_have_one) + Int(movers_have_one) + spares >= 2
 }
+
+// ## Whom a trio gives up
+
+// Whether it takes one of two who were a pair before the third joined them.
+spec fn parts_a_pair(trio: Group, partner: Name) -> Bool {
+  trio.newcomer is not none and trio.newcomer != partner
+}
+
+// It gives the student a recent partner only if every allowed move from a trio would. It parts a
+// pair only if every other would too, or would give them a recent partner where this one doesn't.
+spec fn Move.is_considerate(self, room: Room, student: Name, preferences: Preferences) -> Bool {
+  :split(trio, partner) = self else return true
+  is_recent = preferences.are_recent_partners(student, partner)
+  every group in room.groups {
+    every other in group.members {
+      if not group.is_pinned and can_split(room, student, group, other) {
+        other_is_recent = preferences.are_recent_partners(student, other)
+        (other_is_recent or not is_recent)
+          and if parts_a_pair(trio, partner) {
+            parts_a_pair(group, other) or (other_is_recent and not is_recent)
+          }
+      }
+    }
+  }
+}

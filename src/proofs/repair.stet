@@ -14,6 +14,12 @@ spec fn Move.is_possible(self, room: Room, student: Name) -> Bool {
   }
 }
 
+spec fn has_splits_of(moves: [Move], room: Room, student: Name, group: Group) -> Bool {
+  group.is_pinned or every partner in group.members {
+    if can_split(room, student, group, partner) { moves.has(:split(group, partner)) }
+  }
+}
+
 // The student got a seat, nobody lost one, and no group changed but that one.
 spec fn is_one_move(before: Room, after: Room, student: Name, changed: Group) -> Bool {
   before.present.has(student)
