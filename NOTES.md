@@ -13,6 +13,9 @@ None.
 7. Nothing that the console has confirmed is lost in a crash.
 8. No time after the day's clock has stopped counts toward a partnership or a lead.
 9. A repair parts two who were a pair before a third joined them only if every other allowed move from a trio would do so too, or would give the student a partner from the last five closed days where this move doesn't.
+10. Partners on a closed day list each other, and both are marked present or late.
+11. An amended day affects later proposals, repairs and leads exactly as if it had been closed that way. A mark by itself affects none.
+12. A closed day changes only through an `AMEND` that names it, and only in the marks and partnerships of the students who are named.
 
 ## Other rules
 ### Proposals
@@ -35,7 +38,7 @@ None.
   3. The best partners. A trio gives up whoever joined it last, even if they now lead, unless moving another member would mean fewer repeats, or a much older one in place of yesterday's. If all three began together, it's the one who is listed last.
 - Students are grouped with each other as a proposal would do it. But in choosing a pair to join or a partner from a trio, a day's difference between repeats may not count after about three weeks.
 - A repair never adds to a pinned group or takes from it. It flags the student instead.
-- Flagged students are tried again after every change, and its reply lists those who remain. The reply to `ANNOUNCE` is exactly the board, so it's safe to show the class.
+- Flagged students are tried again after every change but `AMEND`, and its reply lists those who remain. The reply to `ANNOUNCE` is exactly the board, so it's safe to show the class.
 - The board names flagged students, with no reason.
 - A new request parts two students at once, even if they're pinned. In a trio, the one who is named second moves.
 - A group that loses its laptop takes a spare, or else is broken up. If its lead leaves, the next member leads.
@@ -51,8 +54,16 @@ None.
 - The announcement fixes when the clock stops, so a restart with another `--class-ends` applies from the next one.
 - Once the clock has stopped, the day stays open and every command works. A group that's made then has 0 minutes, which is enough only with `--min-minutes 0`.
 - If an earlier version announced the open day, its longest partnership dates the announcement. Time that it had already counted stays.
-- A closed day can't be reopened. Another may be opened on the same date, and counts as a day of its own.
-- A withdrawn student's history and requests are kept, and enrolling their name brings them back. Meanwhile `ALLOW`, `WORKED` and `STRIKE` still take that name.
+- A closed day can be amended, but not reopened. Another may be opened on the same date, and counts as a day of its own.
+- A withdrawn student's history and requests are kept, and enrolling their name brings them back. Meanwhile `ALLOW`, `WORKED`, `STRIKE` and `AMEND` still take that name.
+
+### The register
+- Someone who left before the announcement, or arrives just as the clock stops or later, is absent unless they have a partnership that counts. Someone who is marked present or late stays so, however often they leave and come back.
+- A student who is withdrawn during the day is still marked. One who is enrolled during it is marked only if they come.
+- `DAYS` counts the marks of withdrawn students too. `DAY` lists each student's partners in the roster's order.
+- `HISTORY` has only the days on which the student had a partner.
+- `AMEND n WORKED` takes two who asked to stay apart. With three names, the other two's partnership has no lead, whoever led it before.
+- An amendment that changes nothing is accepted, with no lines, except that a `STRIKE` is refused.
 
 ### Connections
 - There's one port, for the instructor and the board alike.
