@@ -73,6 +73,7 @@ pub fn run(edit state: State, command: Command, now: Moment, timing: Timing) -> 
   }
 
   state.count_time(now, timing.class_ends)
+  state.take_roll()  // An earlier version announced its days without one.
   prove promises.time_is_counted(old state, state, clock)
   prove promises.stop_is_kept(old state, state, now, timing.class_ends)
   prove promises.clock(state, now, timing.class_ends) == clock
@@ -199,6 +200,7 @@ fn arrive(edit state: State, typed: [Text]) -> Reply {
 
     if state.room.present.has(student.name) { continue }
     state.room.check_in(student.name, student.brings_laptop)
+    state.note_arrival(student.name)
   }
 
   Reply { summary: "{state.room.present.size} here" }
@@ -248,6 +250,7 @@ fn announce(edit state: State, now: Moment, class_ends: ClassEnd?) -> Reply {
     :announced(_) => fail Refusal.announced
   }
 
+  state.take_roll()
   seat_the_flagged(edit state)
   board.announcement(state)
 }
@@ -264,7 +267,8 @@ fn open_day(edit state: State, now: Moment) -> Reply {
 fn close_day(edit state: State, now: Moment, timing: Timing) -> Reply {
   partnerships = state.partnerships(now, timing)
   today = state.end_day()
-  state.history.record_day(today.date, partnerships)
+  roll = today.roll else panic("an announced day's roll has been taken")
+  state.history.record_day(today.date, roll, partnerships)
   queries.list_partnerships("closed {today.date}, and recorded", partnerships)
 }
 

@@ -21,6 +21,22 @@ pub fn Classroom.new(students: Str) -> Classroom {
   class
 }
 
+// The same, as if the server were started with `--min-minutes 0`.
+pub fn with_no_minimum(students: Str) -> Classroom {
+  var class = Classroom(students)
+  class.timing.min_time = 0s
+  class
+}
+
+// Day 1 is closed. Ana led Beto, and Caro who came late. Dani left before the announcement, and Eva
+// was enrolled after it.
+pub fn one_closed_day() -> Classroom {
+  var class = with_no_minimum("Ana Beto Caro Dani")
+  class.run("OPEN; HERE ana beto dani; LEFT dani; PROPOSE; ANNOUNCE; HERE caro")
+  class.run("ENROLL Eva 3 yes; CLOSE")
+  class
+}
+
 // As if the server were started with `--class-ends`.
 pub fn Classroom.end_class_at(edit self, text: Str) {
   @timing.class_ends = ClassEnd.read(text) else panic("it's a time of day")

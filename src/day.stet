@@ -2,12 +2,17 @@
 import time
 import tzdata
 import zone
+import ./roll { Roll }
 import ./timesheet { Timesheet }
 
 // Only an announced day has a timesheet, so time in a draft can't be counted.
 pub type Phase = roll_call | draft | announced(Timesheet)
 
-pub data Day { date: time.Date, phase: Phase = :roll_call }
+pub data Day {
+  date: time.Date,
+  phase: Phase = :roll_call,
+  roll: Roll? = none,  // The announcement takes it.
+}
 
 pub fn Day.is_announced(self) -> Bool { @phase is :announced(_) }
 

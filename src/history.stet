@@ -2,20 +2,52 @@
 import time
 import server/store
 import ./names { Name }
+import ./refusal { Refusal }
+import ./roll { Mark, Roll }
 import ./timesheet { Partnership }
 
-// One student's day.
-pub data Entry { date: time.Date, partners: List<Name>, led: Bool }
+// One student's day. Earlier versions saved no mark, and an entry only for those with a partner.
+pub data Entry { date: time.Date, partners: List<Name>, led: Bool, mark: Mark = :present }
 
 // Days are numbered from 0 in the order that they were closed, and several may have the same date.
 pub type History {
   pub readonly days_closed: Size = 0,
   pub readonly entries: store.Table<(Name, Int), Entry> = store.Table(),
+  // Earlier versions saved a day's date only in its entries.
+  pub readonly dates: store.Table<Int, time.Date> = store.Table(),
 }
 
 pub History is store.Tables
 
 pub fn History.new() -> History { History {} }
+
+// The instructor counts the days from 1.
+pub fn History.day_numbered(self, number: Int) -> Int {
+  if not 1 <= number <= @days_closed { fail Refusal.unknown_day(number) }
+  number - 1
+}
+
+// It's none for a day on which an earlier version recorded nobody.
+pub fn History.date(self, day: Int) -> time.Date? {
+  @dates.get(day) else @entries_on(day).first()?.1.date
+}
+
+pub fn History.entries_on(self, day: Int) -> List<(Name, Entry)> {
+  var found = List<(Name, Entry)>()
+  for row in @entries.all() {
+    (student, its_day) = row.key()
+    if its_day == day { found.push((student, row.value())) }
+  }
+
+  found
+}
+
+// The days on which they had a partner. No others affect whom they get, or their turn to lead.
+pub fn History.days_worked(self, student: Name) -> List<(Int, Entry)> {
+  var days = @entries.all().under(student).map(row => (row.key().1, row.value()))
+  days.retain(((_, entry)) => not entry.partners.is_empty())
+  days
+}
 
 pub spec fn History.lists(self, student: Name, partner: Name, day: Int) -> Bool {
   @entries.row((student, day)) is some(entry) and entry.partners.has(partner)
@@ -26,7 +58,7 @@ spec fn were_partners(a: Name, b: Name, partnerships: [Partnership]) -> Bool {
     or partnerships.any(each => each.pair == (b, a) and each.outcome.took_place)
 }
 
-pub fn History.record_day(edit self, date: time.Date, partnerships: [Partnership]) {
+pub fn History.record_day(edit self, date: time.Date, roll: Roll, partnerships: [Partnership]) {
   claim @days_closed == old @days_closed + 1
   claim every key: (Name, Int) {
     (student, day) = key
@@ -39,8 +71,8 @@ pub fn History.record_day(edit self, date: time.Date, partnerships: [Partnership
     }
   }
 
-  students =
-    Set.of(partnerships.map(each => each.pair.0) + partnerships.map(each => each.pair.1)).keys()
+  paired = partnerships.map(each => each.pair.0) + partnerships.map(each => each.pair.1)
+  students = Set.of(roll.marks.keys() + paired).keys()
   for at, student in students {
     invariant every key: (Name, Int) {
       (name, day) = key
@@ -53,15 +85,16 @@ pub fn History.record_day(edit self, date: time.Date, partnerships: [Partnership
       }
     }
 
-    if entry_for(student, date, partnerships) is some(entry) {
+    if entry_for(student, date, roll, partnerships) is some(entry) {
       @entries.insert((student, @days_closed), entry)
     }
   }
 
+  @dates.insert(@days_closed, date)
   @days_closed += 1
 }
 
-fn entry_for(student: Name, date: time.Date, partnerships: [Partnership]) -> Entry? {
+fn entry_for(student: Name, date: time.Date, roll: Roll, partnerships: [Partnership]) -> Entry? {
   // The partners that are recorded are exactly those with whom a partnership took place.
   claim every other: Name {
     (result is some(entry) and entry.partners.has(other)) == any each in partnerships {
@@ -69,8 +102,8 @@ fn entry_for(student: Name, date: time.Date, partnerships: [Partnership]) -> Ent
     }
   }
 
-  // A student who had no partner gets no entry, so the day doesn't count toward their turn to lead.
-  claim if result is some(entry) { not entry.partners.is_empty() }
+  // Whoever had a partner is marked present or late.
+  claim if result is some(entry) { entry.partners.is_empty() or entry.mark.has_attended }
 
   // They led if they were the lead of a partnership that took place.
   claim (result?.led == true) == any each in partnerships {
@@ -83,7 +116,7 @@ fn entry_for(student: Name, date: time.Date, partnerships: [Partnership]) -> Ent
     each.outcome.took_place and (each.pair.0 == student or each.pair.1 == student)
   })
 
-  if own.is_empty() { return none }
+  mark = try roll.closing_mark(student, has_partner: not own.is_empty())
   partners = own.map(each => if each.pair.0 == student { each.pair.1 } else { each.pair.0 })
-  Entry { date, partners, led: own.any(each => each.lead == student) }
+  Entry { date, partners, led: own.any(each => each.lead == student), mark }
 }

@@ -121,7 +121,8 @@ test "a partnership that didn't take place has no effect on the next day" {
   class.now += time
   class.run("{after}; {morning}")
   expect class.state.room.groups == first_proposal
-  expect class.state.history.entries.size() == 0
+  expect class.state.history.entries.all().values().all(day => day.partners.is_empty())
+  expect class.ask("HISTORY {each("Ana", "Beto", "Caro", "Dani")}").ends_with(" 0 of 0 days")
 }
 
 test "a day that wasn't announced can't be closed" {

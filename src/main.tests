@@ -94,6 +94,7 @@ test "a stranger who is refused is cut off, and their later lines aren't run" {
     ("ROSTER", "not-signed-in"),
     ("REQUESTS", "not-signed-in"),
     ("PLAN", "not-signed-in"),
+    ("DAY 1", "not-signed-in"),
     ("ENROLL Eve 1 no", "not-signed-in"),
     ("LOGIN guess", "wrong-token"),
     ("EHLO mail", "unknown-command"),

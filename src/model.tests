@@ -23,12 +23,17 @@ pub data Model {
   phase: Phase = :no_day,
   laptops: Map<Text, Bool> = Map(),  // for those who are here
   attended: Set<Text> = Set(),       // since the announcement
+  due: Set<Text> = Set(),            // those who were enrolled at the announcement
+  on_time: Set<Text> = Set(),        // those who were here at it
+  in_time: Set<Text> = Set(),        // those who arrived after it, while the clock ran
   date: Text = "",
   time_left: Duration = 0s,  // until the day's clock stops
   spells: List<Spell> = [],
   corrections: Map<(Text, Text), Word> = Map(),
   days_closed: Int = 0,
   records: List<Record> = [],
+  dates: List<Text> = [],
+  marks: Map<(Int, Text), Text> = Map(),  // by day and student
 }
 
 pub fn Model.needs_spare(self, members: [Text]) -> Bool {
@@ -109,6 +114,7 @@ pub fn Model.accept(edit self, request: Str, now: Moment) {
     }
     ["HERE", ..] => for name in named {
       if not @laptops.has(name) { @laptops[name] = @roster[name].brings_laptop }
+      if @time_left > 0s { @in_time.add(name) }
     }
     ["LEFT", ..] => @laptops.retain((name, _) => not named.has(name))
     ["LAPTOP", name, answer] => @laptops[name] = answer == "yes"
@@ -122,6 +128,8 @@ pub fn Model.accept(edit self, request: Str, now: Moment) {
     ["PROPOSE"] => @phase = :draft
     ["ANNOUNCE"] => {
       @phase = :announced
+      @due = Set.of(@roster.keys())
+      @on_time = Set.of(@laptops.keys())
       time_of_day = 1us * ((now - 5h).micros() % 24h.micros())
       @time_left = (if time_of_day < @class_ends { @class_ends } else { 24h }) - time_of_day
     }
@@ -145,6 +153,8 @@ fn Model.end_day(edit self) {
     class_ends: @class_ends,
     days_closed: @days_closed,
     records: @records,
+    dates: @dates,
+    marks: @marks,
   }
 }
 
@@ -200,11 +210,23 @@ fn Model.record_day(edit self) {
       other != student and @verdict((student, other)) is "counts" | "confirmed"
     })
 
+    if @due.has(student) or @attended.has(student) {
+      is_late = @in_time.has(student) or not partners.is_empty()
+      @marks[(@days_closed, student)] = if @on_time.has(student) {
+        "present"
+      } else if is_late {
+        "late"
+      } else {
+        "absent"
+      }
+    }
+
     if partners.is_empty() { continue }
     led = partners.any(partner => @lead_of((student, partner)) == student)
     @records.push(Record { student, day: @days_closed, date: @date, partners, led })
   }
 
+  @dates.push(@date)
   @days_closed += 1
 }
 
@@ -228,6 +250,17 @@ pub fn Model.history(self, student: Str) -> Text {
   })
 
   lines.join("") + "OK {student} led on {days.count(day => day.led)} of {days.size} "
+}
+
+// The lines of the reply to DAY. The model counts days from 0.
+pub fn Model.day_lines(self, day: Int) -> List<Text> {
+  students.filter_map(student => {
+    mark = try @marks.get((day, student))
+    record = @records.first_where(each => each.student == student and each.day == day)
+      else return "  {student}: {mark}\n"
+    lead = if record.led { " (took the lead)" } else { "" }
+    "  {student}: {mark}, with {record.partners.join(", ")}{lead}\n"
+  })
 }
 
 pub fn Model.were_recent_partners(self, a: Text, b: Text) -> Bool {

@@ -28,9 +28,7 @@ pub data Profile {
 
 pub fn Profile.new(student: Student, history: History) -> Profile {
   var profile = Profile { skill: student.skill }
-  for row in history.entries.all().under(student.name) {
-    (_, day) = row.key()
-    entry = row.value()
+  for (day, entry) in history.days_worked(student.name) {
     days_ago = history.days_closed - day
     for partner in entry.partners {
       edit repeats = profile.repeats.get_or_insert(partner, Repeats {})

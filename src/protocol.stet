@@ -7,7 +7,7 @@ import ./roster { Skill, Student }
 pub type Request = help | quit | board | login(token: Text) | query(Query) | command(Command)
 
 // A query only reads, and a command is a change that has to be saved.
-pub type Query = roster | requests | plan | review | history(name: Text)
+pub type Query = roster | requests | plan | review | history(name: Text) | day(number: Int)
 
 // A Text here is a name as it was typed.
 pub type Command =
@@ -62,6 +62,7 @@ table Verb | arguments: Str      | purpose: Str {
   close    | ""                  | "end the day, and record who worked together and who led"
   cancel   | ""                  | "end the day, and record nothing"
   history  | "name"              | "list a student's past partners"
+  day      | "n"                 | "show a closed day's marks and partners"
 }
 
 fn Verb.usage(self) -> Text { "{@name.upper_ascii()} {@arguments}".trim_end() }
@@ -106,6 +107,7 @@ pub fn parse(line: [u8]) -> Request {
     (:close, []) => :command(:close)
     (:cancel, []) => :command(:cancel)
     (:history, [name]) => :query(:history(name))
+    (:day, [number]) => :query(:day(parse_day(number)))
     else => fail Refusal.usage(verb.usage())
   }
 }
@@ -129,6 +131,8 @@ fn parse_count(word: Str) -> Size {
   if word.to_int() is some(number) and Size.of(number) is some(count) { return count }
   fail Refusal.bad_value("a count of 0 or more")
 }
+
+fn parse_day(word: Str) -> Int { word.to_int() else fail Refusal.bad_value("a day's number") }
 
 fn parse_yes_no(word: Str) -> Bool {
   match word.lower_ascii() {

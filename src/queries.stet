@@ -2,6 +2,7 @@
 import ./day { Timing }
 import ./names { Name }
 import ./protocol { Query }
+import ./register
 import ./reply { Reply }
 import ./room { Group, Room }
 import ./state { State }
@@ -14,6 +15,7 @@ pub fn run(state: State, query: Query, now: Moment, timing: Timing) -> Reply {
     :plan => plan(state)
     :review => list_partnerships("closing now would record", state.partnerships(now, timing))
     :history(typed) => list_days(state, state.roster.name(typed))
+    :day(number) => register.show_day(state.history, number)
   }
 }
 
@@ -32,7 +34,7 @@ fn list_requests(state: State) -> Reply {
 }
 
 fn list_days(state: State, name: Name) -> Reply {
-  days = state.history.entries.all().under(name).values()
+  days = state.history.days_worked(name).map(((_, entry)) => entry)
   lines = days.map(day => {
     lead = if day.led { " (took the lead)" } else { "" }
     "{day.date}: with {names.join(day.partners)}{lead}"

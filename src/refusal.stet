@@ -25,6 +25,7 @@ pub type Refusal =
   | announced
   | not_announced
   | never_together
+  | unknown_day(number: Int)
 
 // The reply has a fixed word for scripts, and then a sentence for people.
 pub fn Refusal.reply(self) -> Text {
@@ -51,6 +52,7 @@ pub fn Refusal.reply(self) -> Text {
     :announced => "announced: the groups are announced, but you can still PIN or SWAP"
     :not_announced => "not-announced: ANNOUNCE the groups first, or CANCEL the day"
     :never_together => "never-together: those two haven't shared a group today"
+    :unknown_day(number) => "unknown-day: there's no closed day {number}"
   }
 
   "ERR {explanation}\n"

@@ -6,6 +6,7 @@ import ./history { History }
 import ./names { Name }
 import ./preferences { Preferences, Profile }
 import ./refusal { Refusal }
+import ./roll { Roll }
 import ./room { Room }
 import ./roster { Roster }
 import ./timesheet { Partnership, Timesheet }
@@ -62,6 +63,21 @@ pub fn State.count_time(edit self, now: Moment, class_ends: ClassEnd?) {
   if edit @today is some(today) {
     if edit today.phase is :announced(sheet) { sheet.count_time(@room, now, class_ends) }
   }
+}
+
+// Marks everyone who is enrolled, if the day is announced and that hasn't been done.
+pub fn State.take_roll(edit self) {
+  edit today = @today else return
+  if today.is_announced() and today.roll is none {
+    today.roll = Roll(@roster.students().map(student => student.name), @room.present.keys())
+  }
+}
+
+// Call it once the time has been counted.
+pub fn State.note_arrival(edit self, name: Name) {
+  edit today = @today else return
+  :announced(sheet) = today.phase else return
+  if edit today.roll is some(roll) { roll.note_arrival(name, sheet.is_running()) }
 }
 
 pub fn State.timesheet_to_edit(edit self) -> edit Timesheet fails Refusal {

@@ -161,6 +161,11 @@ fn Term.check_history(edit self) {
   for name in @model.roster.keys() {
     expect @class.ask("HISTORY {name}").starts_with(@model.history(name))
   }
+
+  for day, date in @model.dates {
+    expect @class.ask("DAY {day + 1}")
+      == @model.day_lines(day).join("") + "OK day {day + 1}, {date}"
+  }
 }
 
 pub fn Term.wait(edit self, time: Duration) {

@@ -57,6 +57,9 @@ pub fn Timesheet.new(announced_at: Moment, class_ends: ClassEnd?) -> Timesheet {
   Timesheet { counted_until: announced_at, stops_at: day.stop_time(announced_at, class_ends) }
 }
 
+// Whether the day's clock was still running when the time was last counted.
+pub fn Timesheet.is_running(self) -> Bool { @stops_at is some(stop) and @counted_until < stop }
+
 // ## Terms for claims
 
 pub spec fn is_pair_in(pair: Pair, members: [Name]) -> Bool {
