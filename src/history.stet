@@ -9,10 +9,17 @@ import ./timesheet { Partnership }
 // One student's day. Earlier versions saved no mark, and an entry only for those with a partner.
 pub data Entry { date: time.Date, partners: List<Name>, led: Bool, mark: Mark = :present }
 
+pub data EntryIndexes { day: store.Index<Int> }
+
+pub EntryIndexes is store.Indexes<(Name, Int), Entry> {
+  fn add_keys(edit self, key: (Name, Int), _entry: Entry) { @day.add(key.1) }
+}
+
 // Days are numbered from 0 in the order that they were closed, and several may have the same date.
 pub type History {
   pub readonly days_closed: Size = 0,
-  pub readonly entries: store.Table<(Name, Int), Entry> = store.Table(),
+  pub readonly entries: store.Table<(Name, Int), Entry, store.InMemory, EntryIndexes> =
+    store.Table(),
   // Earlier versions saved a day's date only in its entries.
   pub readonly dates: store.Table<Int, time.Date> = store.Table(),
 }
@@ -33,13 +40,7 @@ pub fn History.date(self, day: Int) -> time.Date? {
 }
 
 pub fn History.entries_on(self, day: Int) -> List<(Name, Entry)> {
-  var found = List<(Name, Entry)>()
-  for row in @entries.all() {
-    (student, its_day) = row.key()
-    if its_day == day { found.push((student, row.value())) }
-  }
-
-  found
+  @entries.all_with_key(by => by.day, day).map(row => (row.key().0, row.value()))
 }
 
 // The days on which they had a partner. No others affect whom they get, or their turn to lead.

@@ -94,7 +94,9 @@ test "a stranger who is refused is cut off, and their later lines aren't run" {
     ("ROSTER", "not-signed-in"),
     ("REQUESTS", "not-signed-in"),
     ("PLAN", "not-signed-in"),
+    ("DAYS", "not-signed-in"),
     ("DAY 1", "not-signed-in"),
+    ("REGISTER", "not-signed-in"),
     ("ENROLL Eve 1 no", "not-signed-in"),
     ("LOGIN guess", "wrong-token"),
     ("EHLO mail", "unknown-command"),
@@ -274,7 +276,7 @@ test "through random requests and power failures, the server replies as the mode
       start([])
       connection = "after step {step}"
       sign_in(connection)
-      for query in ["ROSTER", "REQUESTS", "PLAN", "REVIEW", "HISTORY A"] {
+      for query in ["ROSTER", "REQUESTS", "PLAN", "REVIEW", "HISTORY A", "DAYS", "REGISTER"] {
         twin.wait(Clock.now() - twin.class.now)
         expect send(connection, query) == twin.class.ask(query)
       }

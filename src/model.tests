@@ -263,6 +263,35 @@ pub fn Model.day_lines(self, day: Int) -> List<Text> {
   })
 }
 
+fn count_marks(marks: [Text]) -> Text {
+  kinds = ["present", "late", "excused", "absent"]
+  kinds.map(kind => "{marks.count(mark => mark == kind)} {kind}").join(", ")
+}
+
+// The lines of the reply to DAYS.
+pub fn Model.days(self) -> Text {
+  var lines = ""
+  for day, date in @dates {
+    marks = students.filter_map(student => @marks.get((day, student)))
+    lines.add("  day {day + 1}, {date}: {count_marks(marks)}\n")
+  }
+
+  lines
+}
+
+// The lines of the reply to REGISTER.
+pub fn Model.register(self) -> Text {
+  lines = @roster.keys().sorted().map(student => {
+    marks = @marks.keys().filter(key => key.1 == student).map(key => Text(@marks[key]))
+    counted = marks.filter(mark => mark != "excused")
+    if counted.is_empty() { return "  {student}: {count_marks(marks)}\n" }
+    share = 100 * counted.count(mark => mark != "absent") / counted.size
+    "  {student}: {count_marks(marks)}, {share}%\n"
+  })
+
+  lines.join("")
+}
+
 pub fn Model.were_recent_partners(self, a: Text, b: Text) -> Bool {
   @records.any(day => day.student == a and day.partners.has(b) and day.day >= @days_closed - 5)
 }

@@ -7,7 +7,15 @@ import ./roster { Skill, Student }
 pub type Request = help | quit | board | login(token: Text) | query(Query) | command(Command)
 
 // A query only reads, and a command is a change that has to be saved.
-pub type Query = roster | requests | plan | review | history(name: Text) | day(number: Int)
+pub type Query =
+  | roster
+  | requests
+  | plan
+  | review
+  | history(name: Text)
+  | days
+  | register
+  | day(number: Int)
 
 // A Text here is a name as it was typed.
 pub type Command =
@@ -62,7 +70,9 @@ table Verb | arguments: Str      | purpose: Str {
   close    | ""                  | "end the day, and record who worked together and who led"
   cancel   | ""                  | "end the day, and record nothing"
   history  | "name"              | "list a student's past partners"
+  days     | ""                  | "list the closed days, with their numbers and totals"
   day      | "n"                 | "show a closed day's marks and partners"
+  register | ""                  | "show each student's attendance"
 }
 
 fn Verb.usage(self) -> Text { "{@name.upper_ascii()} {@arguments}".trim_end() }
@@ -107,7 +117,9 @@ pub fn parse(line: [u8]) -> Request {
     (:close, []) => :command(:close)
     (:cancel, []) => :command(:cancel)
     (:history, [name]) => :query(:history(name))
+    (:days, []) => :query(:days)
     (:day, [number]) => :query(:day(parse_day(number)))
+    (:register, []) => :query(:register)
     else => fail Refusal.usage(verb.usage())
   }
 }

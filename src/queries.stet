@@ -15,6 +15,8 @@ pub fn run(state: State, query: Query, now: Moment, timing: Timing) -> Reply {
     :plan => plan(state)
     :review => list_partnerships("closing now would record", state.partnerships(now, timing))
     :history(typed) => list_days(state, state.roster.name(typed))
+    :days => register.list_days(state.history)
+    :register => register.list_attendance(state.history, state.roster)
     :day(number) => register.show_day(state.history, number)
   }
 }

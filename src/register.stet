@@ -3,6 +3,37 @@ import time
 import ./history { Entry, History }
 import ./names { Name }
 import ./reply { Reply }
+import ./roll { Mark }
+import ./roster { Roster }
+
+pub fn list_days(history: History) -> Reply {
+  lines = List.filled_by(history.days_closed, day => {
+    "{title(history, day)}: {totals(history.entries_on(day).map(((_, entry)) => entry.mark))}"
+  })
+
+  Reply { lines, summary: lines.size.with_noun("day", "days") }
+}
+
+pub fn list_attendance(history: History, roster: Roster) -> Reply {
+  lines = roster.students().map(student => {
+    marks = history.entries.all().under(student.name).map(row => row.read(entry => entry.mark))
+    share = if percent_attended(marks) is some(percent) { ", {percent}%" } else { "" }
+    "{student.name}: {totals(marks)}{share}"
+  })
+
+  Reply { lines, summary: lines.size.with_noun("student", "students") }
+}
+
+fn totals(marks: [Mark]) -> Text {
+  Mark.all.map(mark => "{marks.count(each => each == mark)} {mark.name}").join(", ")
+}
+
+// An excused day counts neither for them nor against them.
+fn percent_attended(marks: [Mark]) -> Int? {
+  attended = marks.count(mark => mark.has_attended)
+  due = attended + marks.count(mark => mark is :absent)
+  if due == 0 { none } else { 100 * attended / due }
+}
 
 pub fn show_day(history: History, number: Int) -> Reply {
   day = history.day_numbered(number)

@@ -69,3 +69,41 @@ test "a day with nobody enrolled has a number and a date" {
   class.run("OPEN; PROPOSE; ANNOUNCE; CLOSE")
   expect class.ask("DAY 1") == "OK day 1, 2027-01-11"
 }
+
+// ## Totals
+
+test "the days and the register add up the marks" {
+  var class = one_closed_day()
+  expect class.ask("DAYS")
+    == "  day 1, 2027-01-11: 2 present, 1 late, 0 excused, 1 absent\nOK 1 day"
+  expect class.ask("REGISTER") == """
+      Ana: 1 present, 0 late, 0 excused, 0 absent, 100%
+      Beto: 1 present, 0 late, 0 excused, 0 absent, 100%
+      Caro: 0 present, 1 late, 0 excused, 0 absent, 100%
+      Dani: 0 present, 0 late, 0 excused, 1 absent, 0%
+      Eva: 0 present, 0 late, 0 excused, 0 absent
+    OK 5 students
+    """
+}
+
+test "a new class has no days" {
+  var class = Classroom("")
+  expect class.ask("DAYS") == "OK 0 days"
+  expect class.ask("REGISTER") == "OK 0 students"
+}
+
+test "the register leaves out a canceled day, and a student while they're withdrawn" {
+  var class = with_no_minimum("Ana")
+  class.run("OPEN; HERE ana; PROPOSE; ANNOUNCE; CLOSE")
+  class.run("OPEN; PROPOSE; ANNOUNCE; HERE ana; CLOSE")
+  class.run("OPEN; HERE ana; PROPOSE; ANNOUNCE; CANCEL")
+  class.run("OPEN; PROPOSE; ANNOUNCE; CLOSE")
+  expect class.ask("REGISTER") == "  Ana: 1 present, 1 late, 0 excused, 1 absent, 66%\nOK 1 student"
+
+  class.run("WITHDRAW ana")
+  expect class.ask("REGISTER") == "OK 0 students"
+  expect class.ask("DAY 1") == "  Ana: present\nOK day 1, 2027-01-11"
+
+  class.run("OPEN; PROPOSE; ANNOUNCE; CLOSE; ENROLL Ana 3 yes")
+  expect class.ask("REGISTER") == "  Ana: 1 present, 1 late, 0 excused, 1 absent, 66%\nOK 1 student"
+}

@@ -162,6 +162,8 @@ fn Term.check_history(edit self) {
     expect @class.ask("HISTORY {name}").starts_with(@model.history(name))
   }
 
+  expect @class.ask("DAYS").starts_with(@model.days() + "OK {@model.days_closed} day")
+  expect @class.ask("REGISTER").starts_with(@model.register() + "OK {@model.roster.size} student")
   for day, date in @model.dates {
     expect @class.ask("DAY {day + 1}")
       == @model.day_lines(day).join("") + "OK day {day + 1}, {date}"
