@@ -139,3 +139,14 @@ test "a repair avoids repeats too" {
   class.run("HERE fer")
   expect class.seating() == "Ana+Beto Caro+Eva Dani+Fer"
 }
+
+test "a day on which an earlier version recorded nobody is undated" {
+  var class = Classroom("Ana Beto")
+  class.state.history.days_closed = 1
+  hold_class(edit class, "ana")
+  expect class.ask("DAYS") == """
+      day 1, undated: 0 present, 0 late, 0 excused, 0 absent
+      day 2, 2027-01-11: 1 present, 0 late, 0 excused, 1 absent
+    OK 2 days
+    """
+}

@@ -65,11 +65,13 @@ pub fn State.count_time(edit self, now: Moment, class_ends: ClassEnd?) {
   }
 }
 
-// Marks everyone who is enrolled, if the day is announced and that hasn't been done.
+// Marks everyone who is enrolled, if the day is announced and that hasn't been done. If an earlier
+// version announced it, whoever has been here since is taken to have been here then.
 pub fn State.take_roll(edit self) {
   edit today = @today else return
-  if today.is_announced() and today.roll is none {
-    today.roll = Roll(@roster.students().map(student => student.name), @room.present.keys())
+  if today.phase is :announced(sheet) and today.roll is none {
+    enrolled = @roster.students().map(student => student.name)
+    today.roll = Roll(enrolled, @room.present.keys() + sheet.attended.keys())
   }
 }
 

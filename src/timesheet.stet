@@ -20,7 +20,7 @@ type Correction = confirmed(lead: Name) | struck
 
 pub type Timesheet {
   pub readonly counted_until: Moment,
-  attended: Set<Name> = Set(),
+  pub readonly attended: Set<Name> = Set(),
   ongoing: List<Stint> = [],
   ended: Map<Pair, Tally> = Map(),
   corrections: Map<Pair, Correction> = Map(),
