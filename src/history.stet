@@ -6,8 +6,30 @@ import ./refusal { Refusal }
 import ./roll { Mark, Roll }
 import ./timesheet { Partnership }
 
-// One student's day. Earlier versions saved no mark, and an entry only for those with a partner.
-pub data Entry { date: time.Date, partners: List<Name>, led: Bool, mark: Mark = :present }
+// One student's day.
+pub data Entry {
+  date: time.Date?,  // It's none if the day is undated.
+  mark: Mark,
+  partners: List<Name>,   // in order of name
+  followers: List<Name>,  // the partners whom they led
+}
+
+pub fn Entry.led(self) -> Bool { not @followers.is_empty() }
+
+pub Entry is store.Row {
+  version = 2
+
+  // Whoever took the lead is taken to have led all of their partners.
+  fn upgrade(take old: EntryV1) -> Entry {
+    followers = if old.led { copy old.partners } else { [] }
+    Entry { date: old.date, mark: old.mark, partners: old.partners, followers }
+  }
+}
+
+// Before the register, there was no mark, and only those with a partner had an entry.
+data EntryV1 { date: time.Date, partners: List<Name>, led: Bool, mark: Mark = :present }
+
+pub EntryV1 is store.Row
 
 pub data EntryIndexes { day: store.Index<Int> }
 
@@ -37,6 +59,10 @@ pub fn History.day_numbered(self, number: Int) -> Int {
 // It's none for a day on which an earlier version recorded nobody.
 pub fn History.date(self, day: Int) -> time.Date? {
   @dates.get(day) else @entries_on(day).first()?.1.date
+}
+
+pub fn date_text(date: time.Date?) -> Text {
+  if date is some(known) { "{known}" } else { "undated" }
 }
 
 pub fn History.entries_on(self, day: Int) -> List<(Name, Entry)> {
@@ -107,7 +133,7 @@ fn entry_for(student: Name, date: time.Date, roll: Roll, partnerships: [Partners
   claim if result is some(entry) { entry.partners.is_empty() or entry.mark.has_attended }
 
   // They led if they were the lead of a partnership that took place.
-  claim (result?.led == true) == any each in partnerships {
+  claim (result?.led() == true) == any each in partnerships {
     each.outcome.took_place
       and each.lead == student
       and (each.pair.0 == student or each.pair.1 == student)
@@ -118,6 +144,11 @@ fn entry_for(student: Name, date: time.Date, roll: Roll, partnerships: [Partners
   })
 
   mark = try roll.closing_mark(student, has_partner: not own.is_empty())
-  partners = own.map(each => if each.pair.0 == student { each.pair.1 } else { each.pair.0 })
-  Entry { date, partners, led: own.any(each => each.lead == student), mark }
+  partners = own.map(each => partner_of(student, each))
+  followers = own.filter(each => each.lead == student).map(each => partner_of(student, each))
+  Entry { date, mark, partners, followers }
+}
+
+fn partner_of(student: Name, partnership: Partnership) -> Name {
+  if partnership.pair.0 == student { partnership.pair.1 } else { partnership.pair.0 }
 }

@@ -150,3 +150,18 @@ test "a day on which an earlier version recorded nobody is undated" {
     OK 2 days
     """
 }
+
+test "closing records who led each partnership" {
+  var class = Classroom("Ana Beto Caro")
+  class.run("OPEN; HERE ana beto caro; PROPOSE; ANNOUNCE; WORKED ana beto; WORKED caro ana; CLOSE")
+  entries = class.state.history.entries.all().values()
+  expect entries.map(entry => names.join(entry.followers)) == ["Beto", "", "Ana"]
+}
+
+test "whoever took the lead on an earlier version's day led all of their partners" {
+  led = each(false, true)
+  partners: List<Name> = [Name("Beto"), Name("Caro")]
+  date = time.Date { year: 2027, month: 1, day: 11 }
+  expect Entry.upgrade(EntryV1 { date, partners, led })
+    == Entry { date, mark: :present, partners, followers: if led { partners } else { [] } }
+}

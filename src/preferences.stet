@@ -37,8 +37,8 @@ pub fn Profile.new(student: Student, history: History) -> Profile {
       if days_ago <= course_days { repeats.freshness += course_days + 1 - days_ago }
     }
 
-    profile.lead_balance += if entry.led { 1 } else { -1 }
-    if entry.led { profile.last_led = day }
+    profile.lead_balance += if entry.led() { 1 } else { -1 }
+    if entry.led() { profile.last_led = day }
   }
 
   profile

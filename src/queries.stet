@@ -1,5 +1,6 @@
 // What the instructor can look at.
 import ./day { Timing }
+import ./history { date_text }
 import ./names { Name }
 import ./protocol { Query }
 import ./register
@@ -38,11 +39,11 @@ fn list_requests(state: State) -> Reply {
 fn list_days(state: State, name: Name) -> Reply {
   days = state.history.days_worked(name).map(((_, entry)) => entry)
   lines = days.map(day => {
-    lead = if day.led { " (took the lead)" } else { "" }
-    "{day.date}: with {names.join(day.partners)}{lead}"
+    lead = if day.led() { " (took the lead)" } else { "" }
+    "{date_text(day.date)}: with {names.join(day.partners)}{lead}"
   })
 
-  days_led = days.count(day => day.led)
+  days_led = days.count(day => day.led())
   Reply { lines, summary: "{name} led on {days_led} of {days.size.with_noun("day", "days")}" }
 }
 
