@@ -3,17 +3,21 @@
 import ./arrange
 import ./board
 import ./day { ClassEnd, Day, Timing }
+import ./history { History }
 import ./names { Name }
 import ./promises
-import ./protocol { Command }
+import ./protocol { Amendment, Command }
 import ./queries
 import ./refusal { Refusal }
+import ./register
 import ./repair
 import ./reply { Reply }
+import ./roster { Roster }
 import ./state { State }
 import ./timesheet { Timesheet }
 
-// Once there are groups, every command is followed by a repair, for anyone it left without one.
+// Once there are groups, every command but AMEND is followed by a repair, for anyone it left
+// without one.
 pub fn run(edit state: State, command: Command, now: Moment, timing: Timing) -> Reply {
   // The reply to ANNOUNCE is the board, with nothing added.
   claim if succeeds and command is :announce { result == board.announcement(state) }
@@ -39,9 +43,12 @@ pub fn run(edit state: State, command: Command, now: Moment, timing: Timing) -> 
 
   // Nobody stays flagged who could join a pair or take a partner from a trio.
   // - That's only tested for a proposal, and for students who could be grouped with each other.
-  claim if succeeds and state.has_proposal() and command is not :propose {
+  claim if succeeds and state.has_proposal() and command is not :propose | :amend(_, _) {
     repair.no_group_has_room(state.room)
   }
+
+  // An amendment leaves the open day's groups and leads as they were.
+  claim if command is :amend(_, _) { identical(state.room, old state.room) }
 
   // Time together starts from nothing at the announcement. Each command adds the time since the
   // last one, by the day's clock, for just those who shared a group until now.
@@ -59,9 +66,9 @@ pub fn run(edit state: State, command: Command, now: Moment, timing: Timing) -> 
   // A stored request can always be dropped, and two who shared a group can always be struck.
   claim if promises.takes_back_a_record(command, old state, clock) { succeeds }
 
-  // Only CLOSE changes the history. It adds a day on which each student has just the partners with
-  // whom a partnership took place.
-  claim command is :close or identical(state.history, old state.history)
+  // Only CLOSE and AMEND change the history. CLOSE adds a day on which each student has just the
+  // partners with whom a partnership took place.
+  claim command is :close | :amend(_, _) or identical(state.history, old state.history)
   claim if command is :close { succeeds == promises.is_announced(old state) }
   claim if succeeds and command is :close {
     promises.day_is_recorded(old state, state, clock, timing.min_time)
@@ -86,7 +93,7 @@ pub fn run(edit state: State, command: Command, now: Moment, timing: Timing) -> 
   }
 
   // The replies to PROPOSE and ANNOUNCE already show every group.
-  if state.has_proposal() and command is not :propose | :announce {
+  if state.has_proposal() and command is not :propose | :announce | :amend(_, _) {
     seat_the_flagged(edit state)
     reply.lines += queries.changes(groups_before, state.room)
   }
@@ -177,6 +184,7 @@ fn apply(edit state: State, command: Command, now: Moment, timing: Timing) -> Re
     }
     :close => close_day(edit state, now, timing)
     :cancel => cancel_day(edit state)
+    :amend(number, amendment) => amend_day(edit state.history, state.roster, number, amendment)
   }
 }
 
@@ -275,4 +283,17 @@ fn close_day(edit state: State, now: Moment, timing: Timing) -> Reply {
 fn cancel_day(edit state: State) -> Reply {
   today = state.end_day()
   Reply { summary: "canceled {today.date}, and recorded nothing" }
+}
+
+// ## Putting a closed day right
+
+fn amend_day(edit history: History, roster: Roster, number: Int, amendment: Amendment) -> Reply {
+  day = history.day_numbered(number)
+  lines_before = Set.of(register.day_lines(history, day))
+  match amendment {
+    :strike(a, b) => history.strike(day, roster.name_on_record(a), roster.name_on_record(b))
+  }
+
+  lines = register.day_lines(history, day).filter(line => not lines_before.has(line))
+  Reply { lines, summary: "amended day {number}" }
 }

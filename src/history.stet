@@ -152,3 +152,19 @@ fn entry_for(student: Name, date: time.Date, roll: Roll, partnerships: [Partners
 fn partner_of(student: Name, partnership: Partnership) -> Name {
   if partnership.pair.0 == student { partnership.pair.1 } else { partnership.pair.0 }
 }
+
+// ## Amendments
+
+pub fn History.strike(edit self, day: Int, a: Name, b: Name) {
+  if @entries.get((a, day))?.partners.has(b) != true { fail Refusal.not_partners }
+  @drop_partner(day, a, b)
+  @drop_partner(day, b, a)
+}
+
+// This is half of a strike, since the partner still lists the student.
+fn History.drop_partner(edit self, day: Int, student: Name, partner: Name) {
+  var entry = @entries.get((student, day)) else panic("partners list each other")
+  entry.partners.retain(name => name != partner)
+  entry.followers.retain(name => name != partner)
+  @entries.put((student, day), entry)
+}

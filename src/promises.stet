@@ -62,7 +62,7 @@ pub spec fn is_announced(state: State) -> Bool { sheet_of(state) is not none }
 pub spec fn only_repairs(command: Command) -> Bool {
   match command {
     :arrive(_) | :leave(_) | :withdraw(_) | :enroll(_) | :update(_) | :allow(_, _) => true
-    :announce | :confirm(_) | :strike(_, _) => true
+    :announce | :confirm(_) | :strike(_, _) | :amend(_, _) => true
     :keep_apart(_, _) | :set_spares(_) | :set_laptop(_, _) | :open | :close | :cancel => false
     :propose | :pin(_) | :unpin(_) | :swap(_, _) | :set_lead(_) => false
   }

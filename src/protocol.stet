@@ -39,6 +39,9 @@ pub type Command =
   | strike(Text, Text)
   | close
   | cancel
+  | amend(number: Int, Amendment)
+
+pub type Amendment = strike(Text, Text)
 
 table Verb | arguments: Str      | purpose: Str {
   help     | ""                  | "list the commands"
@@ -73,12 +76,30 @@ table Verb | arguments: Str      | purpose: Str {
   days     | ""                  | "list the closed days, with their numbers and totals"
   day      | "n"                 | "show a closed day's marks and partners"
   register | ""                  | "show each student's attendance"
+  amend    | "n"                 | "put a closed day right"
 }
 
-fn Verb.usage(self) -> Text { "{@name.upper_ascii()} {@arguments}".trim_end() }
+// What may follow AMEND's day.
+table AmendVerb | arguments: Str | purpose: Str {
+  strike        | "name name"    | "remove a partnership"
+}
+
+data Form { usage: Text, purpose: Text }
+
+fn Verb.forms(self) -> List<Form> {
+  usage = "{@name.upper_ascii()} {@arguments}".trim_end()
+  if self is not :amend { return [Form { usage, purpose: @purpose }] }
+  AmendVerb.all.map(verb => Form {
+    usage: "{usage} {verb.name.upper_ascii()} {verb.arguments}",
+    purpose: "{@purpose}: {verb.purpose}",
+  })
+}
+
+fn Verb.usage(self) -> Text { @forms().map(form => form.usage).join(", or ") }
 
 pub fn help() -> Reply {
-  lines = Verb.all.map(verb => "{verb.usage().pad_end(28)}{verb.purpose}")
+  forms = Verb.all.flat_map(verb => verb.forms())
+  lines = forms.map(form => "{form.usage.pad_end(26)}  {form.purpose}")
   Reply { lines, summary: "{lines.size} commands" }
 }
 
@@ -120,7 +141,17 @@ pub fn parse(line: [u8]) -> Request {
     (:days, []) => :query(:days)
     (:day, [number]) => :query(:day(parse_day(number)))
     (:register, []) => :query(:register)
+    (:amend, [number, word, ..]) => {
+      :command(:amend(parse_day(number), parse_amendment(word, words[3..])))
+    }
     else => fail Refusal.usage(verb.usage())
+  }
+}
+
+fn parse_amendment(word: Str, arguments: [Text]) -> Amendment {
+  match (AmendVerb.from_name(word.lower_ascii()), arguments) {
+    (some(:strike), [a, b]) => :strike(a, b)
+    else => fail Refusal.usage(Verb.amend.usage())
   }
 }
 

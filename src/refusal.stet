@@ -26,6 +26,7 @@ pub type Refusal =
   | not_announced
   | never_together
   | unknown_day(number: Int)
+  | not_partners
 
 // The reply has a fixed word for scripts, and then a sentence for people.
 pub fn Refusal.reply(self) -> Text {
@@ -53,6 +54,7 @@ pub fn Refusal.reply(self) -> Text {
     :not_announced => "not-announced: ANNOUNCE the groups first, or CANCEL the day"
     :never_together => "never-together: those two haven't shared a group today"
     :unknown_day(number) => "unknown-day: there's no closed day {number}"
+    :not_partners => "never-together: that day has no partnership of those two"
   }
 
   "ERR {explanation}\n"

@@ -41,7 +41,7 @@ pub fn show_day(history: History, number: Int) -> Reply {
 
 fn title(history: History, day: Int) -> Text { "day {day + 1}, {date_text(history.date(day))}" }
 
-fn day_lines(history: History, day: Int) -> List<Text> {
+pub fn day_lines(history: History, day: Int) -> List<Text> {
   entries = history.entries_on(day).sorted_by(((name, _)) => roster_order(name))
   entries.map(((name, entry)) => line(name, entry))
 }

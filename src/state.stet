@@ -25,14 +25,20 @@ pub const database = saved_state.Database<State>.new()
 pub State is saved_state.Stored {
   // This runs after every change, and nothing is saved if a rule is broken.
   fn rules(before: State, after: State, edit tx: saved_state.Tx) {
-    past_is_fixed = after.history.entries.all_old_rows(before.history.entries, _ => false)
-    kept_past_is_fixed = tx.keeps_rule("a closed day's record never changes", past_is_fixed)
-    proved require kept_past_is_fixed
+    (was, now) = (before.history, after.history)
+    past_is_kept = now.days_closed >= was.days_closed
+      and now.dates.all_old_rows(was.dates, _ => false)
+      and now.entries.all_changes(was.entries, (_, earlier, later) => {
+        earlier is none or (later is not none and later?.date == earlier?.date)
+      })
 
-    has_grown = after.history.entries.size() > before.history.entries.size()
+    kept_past = tx.keeps_rule("a closed day keeps its date, and everyone on it", past_is_kept)
+    proved require kept_past
+
+    has_grown = now.days_closed > was.days_closed
     is_closing = before.today?.is_announced() == true and after.today is none
     kept_only_by_closing = tx.keeps_rule(
-      "only closing an announced day adds to the history",
+      "only closing an announced day adds a day to the history",
       is_closing or not has_grown,
     )
     proved require kept_only_by_closing

@@ -7,7 +7,7 @@ fn is_allowed(before: State, after: State) -> Bool {
   tx.broken_rule is none
 }
 
-test "the history can only grow, and only as an announced day ends" {
+test "the history keeps its days, and gains one only as an announced day ends" {
   var class = Classroom("Ana Beto")
   class.run("OPEN; HERE ana beto; PROPOSE")
   draft = copy class.state
@@ -21,4 +21,7 @@ test "the history can only grow, and only as an announced day ends" {
   expect not is_allowed(draft, closed)
   expect not is_allowed(announced, State { ..copy announced, history: copy closed.history })
   expect not is_allowed(closed, State { ..copy closed, history: History() })
+
+  class.run("AMEND 1 STRIKE ana beto")
+  expect is_allowed(closed, class.state)
 }
