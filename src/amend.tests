@@ -23,6 +23,30 @@ test "a student keeps the lead only through a partnership that they led" {
     == "  Ana: present, with Caro\n  Beto: present\nOK amended day 1"
 }
 
+test "someone who wasn't there loses their partnerships for good" {
+  mark = each("absent", "excused")
+  var class = one_closed_day()
+  expect class.ask("AMEND 1 MARK ana {mark}") == """
+      Ana: {mark}
+      Beto: present, with Caro
+      Caro: late, with Beto
+    OK amended day 1
+    """
+  expect class.ask("HISTORY ana") == "OK Ana led on 0 of 0 days"
+  expect class.ask("AMEND 1 MARK ana present") == "  Ana: present\nOK amended day 1"
+}
+
+test "a mark can be changed, repeated, or given to someone who had none" {
+  var class = one_closed_day()
+  expect class.ask("AMEND 1 MARK ana LATE")
+    == "  Ana: late, with Beto, Caro (took the lead)\nOK amended day 1"
+  expect class.ask("AMEND 1 MARK ana late") == "OK amended day 1"
+  expect class.ask("AMEND 1 MARK eva excused") == "  Eva: excused\nOK amended day 1"
+  expect class.ask("DAYS")
+    .starts_with("  day 1, 2027-01-11: 1 present, 2 late, 1 excused, 1 absent")
+  expect class.ask("REGISTER").contains("  Eva: 0 present, 0 late, 1 excused, 0 absent\n")
+}
+
 test "an amendment has to be possible" {
   (request, refusal) = each(
     ("AMEND 0 STRIKE ana beto", "unknown-day"),
@@ -33,6 +57,10 @@ test "an amendment has to be possible" {
     ("AMEND 1 STRIKE ana dani", "never-together"),
     ("AMEND 1 STRIKE eva ana", "never-together"),
     ("AMEND 1 STRIKE ana", "usage"),
+    ("AMEND 2 MARK ana late", "unknown-day"),
+    ("AMEND 1 MARK ana sick", "bad-value"),
+    ("AMEND 1 MARK nobody late", "unknown-student"),
+    ("AMEND 1 MARK ana", "usage"),
     ("AMEND 1 SWAP ana beto", "usage"),
     ("AMEND 1", "usage"),
   )

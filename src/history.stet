@@ -155,6 +155,20 @@ fn partner_of(student: Name, partnership: Partnership) -> Name {
 
 // ## Amendments
 
+// Someone who wasn't there had no partners.
+pub fn History.set_mark(edit self, day: Int, student: Name, mark: Mark) {
+  var entry = @entries.get((student, day))
+    else Entry { date: @date(day), mark, partners: [], followers: [] }
+  entry.mark = mark
+  if not mark.has_attended {
+    for partner in entry.partners { @drop_partner(day, partner, student) }
+    entry.partners.clear()
+    entry.followers.clear()
+  }
+
+  @entries.put((student, day), entry)
+}
+
 pub fn History.strike(edit self, day: Int, a: Name, b: Name) {
   if @entries.get((a, day))?.partners.has(b) != true { fail Refusal.not_partners }
   @drop_partner(day, a, b)

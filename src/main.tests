@@ -97,6 +97,7 @@ test "a stranger who is refused is cut off, and their later lines aren't run" {
     ("DAYS", "not-signed-in"),
     ("DAY 1", "not-signed-in"),
     ("REGISTER", "not-signed-in"),
+    ("AMEND 1 MARK ana late", "not-signed-in"),
     ("ENROLL Eve 1 no", "not-signed-in"),
     ("LOGIN guess", "wrong-token"),
     ("EHLO mail", "unknown-command"),

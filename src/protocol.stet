@@ -2,6 +2,7 @@
 import ./names
 import ./refusal { Refusal }
 import ./reply { Reply }
+import ./roll { Mark }
 import ./roster { Skill, Student }
 
 pub type Request = help | quit | board | login(token: Text) | query(Query) | command(Command)
@@ -41,7 +42,7 @@ pub type Command =
   | cancel
   | amend(number: Int, Amendment)
 
-pub type Amendment = strike(Text, Text)
+pub type Amendment = mark(Text, Mark) | strike(Text, Text)
 
 table Verb | arguments: Str      | purpose: Str {
   help     | ""                  | "list the commands"
@@ -81,6 +82,7 @@ table Verb | arguments: Str      | purpose: Str {
 
 // What may follow AMEND's day.
 table AmendVerb | arguments: Str | purpose: Str {
+  mark          | "name mark"    | "mark them present, late, excused or absent"
   strike        | "name name"    | "remove a partnership"
 }
 
@@ -150,6 +152,7 @@ pub fn parse(line: [u8]) -> Request {
 
 fn parse_amendment(word: Str, arguments: [Text]) -> Amendment {
   match (AmendVerb.from_name(word.lower_ascii()), arguments) {
+    (some(:mark), [name, mark]) => :mark(name, parse_mark(mark))
     (some(:strike), [a, b]) => :strike(a, b)
     else => fail Refusal.usage(Verb.amend.usage())
   }
@@ -176,6 +179,10 @@ fn parse_count(word: Str) -> Size {
 }
 
 fn parse_day(word: Str) -> Int { word.to_int() else fail Refusal.bad_value("a day's number") }
+
+fn parse_mark(word: Str) -> Mark {
+  Mark.from_name(word.lower_ascii()) else fail Refusal.bad_value("present, late, excused or absent")
+}
 
 fn parse_yes_no(word: Str) -> Bool {
   match word.lower_ascii() {

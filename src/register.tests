@@ -105,8 +105,9 @@ test "the register leaves out a canceled day, and a student while they're withdr
   expect class.ask("REGISTER") == "OK 0 students"
   expect class.ask("DAY 1") == "  Ana: present\nOK day 1, 2027-01-11"
 
-  class.run("OPEN; PROPOSE; ANNOUNCE; CLOSE; ENROLL Ana 3 yes")
-  expect class.ask("REGISTER") == "  Ana: 1 present, 1 late, 0 excused, 1 absent, 66%\nOK 1 student"
+  class.run("AMEND 3 MARK ana excused; OPEN; PROPOSE; ANNOUNCE; CLOSE; ENROLL Ana 3 yes")
+  expect class.ask("REGISTER")
+    == "  Ana: 1 present, 1 late, 1 excused, 0 absent, 100%\nOK 1 student"
 }
 
 // ## An earlier version's days
