@@ -1,5 +1,5 @@
 // Puts closed days right with AMEND.
-import ./console { Classroom, one_closed_day }
+import ./console { Classroom, one_closed_day, with_no_minimum }
 
 test "a struck partnership is gone for both, and they keep their marks" {
   var class = one_closed_day()
@@ -47,6 +47,39 @@ test "a mark can be changed, repeated, or given to someone who had none" {
   expect class.ask("REGISTER").contains("  Eva: 0 present, 0 late, 1 excused, 0 absent\n")
 }
 
+test "two who were there can be given a partnership, even if they asked to stay apart" {
+  var class = one_closed_day()
+  class.run("AMEND 1 MARK ana absent; AMEND 1 MARK ana present; APART ana dani")
+  class.run(each("REQUESTS", "AMEND 1 MARK dani excused"))
+  expect class.ask("AMEND 1 WORKED dani ana")
+    == "ERR absent: Dani isn't marked present or late that day"
+  class.run("AMEND 1 MARK dani late")
+  expect class.ask("AMEND 1 WORKED dani ana") == """
+      Ana: present, with Dani
+      Dani: late, with Ana (took the lead)
+    OK amended day 1
+    """
+  expect class.ask("REQUESTS") == "  Ana and Dani\nOK 1 request"
+}
+
+test "a partnership's new lead replaces its old one" {
+  var class = one_closed_day()
+  class.run("AMEND 1 STRIKE ana beto")
+  expect class.ask("AMEND 1 WORKED caro ana") == """
+      Ana: present, with Caro
+      Caro: late, with Ana, Beto (took the lead)
+    OK amended day 1
+    """
+
+  // In a trio, neither of the others leads.
+  expect class.ask("AMEND 1 WORKED beto caro ana") == """
+      Ana: present, with Beto, Caro
+      Beto: present, with Ana, Caro (took the lead)
+      Caro: late, with Ana, Beto
+    OK amended day 1
+    """
+}
+
 test "an amendment has to be possible" {
   (request, refusal) = each(
     ("AMEND 0 STRIKE ana beto", "unknown-day"),
@@ -61,6 +94,13 @@ test "an amendment has to be possible" {
     ("AMEND 1 MARK ana sick", "bad-value"),
     ("AMEND 1 MARK nobody late", "unknown-student"),
     ("AMEND 1 MARK ana", "usage"),
+    ("AMEND 1 WORKED ana ana", "not-a-group"),
+    ("AMEND 1 WORKED ana beto ANA", "not-a-group"),
+    ("AMEND 1 WORKED ana dani", "absent"),
+    ("AMEND 1 WORKED beto ana eva", "absent"),
+    ("AMEND 1 WORKED ana nobody", "unknown-student"),
+    ("AMEND 1 WORKED ana", "usage"),
+    ("AMEND 1 WORKED ana beto caro dani", "usage"),
     ("AMEND 1 SWAP ana beto", "usage"),
     ("AMEND 1", "usage"),
   )
@@ -81,5 +121,37 @@ test "an amendment leaves an open day alone, and its reply has nothing of that d
   untouched.now += 1h
   for request in ["PLAN", "BOARD", "LEAD ana", "CLOSE", "DAY 2"] {
     expect class.ask(request) == untouched.ask(request)
+  }
+}
+
+// ## Later days
+
+test "the next proposal uses an amendment, and the draft waits for it" {
+  var class = with_no_minimum("Ana Beto Caro Dani")
+  class.run("APART beto caro; APART ana dani; OPEN; HERE ana beto caro dani")
+  class.run("PIN ana beto; PIN caro dani; PROPOSE; ANNOUNCE; CLOSE")
+  class.now += 24h
+  class.run("OPEN; HERE ana beto caro dani; PROPOSE")
+  expect class.seating() == "Ana+Caro Beto+Dani"
+
+  plan = class.ask("PLAN")
+  class.run("AMEND 1 STRIKE ana beto; AMEND 1 STRIKE caro dani")
+  class.run("AMEND 1 WORKED ana caro; AMEND 1 WORKED dani beto")
+  expect class.ask("PLAN") == plan
+  expect class.ask("PROPOSE")
+    .starts_with("  desk 1: Beto (lead) + Ana\n  desk 2: Caro (lead) + Dani\nOK")
+}
+
+test "an amended day keeps its age in a repair" {
+  day = each(1, 2)
+  var class = with_no_minimum("Ana Beto Caro Dani Eva Fede")
+  for _ in 0..6 { class.run("OPEN; HERE eva fede; PROPOSE; ANNOUNCE; CLOSE") }
+  class.run("AMEND {day} MARK caro present; AMEND {day} MARK dani present")
+  class.run("AMEND {day} WORKED caro dani")
+  class.run("OPEN; HERE ana beto; PROPOSE; ANNOUNCE; HERE caro; HERE dani")
+  if day == 1 {
+    expect class.seating() == "Ana+Beto Caro+Dani"
+  } else {
+    expect class.seating() is "Ana+Dani Beto+Caro" | "Ana+Caro Beto+Dani"
   }
 }

@@ -292,6 +292,7 @@ fn amend_day(edit history: History, roster: Roster, number: Int, amendment: Amen
   lines_before = Set.of(register.day_lines(history, day))
   match amendment {
     :mark(typed, mark) => history.set_mark(day, roster.name_on_record(typed), mark)
+    :confirm(typed) => history.confirm(day, roster.names_on_record(typed))
     :strike(a, b) => history.strike(day, roster.name_on_record(a), roster.name_on_record(b))
   }
 

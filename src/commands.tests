@@ -93,5 +93,5 @@ test "whatever follows a command, only the last line of the reply is a status" (
 
 test "help lists every command" {
   var class = Classroom("")
-  expect class.ask("help").ends_with("\nOK 34 commands")
+  expect class.ask("help").ends_with("\nOK 35 commands")
 }

@@ -169,6 +169,23 @@ pub fn History.set_mark(edit self, day: Int, student: Name, mark: Mark) {
   @entries.put((student, day), entry)
 }
 
+// The first member led, so in a trio the other two's partnership has no lead.
+pub fn History.confirm(edit self, day: Int, members: [Name]) {
+  if Set.of(members).size != members.size { fail Refusal.not_a_group }
+  for student in members {
+    var entry = @entries.get((student, day)) else fail Refusal.not_attended(student)
+    if not entry.mark.has_attended { fail Refusal.not_attended(student) }
+    entry.add_partners(members.filter(name => name != student), is_lead: student == members[0])
+    @entries.put((student, day), entry)
+  }
+}
+
+fn Entry.add_partners(edit self, others: [Name], is_lead: Bool) {
+  @partners = (@partners.filter(name => not others.has(name)) + others).sorted()
+  @followers.retain(name => not others.has(name))
+  if is_lead { @followers = (@followers + others).sorted() }
+}
+
 pub fn History.strike(edit self, day: Int, a: Name, b: Name) {
   if @entries.get((a, day))?.partners.has(b) != true { fail Refusal.not_partners }
   @drop_partner(day, a, b)

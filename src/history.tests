@@ -149,6 +149,8 @@ test "a day on which an earlier version recorded nobody is undated" {
       day 2, 2027-01-11: 1 present, 0 late, 0 excused, 1 absent
     OK 2 days
     """
+  class.run("AMEND 1 MARK ana present; AMEND 1 MARK beto late; AMEND 1 WORKED beto ana")
+  expect class.ask("HISTORY ana") == "  undated: with Beto\nOK Ana led on 0 of 1 day"
 }
 
 test "closing records who led each partnership" {

@@ -42,7 +42,7 @@ pub type Command =
   | cancel
   | amend(number: Int, Amendment)
 
-pub type Amendment = mark(Text, Mark) | strike(Text, Text)
+pub type Amendment = mark(Text, Mark) | confirm(List<Text>) | strike(Text, Text)
 
 table Verb | arguments: Str      | purpose: Str {
   help     | ""                  | "list the commands"
@@ -81,9 +81,10 @@ table Verb | arguments: Str      | purpose: Str {
 }
 
 // What may follow AMEND's day.
-table AmendVerb | arguments: Str | purpose: Str {
-  mark          | "name mark"    | "mark them present, late, excused or absent"
-  strike        | "name name"    | "remove a partnership"
+table AmendVerb | arguments: Str     | purpose: Str {
+  mark          | "name mark"        | "mark them present, late, excused or absent"
+  worked        | "lead name [name]" | "record that they worked together"
+  strike        | "name name"        | "remove a partnership"
 }
 
 data Form { usage: Text, purpose: Text }
@@ -153,6 +154,7 @@ pub fn parse(line: [u8]) -> Request {
 fn parse_amendment(word: Str, arguments: [Text]) -> Amendment {
   match (AmendVerb.from_name(word.lower_ascii()), arguments) {
     (some(:mark), [name, mark]) => :mark(name, parse_mark(mark))
+    (some(:worked), [_, _] | [_, _, _]) => :confirm(arguments)
     (some(:strike), [a, b]) => :strike(a, b)
     else => fail Refusal.usage(Verb.amend.usage())
   }

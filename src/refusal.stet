@@ -27,6 +27,7 @@ pub type Refusal =
   | never_together
   | unknown_day(number: Int)
   | not_partners
+  | not_attended(Name)
 
 // The reply has a fixed word for scripts, and then a sentence for people.
 pub fn Refusal.reply(self) -> Text {
@@ -55,6 +56,7 @@ pub fn Refusal.reply(self) -> Text {
     :never_together => "never-together: those two haven't shared a group today"
     :unknown_day(number) => "unknown-day: there's no closed day {number}"
     :not_partners => "never-together: that day has no partnership of those two"
+    :not_attended(name) => "absent: {name} isn't marked present or late that day"
   }
 
   "ERR {explanation}\n"

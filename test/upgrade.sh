@@ -34,6 +34,21 @@ ask 'DAY 1' 'Ana: present, with Beto (took the lead)' 'Beto: present, with Ana' 
   'OK day 1, 2027-01-09'
 ask 'HISTORY ana' '2027-01-09: with Beto (took the lead)' 'OK Ana led on 1 of 1 day'
 
+for request in 'DAY 0' 'DAY 2' 'AMEND 2 MARK ana late'; do
+  ask "$request" "ERR unknown-day: there's no closed day ${request//[^0-9]/}"
+done
+ask 'AMEND 1 MARK ana sick' 'ERR bad-value: expected present, late, excused or absent'
+ask 'AMEND 1 MARK nobody late' "ERR unknown-student: nobody isn't on the roster"
+ask 'AMEND 1 WORKED ana ana' 'ERR not-a-group: name each student only once'
+ask 'AMEND 1 WORKED ana caro' "ERR absent: Caro isn't marked present or late that day"
+ask 'DAY 1' 'Ana: present, with Beto (took the lead)' 'Beto: present, with Ana' \
+  'OK day 1, 2027-01-09'
+ask 'AMEND 1 STRIKE ana beto' 'Ana: present' 'Beto: present' 'OK amended day 1'
+
+# Abel comes first, so the day's date is now read from his entry.
+ask 'ENROLL Abel 3 yes' 'FLAGGED: Caro' 'OK enrolled Abel'
+ask 'AMEND 1 MARK abel excused' 'Abel: excused' 'OK amended day 1'
+
 ask CLOSE 'Ana + Caro (lead): 0 min, counts' 'OK closed 2027-01-09, and recorded 1 partnership'
 ask 'DAY 2' 'Ana: present, with Caro' 'Beto: absent' 'Caro: present, with Ana (took the lead)' \
   'OK day 2, 2027-01-09'
@@ -41,5 +56,5 @@ ask 'DAY 2' 'Ana: present, with Caro' 'Beto: absent' 'Caro: present, with Ana (t
 kill -9 "$pid"
 wait "$pid" 2> /dev/null || true
 start_server
-ask DAYS 'day 1, 2027-01-09: 2 present, 0 late, 0 excused, 0 absent' \
+ask DAYS 'day 1, 2027-01-09: 2 present, 0 late, 1 excused, 0 absent' \
   'day 2, 2027-01-09: 2 present, 0 late, 0 excused, 1 absent' 'OK 2 days'
