@@ -1,4 +1,5 @@
 // Puts closed days right with AMEND.
+import random
 import ./console { Classroom, one_closed_day, with_no_minimum }
 
 test "a struck partnership is gone for both, and they keep their marks" {
@@ -154,4 +155,47 @@ test "an amended day keeps its age in a repair" {
   } else {
     expect class.seating() is "Ana+Dani Beto+Caro" | "Ana+Caro Beto+Dani"
   }
+}
+
+// One class corrects each day before closing it. The other amends it the same way, once they're all
+// closed, and gives out other marks too.
+test "an amended day affects later ones as if it had been closed that way" (seed: u64) {
+  everyone = "Ana Beto Caro Dani Eva Fer Gabi"
+  var rng = random.new(seed), corrected = with_no_minimum(everyone), amended = copy corrected
+  var order = everyone.words().map(word => Text(word)), amendments = List<Text>()
+  for day in 1..=1 + rng.below(8) {
+    rng.shuffle(edit order)
+    morning = "OPEN; HERE {order[..6].join(" ")}; PIN {order[..3].join(" ")}"
+      + "; PIN {order[3..6].join(" ")}; PROPOSE; ANNOUNCE"
+    corrected.run(morning)
+    amended.run("{morning}; CLOSE")
+    amendments.push("AMEND {day} MARK {order[6]} {if day % 2 == 0 { "late" } else { "excused" }}")
+
+    var here = copy order[..6]
+    for _ in 0..rng.below(6) {
+      rng.shuffle(edit here)
+      verb = if rng.below(2) == 0 { "STRIKE" } else { "WORKED" }
+      request = "{verb} {here[..if verb == "STRIKE" { 2 } else { 2 + rng.below(2) }].join(" ")}"
+      _ = corrected.ask(request)  // It's refused if they never met, and then so is the amendment.
+      amendments.push("AMEND {day} {request}")
+    }
+
+    if rng.below(2) == 0 {
+      for other in here[1..] { _ = corrected.ask("STRIKE {here[0]} {other}") }
+      amendments.push("AMEND {day} MARK {here[0]} absent")
+    }
+
+    corrected.run("CLOSE")
+  }
+
+  for request in amendments { expect amended.refusal(request) is "" | "never-together" }
+
+  rng.shuffle(edit order)
+  next_day = ["OPEN", "HERE {order[..4].join(" ")}", "PROPOSE", "ANNOUNCE"]
+    + order[4..].map(name => "HERE {name}")
+  for request in order.map(name => "HISTORY {name}") + next_day {
+    expect amended.ask(request) == corrected.ask(request)
+  }
+
+  expect amended.state.preferences() == corrected.state.preferences()
 }

@@ -31,7 +31,8 @@ pub data Model {
   spells: List<Spell> = [],
   corrections: Map<(Text, Text), Word> = Map(),
   days_closed: Int = 0,
-  records: List<Record> = [],
+  partnerships: Map<(Int, (Text, Text)), Text?> = Map(),  // the lead, by closed day and pair
+  records: List<Record> = [],                             // what those add up to
   dates: List<Text> = [],
   marks: Map<(Int, Text), Text> = Map(),  // by day and student
 }
@@ -51,6 +52,7 @@ pub fn Model.objections(self, request: Str, seating: Seating) -> List<Text> {
   verb = request.cut(' ').0
   named = students_in(request)
   pairs = pairs_of(named)
+  if verb == "AMEND" { return @objections_to_amendment(request) }
   is_about_seats = verb is "LAPTOP" | "PIN" | "UNPIN" | "SWAP" | "LEAD"
   is_about_record = verb is "WORKED" | "STRIKE" | "CLOSE"
   needs_day =
@@ -77,6 +79,27 @@ pub fn Model.objections(self, request: Str, seating: Seating) -> List<Text> {
     ("kept-apart", groups.any(group => @has_clash(group))),
     ("no-laptop", groups.count(group => @needs_spare(group)) > @spares),
     ("never-together", verb == "STRIKE" and not pairs.any(pair => @have_met(pair))),
+  ]
+  reasons.filter(reason => reason.1).map(reason => Text(reason.0))
+}
+
+// The model counts days from 0.
+pub fn amended_day(request: Str) -> Int {
+  (request.words().get(1)?.to_int() else panic("it names a day")) - 1
+}
+
+fn Model.objections_to_amendment(self, request: Str) -> List<Text> {
+  day = amended_day(request)
+  named = students_in(request)
+  is_worked = request.contains("WORKED")
+  were_there = named.all(name => @marks.get((day, name)) is some("present" | "late"))
+  are_partners = pairs_of(named).any(pair => @partnerships.has((day, pair)))
+  reasons: List<(Str, Bool)> = [
+    ("unknown-day", day < 0 or day >= @days_closed),
+    ("unknown-student", not named.all(name => @ever_enrolled.has(name))),
+    ("not-a-group", is_worked and Set.of(named).size < named.size),
+    ("absent", is_worked and not were_there),
+    ("never-together", request.contains("STRIKE") and not are_partners),
   ]
   reasons.filter(reason => reason.1).map(reason => Text(reason.0))
 }
@@ -140,8 +163,25 @@ pub fn Model.accept(edit self, request: Str, now: Moment) {
       @end_day()
     }
     ["CANCEL"] => @end_day()
+    ["AMEND", ..] => @amend(amended_day(request), request)
     else => {}
   }
+}
+
+fn Model.amend(edit self, day: Int, request: Str) {
+  named = students_in(request)
+  match request.words().list()[2..] {
+    ["MARK", name, mark] => {
+      @marks[(day, name)] = mark
+      if mark is "absent" | "excused" {
+        @partnerships.retain(((its_day, (a, b)), _) => its_day != day or (a != name and b != name))
+      }
+    }
+    ["WORKED", ..] => for pair in pairs_of(named) { @partnerships[(day, pair)] = named[0] }
+    else => for pair in pairs_of(named) { _ = @partnerships.swap_remove((day, pair)) }
+  }
+
+  @add_up(day)
 }
 
 fn Model.end_day(edit self) {
@@ -152,6 +192,7 @@ fn Model.end_day(edit self) {
     spares: @spares,
     class_ends: @class_ends,
     days_closed: @days_closed,
+    partnerships: @partnerships,
     records: @records,
     dates: @dates,
     marks: @marks,
@@ -221,13 +262,26 @@ fn Model.record_day(edit self) {
       }
     }
 
-    if partners.is_empty() { continue }
-    led = partners.any(partner => @lead_of((student, partner)) == student)
-    @records.push(Record { student, day: @days_closed, date: @date, partners, led })
+    for other in partners {
+      @partnerships[(@days_closed, (student, other))] = @lead_of((student, other))
+    }
   }
 
   @dates.push(@date)
+  @add_up(@days_closed)
   @days_closed += 1
+}
+
+fn Model.add_up(edit self, day: Int) {
+  @records.retain(record => record.day != day)
+  for student in students {
+    partners = students.filter(other => @partnerships.has((day, (student, other))))
+    if partners.is_empty() { continue }
+    led = partners.any(partner => @partnerships[(day, (student, partner))] == student)
+    @records.push(Record { student, day, date: @dates[day], partners, led })
+  }
+
+  @records.sort_by(record => record.day)
 }
 
 // The lines that REVIEW and CLOSE should reply with.
@@ -252,7 +306,7 @@ pub fn Model.history(self, student: Str) -> Text {
   lines.join("") + "OK {student} led on {days.count(day => day.led)} of {days.size} "
 }
 
-// The lines of the reply to DAY. The model counts days from 0.
+// The lines of the reply to DAY.
 pub fn Model.day_lines(self, day: Int) -> List<Text> {
   students.filter_map(student => {
     mark = try @marks.get((day, student))

@@ -1,7 +1,7 @@
 // Runs random terms of class, and after each request checks the console against the model.
 import random
 import ./console { Classroom }
-import ./model { Model }
+import ./model { Model, amended_day }
 import ./repair_model
 import ./seating { Seating, pairs_of, students, students_in, swapped }
 
@@ -14,15 +14,23 @@ const forms = """
   OPEN;OPEN;OPEN;PROPOSE;PROPOSE;ANNOUNCE;ANNOUNCE;CLOSE
   PIN _ _;PIN _ _ _;UNPIN _;UNPIN _;SWAP _ _;LEAD _;LEAD _;WORKED _ _;WORKED _ _ _;STRIKE _ _
   ENROLL _ # yes;ENROLL _ # no;UPDATE _ # yes;UPDATE _ # no;UPDATE _ # no;SPARES 0;SWAP _ _
-  STRIKE _ _
+  STRIKE _ _;AMEND @ MARK _ ?;AMEND @ WORKED _ _;AMEND @ WORKED _ _ _;AMEND @ STRIKE _ _
   """
 
-// A * becomes most of the students who are enrolled.
+// The last two strike partnerships, so they're rarer, to leave a term enough history.
+const marks: List<Text> = ["present", "present", "late", "late", "excused", "absent"]
+
+// A * becomes most of the students who are enrolled, a ? a mark, and an @ a day's number.
 pub fn random_request(model: Model, edit rng: random.Rng) -> Text {
   choices = forms.replace("\n", ";").split(';').map(form => Text(form))
   form: Text = match rng.below(200) {
     0 => "CANCEL"
     1..=2 => "WITHDRAW _"
+    // Two who are drawn at random have seldom worked together.
+    3 if rng.choice(model.spells) is some(spell) => "STRIKE {spell.members[..2].join(" ")}"
+    4 if rng.choice(model.partnerships.keys()) is some((day, (a, b))) => {
+      "AMEND {day + 1} STRIKE {a} {b}"
+    }
     else => choices[rng.below(choices.size)]
   }
 
@@ -31,12 +39,23 @@ pub fn random_request(model: Model, edit rng: random.Rng) -> Text {
     match word {
       "_" => words.push(students[rng.below(students.size)])
       "#" => words.push("{1 + rng.below(5)}")
+      "?" => words.push(marks[rng.below(marks.size)])
+      "@" => words.push("{random_day(model, edit rng)}")
       "*" => words.append(model.roster.keys().filter(_ => rng.below(4) > 0))
       else => words.push(word)
     }
   }
 
   words.join(" ")
+}
+
+// It's usually one of the last few, which matter most, and sometimes isn't a closed day.
+fn random_day(model: Model, edit rng: random.Rng) -> Int {
+  if rng.below(4) == 0 {
+    rng.below(model.days_closed + 2)
+  } else {
+    model.days_closed - rng.below(7)
+  }
 }
 
 // It's usually a few minutes, but now and then the day is left open for hours, or overnight.
@@ -91,7 +110,12 @@ pub fn Term.send(edit self, request: Str) -> Text {
   if objections.is_empty() {
     expect (request, refusal) == (request, "")
     if request == "CLOSE" { expect reply.starts_with(@model.review() + "OK closed") }
-    @model.accept(request, @class.now)
+    if request.starts_with("AMEND") {
+      @accept_amendment(request, reply)
+    } else {
+      @model.accept(request, @class.now)
+    }
+
     @seen.add(request.cut(' ').0)
   } else {
     expect objections.has(refusal)
@@ -102,8 +126,8 @@ pub fn Term.send(edit self, request: Str) -> Text {
   check_seating(@model, @seating)
   @check_board()
   @check_lists()
-  if request.cut(' ').0 is "CLOSE" | "CANCEL" | "ENROLL" { @check_history() }
-  if refusal != "" {
+  if request.cut(' ').0 is "CLOSE" | "CANCEL" | "ENROLL" | "AMEND" { @check_history() }
+  if refusal != "" or request.starts_with("AMEND") {
     expect @seating == before
     return reply
   }
@@ -120,6 +144,15 @@ pub fn Term.send(edit self, request: Str) -> Text {
 
   if request == "PROPOSE" { @check_proposed_leads() }
   reply
+}
+
+fn Term.accept_amendment(edit self, request: Str, reply: Str) {
+  day = amended_day(request)
+  before = @model.day_lines(day)
+  @model.accept(request, @class.now)
+  changed = @model.day_lines(day).filter(line => not before.has(line))
+  expect reply == changed.join("") + "OK amended day {day + 1}"
+  @seen.add("AMEND {request.words().list()[2]}")
 }
 
 // Who joined each trio, as the repair after this request will find them. No reply shows that, so
@@ -186,13 +219,14 @@ test "the rules hold through a term of random requests" {
   var term = random_term(edit rng)
   for request in enrollments(edit rng) { _ = term.send(request) }
 
-  for _ in 0..4_000 {
+  for _ in 0..5_000 {
     _ = term.send(random_request(term.model, edit rng))
     term.wait(random_wait(edit rng))
   }
 
-  // Each of the 20 commands was accepted, and each of the 15 reasons for a refusal was given.
-  expect term.seen.size == 35
+  // Each of the 21 commands and AMEND's 3 forms was accepted, and each of the 16 reasons for a
+  // refusal was given.
+  expect term.seen.size == 40
   expect term.model.records.size > 100
 
   // This brings back those who withdrew, and so checks their history too.
@@ -203,7 +237,7 @@ test "the rules hold through a term of random requests" {
 test "the rules hold from an empty roster, for any seed" (seed: u64) {
   var rng = random.new(seed)
   var term = random_term(edit rng)
-  for _ in 0..400 {
+  for _ in 0..440 {
     _ = term.send(random_request(term.model, edit rng))
     term.wait(random_wait(edit rng))
   }
