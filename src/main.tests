@@ -250,6 +250,71 @@ test "whatever fails, a request to stay apart that was confirmed is kept" {
   })
 }
 
+// Ana led Beto and Caro.
+fn close_a_day(connection: Str) {
+  begin_day(connection)
+  for request in ["HERE beto", "WORKED ana beto caro", "CLOSE"] {
+    expect send(connection, request).contains("OK ")
+  }
+}
+
+test "an amended day survives a power failure" {
+  with_server(() => {
+    close_a_day("before")
+    for request in ["AMEND 1 STRIKE ana beto", "AMEND 1 WORKED caro ana"] {
+      expect send("before", request).ends_with("OK amended day 1")
+    }
+
+    power_loss()
+    start([])
+    sign_in("after")
+    expect send("after", "DAY 1") == """
+        Ana: present, with Caro
+        Beto: late, with Caro
+        Caro: present, with Ana, Beto (took the lead)
+        Dani: absent
+      OK day 1, 2027-03-01
+      """
+  })
+}
+
+test "an amendment that's refused partway through changes nothing" {
+  with_server(() => {
+    close_a_day("console")
+    before = send("console", "DAY 1")
+    expect send("console", "AMEND 1 WORKED beto ana dani").starts_with("ERR absent")
+    expect send("console", "DAY 1") == before
+  })
+}
+
+test "two consoles that amend a day at once leave no absent student with a partner" {
+  amendments = ["MARK ana absent", "WORKED caro ana"]
+  with_server(() => {
+    close_a_day("console")
+    for each in amendments { sign_in(each) }
+    _ = simulate(only: [], () => tasks.map(amendments, each => send(each, "AMEND 1 {each}")))
+    expect send("console", "DAY 1")
+      .starts_with("  Ana: absent\n  Beto: late, with Caro\n  Caro: present, with Beto\n")
+  })
+}
+
+test "whatever fails, an amendment is saved whole or not at all, and a confirmed one is kept" {
+  with_server(() => {
+    close_a_day("before")
+    original = send("before", "DAY 1")
+    reply = simulate(() => send("before", "AMEND 1 MARK ana excused"))
+
+    if reply.is_empty() { wait(5s) }
+    sign_in("after")
+    day = send("after", "DAY 1")
+    is_saved =
+      day.starts_with("  Ana: excused\n  Beto: late, with Caro\n  Caro: present, with Beto\n")
+    expect is_saved or day == original
+    if reply.contains("OK amended") { expect is_saved }
+    if reply.starts_with("ERR not-saved") { expect not is_saved }
+  })
+}
+
 // Sends a request to the server and to its twin, at the same moment.
 fn compare(connection: Str, request: Str, edit twin: Term) {
   twin.wait(Clock.now() - twin.class.now)

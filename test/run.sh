@@ -62,6 +62,13 @@ ask "HERE ${names[0]}" 'OK 200 here'
 ask BOARD
 mv reply board
 
+# One student turns out to have worked with everyone on day 1, and then not to have come at all.
+for name in "${names[@]:2}"; do ask "AMEND 1 WORKED ${names[1]} $name ${names[0]}"; done
+ask "AMEND 1 MARK ${names[1]} absent"
+[ "$(wc -l < reply)" = 200 ] || fail "everyone should have lost a partner"
+ask 'DAY 1'
+mv reply day
+
 kill -9 "$pid"
 wait "$pid" 2> /dev/null || true
 start_server
@@ -69,6 +76,12 @@ ask BOARD
 cmp reply board || fail "the board changed in a crash"
 ask "HISTORY ${names[0]}"
 [ "$(wc -l < reply)" = "$days" ] || fail "history was lost in a crash"
+ask 'DAY 1'
+cmp reply day || fail "an amended day changed in a crash"
+ask DAYS "OK $days day"
+grep -q '^  day 1, .*: 199 present, 0 late, 0 excused, 1 absent$' reply || fail "day 1's totals"
+ask REGISTER 'OK 200 students'
+[ "$(grep -c ' 0 absent, 100%$' reply)" = 199 ] || fail "only one student has missed a day"
 
 kill "$pid"
 wait "$pid" || fail "it didn't exit cleanly on SIGTERM"
