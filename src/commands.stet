@@ -74,6 +74,35 @@ pub fn run(edit state: State, command: Command, now: Moment, timing: Timing) -> 
     promises.day_is_recorded(old state, state, clock, timing.min_time)
   }
 
+  // The announcement marks everyone present or absent, and only an arrival changes that. CLOSE
+  // records those marks, except that an absent student who has a partner was late.
+  claim if succeeds and promises.has_its_roll(old state) {
+    promises.marks_follow(command, old state, state)
+  }
+
+  claim if succeeds and command is :close and promises.has_its_roll(old state) {
+    promises.marks_are_recorded(old state, state)
+  }
+
+  // Partners on a closed day list each other, and both are marked present or late.
+  claim if succeeds and (old state).history.is_consistent() { state.history.is_consistent() }
+
+  // AMEND does just what it says, to the day that it names. No day loses its number or its date.
+  claim if succeeds
+      and command is :amend(number, amendment)
+      and (old state).history.is_consistent() {
+    promises.amendment_follows(
+      amendment,
+      number - 1,
+      state.roster,
+      old state.history,
+      state.history,
+    )
+  }
+
+  claim if succeeds { state.history.keeps_days(old state.history) }
+  claim command is :close or state.history.days_closed == old state.history.days_closed
+
   // Nothing else is left of a day that has ended, so nothing else can affect a later one.
   claim if succeeds and command is :close | :cancel {
     state.today is none and state.room.present.is_empty() and state.room.groups.is_empty()
@@ -128,6 +157,26 @@ fn apply(edit state: State, command: Command, now: Moment, timing: Timing) -> Re
   claim if succeeds and command is :close | :cancel {
     state.today is none and state.room.present.is_empty() and state.room.groups.is_empty()
   }
+
+  claim if succeeds and promises.has_its_roll(old state) {
+    promises.marks_follow(command, old state, state)
+  }
+
+  claim if succeeds and command is :close { promises.marks_are_recorded(old state, state) }
+  claim if succeeds and (old state).history.is_consistent() { state.history.is_consistent() }
+  claim if succeeds
+      and command is :amend(number, amendment)
+      and (old state).history.is_consistent() {
+    promises.amendment_follows(
+      amendment,
+      number - 1,
+      state.roster,
+      old state.history,
+      state.history,
+    )
+  }
+
+  claim if succeeds { state.history.keeps_days(old state.history) }
 
   match command {
     :enroll(student) => Reply { summary: "enrolled {state.roster.enroll(student)}" }
@@ -197,6 +246,11 @@ fn arrive(edit state: State, typed: [Text]) -> Reply {
     promises.attendance_follows(:arrive(typed), old state, state)
   }
 
+  claim promises.differs_only_in_roll(state.today, old state.today)
+  claim if promises.has_its_roll(old state) {
+    promises.marks_follow(:arrive(typed), old state, state)
+  }
+
   state.check_day_is_open()
   students = typed.map(each => state.roster.student(each))
   prove every i in 0..typed.size { state.roster.finds(typed[i], students[i].name) }
@@ -204,6 +258,11 @@ fn arrive(edit state: State, typed: [Text]) -> Reply {
     invariant every name: Name {
       state.room.present.has(name)
         == ((old state).room.present.has(name) or any i in 0..at { students[i].name == name })
+    }
+
+    invariant promises.differs_only_in_roll(state.today, old state.today)
+    invariant if promises.has_its_roll(old state) {
+      promises.marks_follow(:arrive(typed), old state, state)
     }
 
     if state.room.present.has(student.name) { continue }
@@ -235,6 +294,10 @@ fn leave(edit state: State, typed: [Text]) -> Reply {
 }
 
 fn set_laptop(edit state: State, typed: Str, has_laptop: Bool) -> Reply {
+  claim every name: Name {
+    state.room.present.has(name) == (old state).room.present.has(name)
+  }
+
   name = state.present_student(typed)
   state.room.check_in(name, has_laptop)
   Reply { summary: "{name} has {if has_laptop { "a" } else { "no" }} laptop with them" }
@@ -251,6 +314,10 @@ fn propose(edit state: State) -> Reply {
 }
 
 fn announce(edit state: State, now: Moment, class_ends: ClassEnd?) -> Reply {
+  claim if succeeds and promises.has_its_roll(old state) {
+    promises.marks_follow(:announce, old state, state)
+  }
+
   edit today = state.today else fail Refusal.no_day
   match today.phase {
     :roll_call => fail Refusal.no_proposal
@@ -259,6 +326,14 @@ fn announce(edit state: State, now: Moment, class_ends: ClassEnd?) -> Reply {
   }
 
   state.take_roll()
+
+  // This step makes the proof quicker and steadier.
+  prove if promises.has_its_roll(old state) {
+    every name: Name {
+      promises.mark_today(state, name) == promises.mark_at_announcement(old state, name)
+    }
+  }
+
   seat_the_flagged(edit state)
   board.announcement(state)
 }
@@ -273,6 +348,20 @@ fn open_day(edit state: State, now: Moment) -> Reply {
 }
 
 fn close_day(edit state: State, now: Moment, timing: Timing) -> Reply {
+  claim if succeeds and promises.has_saved_stop(old state) {
+    clock = promises.clock(old state, now, timing.class_ends)
+    promises.day_is_recorded(old state, state, clock, timing.min_time)
+  }
+
+  claim if succeeds { promises.marks_are_recorded(old state, state) }
+  claim succeeds == promises.is_announced(old state)
+  claim if succeeds {
+    state.today is none and state.room.present.is_empty() and state.room.groups.is_empty()
+  }
+
+  claim if succeeds and (old state).history.is_consistent() { state.history.is_consistent() }
+  claim if succeeds { state.history.keeps_days(old state.history) }
+
   partnerships = state.partnerships(now, timing)
   today = state.end_day()
   roll = today.roll else panic("an announced day's roll has been taken")
@@ -288,6 +377,13 @@ fn cancel_day(edit state: State) -> Reply {
 // ## Putting a closed day right
 
 fn amend_day(edit history: History, roster: Roster, number: Int, amendment: Amendment) -> Reply {
+  claim history.keeps_days(old history) and history.days_closed == old history.days_closed
+  claim if succeeds and (old history).is_consistent() {
+    promises.amendment_follows(amendment, number - 1, roster, old history, history)
+  }
+
+  claim if succeeds and (old history).is_consistent() { history.is_consistent() }
+
   day = history.day_numbered(number)
   lines_before = Set.of(register.day_lines(history, day))
   match amendment {

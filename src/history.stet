@@ -48,7 +48,11 @@ pub type History {
 
 pub History is store.Tables
 
-pub fn History.new() -> History { History {} }
+pub fn History.new() -> History {
+  claim result.is_consistent()
+
+  History {}
+}
 
 // The instructor counts the days from 1.
 pub fn History.day_numbered(self, number: Int) -> Int {
@@ -76,8 +80,58 @@ pub fn History.days_worked(self, student: Name) -> List<(Int, Entry)> {
   days
 }
 
+// ## Terms for claims
+
+pub spec fn History.mark(self, student: Name, day: Int) -> Mark? {
+  @entries.row((student, day))?.mark
+}
+
+pub spec fn History.has_partner(self, student: Name, day: Int) -> Bool {
+  @entries.row((student, day)) is some(entry) and not entry.partners.is_empty()
+}
+
+pub spec fn History.leads(self, student: Name, partner: Name, day: Int) -> Bool {
+  @entries.row((student, day)) is some(entry) and entry.followers.has(partner)
+}
+
 pub spec fn History.lists(self, student: Name, partner: Name, day: Int) -> Bool {
   @entries.row((student, day)) is some(entry) and entry.partners.has(partner)
+}
+
+// Only closed days have marks. Partners list each other and were there, and only a partner is led.
+pub spec fn History.is_consistent(self) -> Bool {
+  opaque
+  every key: (Name, Int) {
+    (a, day) = key
+    (@mark(a, day) is none or day < @days_closed) and every b: Name {
+      if @lists(a, b, day) {
+        @lists(b, a, day) and @mark(a, day) is some(:present | :late)
+      } else {
+        not @leads(a, b, day)
+      }
+    }
+  }
+}
+
+// Every day keeps its number and its date, and everyone who was on it.
+pub spec fn History.keeps_days(self, before: History) -> Bool {
+  opaque
+  @days_closed >= before.days_closed
+    and (every day: Int {
+      before.dates.row(day) is none or @dates.row(day) == before.dates.row(day)
+    })
+    and every key: (Name, Int) {
+      if before.entries.row(key) is some(earlier) {
+        @entries.row(key) is some(later) and later.date == earlier.date
+      }
+    }
+}
+
+pub spec fn History.differs_only_on(self, day: Int, before: History) -> Bool {
+  @days_closed == before.days_closed
+    and identical(@dates, before.dates)
+    and @keeps_days(before)
+    and every key: (Name, Int) { key.1 == day or @entries.row(key) == before.entries.row(key) }
 }
 
 spec fn were_partners(a: Name, b: Name, partnerships: [Partnership]) -> Bool {
@@ -85,14 +139,34 @@ spec fn were_partners(a: Name, b: Name, partnerships: [Partnership]) -> Bool {
     or partnerships.any(each => each.pair == (b, a) and each.outcome.took_place)
 }
 
+// ## Closing a day
+
+// Whether this is what the roll and the partnerships add up to for one student.
+spec fn is_entry_for(
+  entry: Entry?,
+  student: Name,
+  roll: Roll,
+  partnerships: [Partnership],
+) -> Bool {
+  found = entry
+    else return roll.marks.get(student) is none
+      and every other: Name { not were_partners(student, other, partnerships) }
+
+  found.mark == roll.closing_mark(student, has_partner: not found.partners.is_empty())
+    and every other: Name {
+      found.partners.has(other) == were_partners(student, other, partnerships)
+        and (found.partners.has(other) or not found.followers.has(other))
+    }
+}
+
 pub fn History.record_day(edit self, date: time.Date, roll: Roll, partnerships: [Partnership]) {
+  claim @keeps_days(old self)
+  claim if (old self).is_consistent() { @is_consistent() }
   claim @days_closed == old @days_closed + 1
   claim every key: (Name, Int) {
     (student, day) = key
     if day == old @days_closed and (old @entries).row(key) is none {
-      every other: Name {
-        @lists(student, other, day) == were_partners(student, other, partnerships)
-      }
+      is_entry_for(@entries.row(key), student, roll, partnerships)
     } else {
       @entries.row(key) == (old @entries).row(key)
     }
@@ -104,9 +178,7 @@ pub fn History.record_day(edit self, date: time.Date, roll: Roll, partnerships: 
     invariant every key: (Name, Int) {
       (name, day) = key
       if day == @days_closed and (old @entries).row(key) is none and students[..at].has(name) {
-        every other: Name {
-          @lists(name, other, day) == were_partners(name, other, partnerships)
-        }
+        is_entry_for(@entries.row(key), name, roll, partnerships)
       } else {
         @entries.row(key) == (old @entries).row(key)
       }
@@ -128,6 +200,8 @@ fn entry_for(student: Name, date: time.Date, roll: Roll, partnerships: [Partners
       each.outcome.took_place and (each.pair == (student, other) or each.pair == (other, student))
     }
   }
+
+  claim is_entry_for(result, student, roll, partnerships)
 
   // Whoever had a partner is marked present or late.
   claim if result is some(entry) { entry.partners.is_empty() or entry.mark.has_attended }
@@ -157,11 +231,38 @@ fn partner_of(student: Name, partnership: Partnership) -> Name {
 
 // Someone who wasn't there had no partners.
 pub fn History.set_mark(edit self, day: Int, student: Name, mark: Mark) {
+  claim @differs_only_on(day, old self)
+  claim every a: Name {
+    @mark(a, day) == if a == student { some(mark) } else { (old self).mark(a, day) }
+  }
+
+  claim if (old self).is_consistent() {
+    every a: Name {
+      every b: Name {
+        is_struck = mark is :absent | :excused and (a == student or b == student)
+        @lists(a, b, day) == ((old self).lists(a, b, day) and not is_struck)
+          and @leads(a, b, day) == ((old self).leads(a, b, day) and not is_struck)
+      }
+    }
+  }
+
   var entry = @entries.get((student, day))
     else Entry { date: @date(day), mark, partners: [], followers: [] }
   entry.mark = mark
   if not mark.has_attended {
-    for partner in entry.partners { @drop_partner(day, partner, student) }
+    for at, partner in entry.partners {
+      invariant @differs_only_on(day, old self)
+      invariant every a: Name {
+        @mark(a, day) == (old self).mark(a, day) and every b: Name {
+          is_struck = b == student and entry.partners[..at].has(a)
+          @lists(a, b, day) == ((old self).lists(a, b, day) and not is_struck)
+            and @leads(a, b, day) == ((old self).leads(a, b, day) and not is_struck)
+        }
+      }
+
+      @drop_partner(day, partner, student)
+    }
+
     entry.partners.clear()
     entry.followers.clear()
   }
@@ -171,8 +272,21 @@ pub fn History.set_mark(edit self, day: Int, student: Name, mark: Mark) {
 
 // The first member led, so in a trio the other two's partnership has no lead.
 pub fn History.confirm(edit self, day: Int, members: [Name]) {
+  claim @differs_only_on(day, old self)
+  claim every a: Name { @mark(a, day) == (old self).mark(a, day) }
+  claim if succeeds {
+    every a in members { @mark(a, day) is some(:present | :late) }
+  }
+
+  claim if succeeds { @has_confirmed(day, members, members, old self) }
+
   if Set.of(members).size != members.size { fail Refusal.not_a_group }
-  for student in members {
+  for at, student in members {
+    invariant @differs_only_on(day, old self)
+    invariant every a: Name { @mark(a, day) == (old self).mark(a, day) }
+    invariant every a in members[..at] { @mark(a, day) is some(:present | :late) }
+    invariant @has_confirmed(day, members[..at], members, old self)
+
     var entry = @entries.get((student, day)) else fail Refusal.not_attended(student)
     if not entry.mark.has_attended { fail Refusal.not_attended(student) }
     entry.add_partners(members.filter(name => name != student), is_lead: student == members[0])
@@ -180,13 +294,49 @@ pub fn History.confirm(edit self, day: Int, members: [Name]) {
   }
 }
 
+// Those who are done list the other members, and everything else is as it was.
+spec fn History.has_confirmed(
+  self,
+  day: Int,
+  done: [Name],
+  members: [Name],
+  before: History,
+) -> Bool {
+  every a: Name {
+    every b: Name {
+      if a != b and done.has(a) and members.has(b) {
+        @lists(a, b, day) and @leads(a, b, day) == (members.first() == a)
+      } else {
+        @lists(a, b, day) == before.lists(a, b, day)
+          and @leads(a, b, day) == before.leads(a, b, day)
+      }
+    }
+  }
+}
+
 fn Entry.add_partners(edit self, others: [Name], is_lead: Bool) {
+  claim every name: Name {
+    @partners.has(name) == (others.has(name) or (old @partners).has(name))
+      and @followers.has(name)
+        == if others.has(name) { is_lead } else { (old @followers).has(name) }
+  }
+
   @partners = (@partners.filter(name => not others.has(name)) + others).sorted()
   @followers.retain(name => not others.has(name))
   if is_lead { @followers = (@followers + others).sorted() }
 }
 
 pub fn History.strike(edit self, day: Int, a: Name, b: Name) {
+  claim succeeds == (old self).lists(a, b, day)
+  claim @differs_only_on(day, old self)
+  claim every x: Name {
+    @mark(x, day) == (old self).mark(x, day) and every y: Name {
+      is_struck = succeeds and ((x, y) == (a, b) or (x, y) == (b, a))
+      @lists(x, y, day) == ((old self).lists(x, y, day) and not is_struck)
+        and @leads(x, y, day) == ((old self).leads(x, y, day) and not is_struck)
+    }
+  }
+
   if @entries.get((a, day))?.partners.has(b) != true { fail Refusal.not_partners }
   @drop_partner(day, a, b)
   @drop_partner(day, b, a)
@@ -194,6 +344,15 @@ pub fn History.strike(edit self, day: Int, a: Name, b: Name) {
 
 // This is half of a strike, since the partner still lists the student.
 fn History.drop_partner(edit self, day: Int, student: Name, partner: Name) {
+  claim @differs_only_on(day, old self)
+  claim every a: Name {
+    @mark(a, day) == (old self).mark(a, day) and every b: Name {
+      is_dropped = a == student and b == partner
+      @lists(a, b, day) == ((old self).lists(a, b, day) and not is_dropped)
+        and @leads(a, b, day) == ((old self).leads(a, b, day) and not is_dropped)
+    }
+  }
+
   var entry = @entries.get((student, day)) else panic("partners list each other")
   entry.partners.retain(name => name != partner)
   entry.followers.retain(name => name != partner)

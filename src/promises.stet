@@ -1,8 +1,10 @@
 // The terms that the claims on `commands.run` are written in. Most compare the State before a
 // command with the State after it.
-import ./day { ClassEnd }
+import ./day { ClassEnd, Day }
+import ./history { History }
 import ./names { Name }
-import ./protocol { Command }
+import ./protocol { Amendment, Command }
+import ./roll { Mark }
 import ./roster { Roster }
 import ./state { State }
 import ./timesheet { Pair, Timesheet }
@@ -172,4 +174,90 @@ pub spec fn day_is_recorded(before: State, after: State, now: Moment, min_time: 
       after.history.entries.row(key) == before.history.entries.row(key)
     }
   }
+}
+
+// ## Marks
+
+// A day has a roll just if it's announced. That's false of one that an earlier version left open.
+pub spec fn has_its_roll(state: State) -> Bool {
+  is_announced(state) == (state.today?.roll is not none)
+}
+
+pub spec fn differs_only_in_roll(a: Day?, b: Day?) -> Bool {
+  a?.date == b?.date and identical(a?.phase, b?.phase)
+}
+
+pub spec fn mark_today(state: State, name: Name) -> Mark? {
+  roll = state.today?.roll else return none
+  roll.marks.get(name)
+}
+
+pub spec fn mark_at_announcement(state: State, name: Name) -> Mark? {
+  if state.room.present.has(name) { return :present }
+  if state.roster.students().any(student => student.name == name) { :absent } else { none }
+}
+
+pub spec fn mark_on_arrival(state: State, earlier: Mark?) -> Mark? {
+  sheet = sheet_of(state) else return earlier
+  if earlier is some(:present | :late) { return earlier }
+  if sheet.stops_at is some(stop) and sheet.counted_until < stop { :late } else { :absent }
+}
+
+pub spec fn marks_follow(command: Command, before: State, after: State) -> Bool {
+  opaque
+  has_its_roll(after) and every name: Name {
+    mark_today(after, name) == match command {
+      :announce => mark_at_announcement(before, name)
+      :arrive(_) if after.room.present.has(name) and not before.room.present.has(name) => {
+        mark_on_arrival(after, mark_today(before, name))
+      }
+      :close | :cancel => none
+      else => mark_today(before, name)
+    }
+  }
+}
+
+pub spec fn marks_are_recorded(before: State, after: State) -> Bool {
+  opaque
+  today = before.history.days_closed
+  every a: Name {
+    mark = mark_today(before, a)
+    has_partner = after.history.has_partner(a, today)
+    before.history.mark(a, today) is not none
+      or after.history.mark(a, today)
+        == if has_partner and mark is not some(:present) { some(:late) } else { mark }
+  }
+}
+
+// ## Amendments
+
+// It changes one day, and there only the marks and partnerships of the students that it names.
+pub spec fn amendment_follows(
+  amendment: Amendment,
+  day: Int,
+  roster: Roster,
+  before: History,
+  after: History,
+) -> Bool {
+  opaque
+  after.differs_only_on(day, before) and every a: Name {
+    after.mark(a, day) == amended_mark(amendment, roster, a, before.mark(a, day))
+      and every b: Name {
+        (after.lists(a, b, day), after.leads(a, b, day)) == match amendment {
+          :mark(x, :absent | :excused) if roster.remembers(x, a) or roster.remembers(x, b) =>
+            (false, false)
+          :confirm(typed)
+            if a != b
+              and typed.any(each => roster.remembers(each, a))
+              and typed.any(each => roster.remembers(each, b)) =>
+                (true, roster.remembers(typed[0], a))
+          :strike(x, y) if are_named(roster, x, y, a, b) => (false, false)
+          else => (before.lists(a, b, day), before.leads(a, b, day))
+        }
+      }
+  }
+}
+
+spec fn amended_mark(amendment: Amendment, roster: Roster, name: Name, earlier: Mark?) -> Mark? {
+  if amendment is :mark(typed, mark) and roster.remembers(typed, name) { mark } else { earlier }
 }

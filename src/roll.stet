@@ -14,6 +14,17 @@ pub type Roll { pub readonly marks: Map<Name, Mark> }
 pub Roll is store.Row
 
 pub fn Roll.new(enrolled: [Name], here: [Name]) -> Roll {
+  claim every name: Name {
+    result.marks.get(name)
+      == if here.has(name) {
+        some(:present)
+      } else if enrolled.has(name) {
+        some(:absent)
+      } else {
+        none
+      }
+  }
+
   var marks = Map<Name, Mark>()
   for name in enrolled { marks[name] = :absent }
   for name in here { marks[name] = :present }

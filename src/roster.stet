@@ -73,6 +73,10 @@ pub fn Roster.names_on_record(self, typed: [Text]) -> List<Name> {
     }
   }
 
+  claim if succeeds and typed.first() is some(first) {
+    result.first() is some(name) and @remembers(first, name)
+  }
+
   typed.map(each => @name_on_record(each))
 }
 

@@ -5,6 +5,7 @@ import ./day { ClassEnd, Day, Timing }
 import ./history { History }
 import ./names { Name }
 import ./preferences { Preferences, Profile }
+import ./promises
 import ./refusal { Refusal }
 import ./roll { Roll }
 import ./room { Room }
@@ -74,6 +75,8 @@ pub fn State.count_time(edit self, now: Moment, class_ends: ClassEnd?) {
 // Marks everyone who is enrolled, if the day is announced and that hasn't been done. If an earlier
 // version announced it, whoever has been here since is taken to have been here then.
 pub fn State.take_roll(edit self) {
+  claim promises.differs_only_in_roll(@today, old @today)
+
   edit today = @today else return
   if today.phase is :announced(sheet) and today.roll is none {
     enrolled = @roster.students().map(student => student.name)
@@ -83,6 +86,15 @@ pub fn State.take_roll(edit self) {
 
 // Call it once the time has been counted.
 pub fn State.note_arrival(edit self, name: Name) {
+  claim promises.differs_only_in_roll(@today, old @today)
+  claim promises.has_its_roll(self) == promises.has_its_roll(old self)
+  claim every other: Name {
+    earlier = promises.mark_today(old self, other)
+    not promises.has_its_roll(self)
+      or promises.mark_today(self, other)
+        == if other == name { promises.mark_on_arrival(self, earlier) } else { earlier }
+  }
+
   edit today = @today else return
   :announced(sheet) = today.phase else return
   if edit today.roll is some(roll) { roll.note_arrival(name, sheet.is_running()) }
