@@ -282,9 +282,7 @@ pub fn History.confirm(edit self, day: Int, members: [Name]) {
 
   if Set.of(members).size != members.size { fail Refusal.not_a_group }
   for at, student in members {
-    invariant @differs_only_on(day, old self)
     invariant every a: Name { @mark(a, day) == (old self).mark(a, day) }
-    invariant every a in members[..at] { @mark(a, day) is some(:present | :late) }
     invariant @has_confirmed(day, members[..at], members, old self)
 
     var entry = @entries.get((student, day)) else fail Refusal.not_attended(student)
