@@ -75,6 +75,8 @@ pub fn History.entries_on(self, day: Int) -> List<(Name, Entry)> {
 
 // The days on which they had a partner. No others affect whom they get, or their turn to lead.
 pub fn History.days_worked(self, student: Name) -> List<(Int, Entry)> {
+  claim every day in result { not day.1.partners.is_empty() }
+
   var days = @entries.all().under(student).map(row => (row.key().1, row.value()))
   days.retain(((_, entry)) => not entry.partners.is_empty())
   days
