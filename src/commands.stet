@@ -113,6 +113,14 @@ pub fn run(edit state: State, command: Command, now: Moment, timing: Timing) -> 
   prove promises.time_is_counted(old state, state, clock)
   prove promises.stop_is_kept(old state, state, now, timing.class_ends)
   prove promises.clock(state, now, timing.class_ends) == clock
+
+  // This step makes the proof about marks quicker and steadier.
+  prove if promises.has_its_roll(old state) {
+    promises.has_its_roll(state) and every name: Name {
+      promises.mark_today(state, name) == promises.mark_today(old state, name)
+    }
+  }
+
   groups_before = state.room.groups
   var reply = apply(edit state, command, now, timing)
   prove if promises.only_repairs(command) and command is not :announce {
@@ -181,11 +189,7 @@ fn apply(edit state: State, command: Command, now: Moment, timing: Timing) -> Re
   match command {
     :enroll(student) => Reply { summary: "enrolled {state.roster.enroll(student)}" }
     :update(student) => Reply { summary: "updated {state.roster.update(student)}" }
-    :withdraw(typed) => {
-      name = state.roster.withdraw(typed)
-      state.room.check_out([name])
-      Reply { summary: "withdrew {name}" }
-    }
+    :withdraw(typed) => withdraw(edit state, typed)
     :keep_apart(a, b) => {
       state.room.keep_apart(state.roster.name(a), state.roster.name(b))
       Reply { summary: "they'll stay apart" }
@@ -291,6 +295,16 @@ fn leave(edit state: State, typed: [Text]) -> Reply {
   state.check_day_is_open()
   state.room.check_out(state.roster.names(typed))
   Reply { summary: "{state.room.present.size} here" }
+}
+
+fn withdraw(edit state: State, typed: Str) -> Reply {
+  claim every group in old state.room.groups {
+    state.room.groups.has(group) or not repair.is_all_here(group, state.room)
+  }
+
+  name = state.roster.withdraw(typed)
+  state.room.check_out([name])
+  Reply { summary: "withdrew {name}" }
 }
 
 fn set_laptop(edit state: State, typed: Str, has_laptop: Bool) -> Reply {
