@@ -15,7 +15,9 @@ None.
 9. A repair parts two who were a pair before a third joined them only if every other allowed move from a trio would do so too, or would give the student a partner from the last five closed days where this move doesn't.
 10. Partners on a closed day list each other, and both are marked present or late.
 11. An amended day affects later proposals, repairs and leads exactly as if it had been closed that way. A mark by itself affects none.
-12. A closed day changes only through an `AMEND` that names it, and only in the marks and partnerships of the students who are named.
+12. Apart from a student's new name, a closed day changes only through an `AMEND` that names it, and only in the marks and partnerships of the students who are named.
+13. Renaming changes no desk, lead, mark or minute.
+14. No reply shows a student under a name that they no longer have, apart from the reply to that `RENAME`.
 
 ## Other rules
 ### Proposals
@@ -38,7 +40,7 @@ None.
   3. The best partners. A trio gives up whoever joined it last, even if they now lead, unless moving another member would mean fewer repeats, or a much older one in place of yesterday's. If all three began together, it's the one who is listed last.
 - Students are grouped with each other as a proposal would do it. But in choosing a pair to join or a partner from a trio, a day's difference between repeats may not count after about three weeks.
 - A repair never adds to a pinned group or takes from it. It flags the student instead.
-- Flagged students are tried again after every change but `AMEND`, and its reply lists those who remain. The reply to `ANNOUNCE` is exactly the board, so it's safe to show the class.
+- Flagged students are tried again after every change but `AMEND` and `RENAME`, and its reply lists those who remain. The reply to `ANNOUNCE` is exactly the board, so it's safe to show the class.
 - The board names flagged students, with no reason.
 - A new request parts two students at once, even if they're pinned. In a trio, the one who is named second moves.
 - A group that loses its laptop takes a spare, or else is broken up. If its lead leaves, the next member leads.
@@ -64,6 +66,11 @@ None.
 - `HISTORY` has only the days on which the student had a partner.
 - `AMEND n WORKED` takes two who asked to stay apart. With three names, the other two's partnership has no lead, whoever led it before.
 - An amendment that changes nothing is accepted, with no lines, except that a `STRIKE` is refused.
+
+### Names
+- A withdrawn student still has their name, so `RENAME` can't give it to another. To free it, enroll them, rename them and withdraw them again.
+- Pins and requests to stay apart follow a renamed student. `REQUESTS` keeps the order in which they were made.
+- Whatever is decided by order of name, such as a tie in a later proposal, goes by the new name.
 
 ### Connections
 - There's one port, for the instructor and the board alike.
