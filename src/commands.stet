@@ -4,7 +4,7 @@ import ./arrange
 import ./board
 import ./day { ClassEnd, Day, Timing }
 import ./history { History }
-import ./names { Name }
+import ./names { Name, Renaming }
 import ./promises
 import ./protocol { Amendment, Command }
 import ./queries
@@ -16,8 +16,8 @@ import ./roster { Roster }
 import ./state { State }
 import ./timesheet { Timesheet }
 
-// Once there are groups, every command but AMEND is followed by a repair, for anyone it left
-// without one.
+// Once there are groups, every command but AMEND and RENAME is followed by a repair, for anyone it
+// left without one.
 pub fn run(edit state: State, command: Command, now: Moment, timing: Timing) -> Reply {
   // The reply to ANNOUNCE is the board, with nothing added.
   claim if succeeds and command is :announce { result == board.announcement(state) }
@@ -130,7 +130,7 @@ pub fn run(edit state: State, command: Command, now: Moment, timing: Timing) -> 
   }
 
   // The replies to PROPOSE and ANNOUNCE already show every group.
-  if state.has_proposal() and command is not :propose | :announce | :amend(_, _) {
+  if state.has_proposal() and command is not :propose | :announce | :amend(_, _) | :rename(_, _) {
     seat_the_flagged(edit state)
     reply.lines += queries.changes(groups_before, state.room)
   }
@@ -189,6 +189,11 @@ fn apply(edit state: State, command: Command, now: Moment, timing: Timing) -> Re
   match command {
     :enroll(student) => Reply { summary: "enrolled {state.roster.enroll(student)}" }
     :update(student) => Reply { summary: "updated {state.roster.update(student)}" }
+    :rename(typed, name) => {
+      former = state.roster.name(typed)
+      state.rename(Renaming { former, current: name })
+      Reply { summary: "renamed {former} to {name}" }
+    }
     :withdraw(typed) => withdraw(edit state, typed)
     :keep_apart(a, b) => {
       state.room.keep_apart(state.roster.name(a), state.roster.name(b))

@@ -84,7 +84,18 @@ test "a class of none or one has no groups" {
 
 test "whatever follows a command, only the last line of the reply is a status" (rest: Text) {
   var class = three_pairs()
-  verb = each("", "ENROLL", "ENROLL Ivo", "HERE", "SPARES", "PIN ana", "HISTORY", "DAY", "AMEND 1")
+  verb = each(
+    "",
+    "ENROLL",
+    "ENROLL Ivo",
+    "RENAME ana",
+    "HERE",
+    "SPARES",
+    "PIN ana",
+    "HISTORY",
+    "DAY",
+    "AMEND 1",
+  )
   lines = class.ask("{verb} {rest}").lines().map(line => Text(line))
   status = lines[lines.size - 1]
   expect status.starts_with("OK ") or status.starts_with("ERR ")
@@ -93,5 +104,5 @@ test "whatever follows a command, only the last line of the reply is a status" (
 
 test "help lists every command" {
   var class = Classroom("")
-  expect class.ask("help").ends_with("\nOK 35 commands")
+  expect class.ask("help").ends_with("\nOK 36 commands")
 }

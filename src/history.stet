@@ -1,7 +1,7 @@
 // What happened on the days that were closed. It's all that a later proposal knows of them.
 import time
 import server/store
-import ./names { Name }
+import ./names { Name, Renaming }
 import ./refusal { Refusal }
 import ./roll { Mark, Roll }
 import ./timesheet { Partnership }
@@ -357,4 +357,32 @@ fn History.drop_partner(edit self, day: Int, student: Name, partner: Name) {
   entry.partners.retain(name => name != partner)
   entry.followers.retain(name => name != partner)
   @entries.put((student, day), entry)
+}
+
+// ## Renaming
+
+pub fn History.rename(edit self, renaming: Renaming) {
+  require @entries.count_under(renaming.current) == 0
+
+  for (_, day) in @entries.all().under(renaming.former).keys() { @rename_on(day, renaming) }
+}
+
+// Only the student's own entry and their partners' have the name.
+fn History.rename_on(edit self, day: Int, renaming: Renaming) {
+  own = @entries.get((renaming.former, day)) else panic("they have a mark that day")
+  renamed = ([renaming.former] + own.partners).map(student => {
+    entry = @entries.get((student, day)) else panic("partners list each other")
+    (renaming.apply(student), entry.renamed(renaming))
+  })
+
+  @entries.remove((renaming.former, day))
+  for (student, entry) in renamed { @entries.put((student, day), entry) }
+}
+
+fn Entry.renamed(self, renaming: Renaming) -> Entry {
+  Entry {
+    ..self,
+    partners: renaming.apply_and_sort(@partners),
+    followers: renaming.apply_and_sort(@followers),
+  }
 }

@@ -99,6 +99,7 @@ test "a stranger who is refused is cut off, and their later lines aren't run" {
     ("REGISTER", "not-signed-in"),
     ("AMEND 1 MARK ana late", "not-signed-in"),
     ("ENROLL Eve 1 no", "not-signed-in"),
+    ("RENAME ana Zoe", "not-signed-in"),
     ("LOGIN guess", "wrong-token"),
     ("EHLO mail", "unknown-command"),
   )

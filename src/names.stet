@@ -33,6 +33,25 @@ pub fn join(names: [Name], separator: Str = ", ") -> Text {
   names.map(name => Text(name)).join(separator)
 }
 
+// A student's change of name.
+pub data Renaming { former: Name, current: Name }
+
+// Nobody else had the new name, so this could leave it alone. Exchanging the two means that it
+// can't merge two students, whatever it's given.
+pub fn Renaming.apply(self, name: Name) -> Name {
+  if name == @former { @current } else if name == @current { @former } else { name }
+}
+
+// For a list that's kept in order of name.
+pub fn Renaming.apply_and_sort(self, names: [Name]) -> List<Name> {
+  names.map(name => @apply(name)).sorted()
+}
+
+// The entries keep their order.
+pub fn Renaming.apply_to_keys<V: Copy + Owned>(self, map: Map<Name, V>) -> Map<Name, V> {
+  Map.of(map.entry_list(), entry => (@apply(entry.key), entry.value))
+}
+
 expect parse("María-José") == Name("María-José")
 expect parse(each("", "4na", "a b", "a+b", "a\u{1b}[2J", "a".repeat(65))) is none
 expect key(each("José", "JOSE", "Jose\u{301}")) == "jose"

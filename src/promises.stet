@@ -66,7 +66,7 @@ pub spec fn only_repairs(command: Command) -> Bool {
     :arrive(_) | :leave(_) | :withdraw(_) | :enroll(_) | :update(_) | :allow(_, _) => true
     :announce | :confirm(_) | :strike(_, _) | :amend(_, _) => true
     :keep_apart(_, _) | :set_spares(_) | :set_laptop(_, _) | :open | :close | :cancel => false
-    :propose | :pin(_) | :unpin(_) | :swap(_, _) | :set_lead(_) => false
+    :propose | :pin(_) | :unpin(_) | :swap(_, _) | :set_lead(_) | :rename(_, _) => false
   }
 }
 

@@ -22,6 +22,7 @@ pub type Query =
 pub type Command =
   | enroll(Student)
   | update(Student)
+  | rename(Text, names.Name)
   | withdraw(Text)
   | keep_apart(Text, Text)
   | allow(Text, Text)
@@ -51,6 +52,7 @@ table Verb | arguments: Str      | purpose: Str {
   login    | "token"             | "sign in as the instructor, which all the rest need"
   enroll   | "name skill yes|no" | "add a student: skill 1 to 5, and whether they bring a laptop"
   update   | "name skill yes|no" | "change those"
+  rename   | "old new"           | "change a student's name everywhere, even on closed days"
   withdraw | "name"              | "take a student off the roster"
   roster   | ""                  | "list the students"
   apart    | "name name"         | "note a private request to stay apart"
@@ -118,6 +120,7 @@ pub fn parse(line: [u8]) -> Request {
     (:login, [_, ..]) => :login(text.trim_prefix(first).trim())  // A token may have spaces in it.
     (:enroll, [name, skill, laptop]) => :command(:enroll(parse_student(name, skill, laptop)))
     (:update, [name, skill, laptop]) => :command(:update(parse_student(name, skill, laptop)))
+    (:rename, [typed, name]) => :command(:rename(typed, parse_name(name)))
     (:withdraw, [name]) => :command(:withdraw(name))
     (:roster, []) => :query(:roster)
     (:apart, [a, b]) => :command(:keep_apart(a, b))

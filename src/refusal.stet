@@ -28,6 +28,7 @@ pub type Refusal =
   | unknown_day(number: Int)
   | not_partners
   | not_attended(Name)
+  | name_taken(Name)
 
 // The reply has a fixed word for scripts, and then a sentence for people.
 pub fn Refusal.reply(self) -> Text {
@@ -57,6 +58,7 @@ pub fn Refusal.reply(self) -> Text {
     :unknown_day(number) => "unknown-day: there's no closed day {number}"
     :not_partners => "never-together: that day has no partnership of those two"
     :not_attended(name) => "absent: {name} isn't marked present or late that day"
+    :name_taken(name) => "name-taken: another student, enrolled or withdrawn, is called {name}"
   }
 
   "ERR {explanation}\n"

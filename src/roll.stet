@@ -1,6 +1,6 @@
 // The marks that an announced day's students have so far.
 import server/store
-import ./names { Name }
+import ./names { Name, Renaming }
 
 pub table Mark | has_attended: Bool {
   present      | true
@@ -36,6 +36,8 @@ pub fn Roll.note_arrival(edit self, name: Name, is_clock_running: Bool) {
   if @marks.get(name) is some(:present | :late) { return }
   @marks[name] = if is_clock_running { :late } else { :absent }
 }
+
+pub fn Roll.rename(edit self, renaming: Renaming) { @marks = renaming.apply_to_keys(@marks) }
 
 // Whoever has a partnership that counts was there, however late they came.
 pub fn Roll.closing_mark(self, name: Name, has_partner: Bool) -> Mark? {

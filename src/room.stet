@@ -1,7 +1,7 @@
 // Who is here, and who sits with whom. Other modules can't write a Room's fields, so whatever they
 // propose, its claims hold.
 import server/store
-import ./names { Name }
+import ./names { Name, Renaming }
 import ./refusal { Refusal }
 
 pub const max_requests = 2_000
@@ -64,7 +64,9 @@ pub type Room {
   claim every request in @requests { request.0 != request.1 }
 
   // No other method adds a request or loses one.
-  claim every method except [keep_apart, drop_request] { identical(@requests, old @requests) }
+  claim every method except [keep_apart, drop_request, rename] {
+    identical(@requests, old @requests)
+  }
 
   // Every group has a laptop, and no more spares are lent than there are.
   claim every group in @groups {
@@ -341,5 +343,21 @@ pub fn Room.drop_request(edit self, a: Name, b: Name) {
 spec fn Room.other_requests_match(self, before: Room, a: Name, b: Name) -> Bool {
   every request: (Name, Name) {
     request == (a, b) or request == (b, a) or @requests.has(request) == before.requests.has(request)
+  }
+}
+
+// ## Renaming
+
+pub fn Room.rename(edit self, renaming: Renaming) {
+  @present = renaming.apply_to_keys(@present)
+  @groups = @groups.map(group => group.renamed(renaming))
+  @requests = Set.of(@requests.map(((a, b)) => (renaming.apply(a), renaming.apply(b))))
+}
+
+fn Group.renamed(self, renaming: Renaming) -> Group {
+  Group {
+    ..self,
+    members: @members.map(name => renaming.apply(name)),
+    newcomer: @newcomer.map(name => renaming.apply(name)),
   }
 }

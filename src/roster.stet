@@ -1,6 +1,6 @@
 // The students of one class.
 import server/store
-import ./names { Name }
+import ./names { Name, Renaming }
 import ./refusal { Refusal }
 
 pub const max_students = 200
@@ -96,6 +96,21 @@ pub fn Roster.update(edit self, student: Student) -> Name {
   @by_key.put(names.key(Text(student.name)), Student { ..student, name })
   name
 }
+
+// A student who has withdrawn still has their name, since their records are kept under it.
+pub fn Roster.rename(edit self, renaming: Renaming) {
+  (former_key, key) = (names.key(Text(renaming.former)), names.key(Text(renaming.current)))
+  if key != former_key and (@by_key.get(key) else @withdrawn.get(key)) is some(other) {
+    fail Refusal.name_taken(other.name)
+  }
+
+  student = @by_key.get(former_key) else panic("the student is enrolled")
+  @by_key.remove(former_key)
+  @by_key.insert(key, Student { ..student, name: renaming.current })
+}
+
+// Whether an enrolled student is spelled just so.
+pub fn Roster.has(self, name: Name) -> Bool { @by_key.get(names.key(Text(name)))?.name == name }
 
 pub fn Roster.withdraw(edit self, typed: Str) -> Name {
   student = @student(typed)

@@ -3,7 +3,7 @@ import server/saved_state
 import server/store
 import ./day { ClassEnd, Day, Timing }
 import ./history { History }
-import ./names { Name }
+import ./names { Name, Renaming }
 import ./preferences { Preferences, Profile }
 import ./promises
 import ./refusal { Refusal }
@@ -29,8 +29,10 @@ pub State is saved_state.Stored {
     (was, now) = (before.history, after.history)
     past_is_kept = now.days_closed >= was.days_closed
       and now.dates.all_old_rows(was.dates, _ => false)
-      and now.entries.all_changes(was.entries, (_, earlier, later) => {
-        earlier is none or (later is not none and later?.date == earlier?.date)
+      and now.entries.all_changes(was.entries, ((name, day), earlier, later) => {
+        earlier is none
+          or (later is not none and later?.date == earlier?.date)
+          or (later is none and after.has_renamed_on(day, name, before))
       })
 
     kept_past = tx.keeps_rule("a closed day keeps its date, and everyone on it", past_is_kept)
@@ -44,6 +46,18 @@ pub State is saved_state.Stored {
     )
     proved require kept_only_by_closing
   }
+}
+
+// Whether the roster has lost this name and gained another, which has its place on a closed day.
+fn State.has_renamed_on(self, day: Int, former: Name, before: State) -> Bool {
+  earlier = before.history.entries.get((former, day)) else return false
+  before.roster.has(former) and not @roster.has(former) and @roster.students().any(student => {
+    key = (student.name, day)
+    not before.history.entries.has(key)
+      and @history.entries.get(key) is some(later)
+      and later.date == earlier.date
+      and not before.roster.has(student.name)
+  })
 }
 
 pub fn State.current_day(self) -> Day { @today else fail Refusal.no_day }
@@ -112,6 +126,17 @@ pub fn State.partnerships(self, now: Moment, timing: Timing) -> List<Partnership
   var sheet = copy saved
   sheet.count_time(@room, now, timing.class_ends)
   sheet.partnerships(timing.min_time)
+}
+
+// Everything about a student is stored under their name, so it all moves to the new one.
+pub fn State.rename(edit self, renaming: Renaming) {
+  if renaming.former == renaming.current { return }
+  @roster.rename(renaming)
+  @room.rename(renaming)
+  @history.rename(renaming)
+  edit today = @today else return
+  if edit today.phase is :announced(sheet) { sheet.rename(renaming) }
+  if edit today.roll is some(roll) { roll.rename(renaming) }
 }
 
 // Returns the day that has ended.

@@ -25,3 +25,18 @@ test "the history keeps its days, and gains one only as an announced day ends" {
   class.run("AMEND 1 STRIKE ana beto")
   expect is_allowed(closed, class.state)
 }
+
+test "a closed day loses a name only as the roster changes it for the one that takes its place" {
+  var closed = Classroom("Ana Beto")
+  closed.run("OPEN; HERE ana beto; PROPOSE; ANNOUNCE; CLOSE; ENROLL Eva 3 yes")
+  var renamed = copy closed
+  renamed.run("RENAME ana Zoe")
+  expect is_allowed(closed.state, renamed.state)
+
+  // Each of these gives Ana's day to another name, but doesn't rename her.
+  (requests, heir) = each(("ROSTER", "Zoe"), ("ENROLL Zoe 3 yes", "Zoe"), ("WITHDRAW ana", "Eva"))
+  var moved = copy closed
+  moved.run(requests)
+  moved.state.history.rename(Renaming { former: Name("Ana"), current: Name(heir) })
+  expect not is_allowed(closed.state, moved.state)
+}

@@ -1,7 +1,7 @@
 // How long each two students have shared a group since the day's announcement.
 import server/store
 import ./day { ClassEnd }
-import ./names { Name }
+import ./names { Name, Renaming }
 import ./refusal { Refusal }
 import ./room { Room }
 
@@ -236,6 +236,37 @@ pub fn Timesheet.strike(edit self, a: Name, b: Name) {
   pair = if a < b { (a, b) } else { (b, a) }
   if not @tallies().has(pair) { fail Refusal.never_together }
   @corrections[pair] = :struck
+}
+
+// ## Renaming
+
+pub fn Timesheet.rename(edit self, renaming: Renaming) {
+  @attended = Set.of(@attended.map(name => renaming.apply(name)))
+  @ongoing = @ongoing.map(stint => Stint {
+    members: renaming.apply_and_sort(stint.members),
+    lead: renaming.apply(stint.lead),
+    time: stint.time,
+  })
+
+  @ended = Map.of(@ended.entry_list(), entry => {
+    time_by_lead = renaming.apply_to_keys(entry.value.time_by_lead)
+    (renamed_pair(entry.key, renaming), Tally { time: entry.value.time, time_by_lead })
+  })
+
+  @corrections = Map.of(@corrections.entry_list(), entry => {
+    correction: Correction = match entry.value {
+      :confirmed(lead) => :confirmed(renaming.apply(lead))
+      :struck => :struck
+    }
+
+    (renamed_pair(entry.key, renaming), correction)
+  })
+}
+
+// The new name may put the two in the other order.
+fn renamed_pair(pair: Pair, renaming: Renaming) -> Pair {
+  (a, b) = (renaming.apply(pair.0), renaming.apply(pair.1))
+  if (a < b) == (pair.0 < pair.1) { (a, b) } else { (b, a) }
 }
 
 // ## Adding it up
