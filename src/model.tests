@@ -1,6 +1,6 @@
 // A plain model of the rules in NOTES.md, which shares no code with the program. It doesn't choose
 // partners, so it's told the seating.
-import ./seating { Seating, pairs_of, students, students_in }
+import ./seating { Seating, pairs_of, students, students_in, swapped }
 
 pub type Phase = no_day | roll_call | draft | announced
 
@@ -15,6 +15,7 @@ pub data Record { student: Text, day: Int, date: Text, partners: List<Text>, led
 
 // Every pair is stored both ways round.
 pub data Model {
+  students: List<Text> = students,  // whom a request may name, in alphabetical order
   roster: Map<Text, Enrollment> = Map(),
   ever_enrolled: Set<Text> = Set(),
   apart: Set<(Text, Text)> = Set(),
@@ -53,6 +54,7 @@ pub fn Model.objections(self, request: Str, seating: Seating) -> List<Text> {
   named = students_in(request)
   pairs = pairs_of(named)
   if verb == "AMEND" { return @objections_to_amendment(request) }
+  if verb == "RENAME" { return @objections_to_name(named[0], named[1]) }
   is_about_seats = verb is "LAPTOP" | "PIN" | "UNPIN" | "SWAP" | "LEAD"
   is_about_record = verb is "WORKED" | "STRIKE" | "CLOSE"
   needs_day =
@@ -104,6 +106,11 @@ fn Model.objections_to_amendment(self, request: Str) -> List<Text> {
   reasons.filter(reason => reason.1).map(reason => Text(reason.0))
 }
 
+fn Model.objections_to_name(self, former: Text, name: Text) -> List<Text> {
+  if not @roster.has(former) { return ["unknown-student"] }
+  if name != former and @ever_enrolled.has(name) { ["name-taken"] } else { [] }
+}
+
 // The groups that have to be possible at the same time for a pin or a swap to be accepted.
 fn seating_asked_for(verb: Str, named: [Text], seating: Seating) -> List<List<Text>> {
   match verb {
@@ -131,6 +138,7 @@ pub fn Model.accept(edit self, request: Str, now: Moment) {
       @roster[name] = Enrollment { skill, brings_laptop: answer == "yes" }
       @ever_enrolled.add(name)
     }
+    ["RENAME", former, name] => @rename(former, name)
     ["WITHDRAW", name] => {
       _ = @roster.swap_remove(name)
       _ = @laptops.swap_remove(name)
@@ -184,8 +192,47 @@ fn Model.amend(edit self, day: Int, request: Str) {
   @add_up(day)
 }
 
+data NewName { former: Text, name: Text }
+
+fn NewName.of(self, student: Text) -> Text {
+  if student == @former { @name } else { student }
+}
+
+fn NewName.in_pair(self, pair: (Text, Text)) -> (Text, Text) { (@of(pair.0), @of(pair.1)) }
+fn NewName.in_set(self, set: Set<Text>) -> Set<Text> { Set.of(set.map(student => @of(student))) }
+
+// It's as if they had always had that name. The old one may be drawn again, for a new student.
+fn Model.rename(edit self, former: Text, name: Text) {
+  new = NewName { former, name }
+  @students = swapped(@students, former, name).sorted()
+  @roster = Map.of_pairs(@roster.map((student, row) => (new.of(student), row)))
+  @laptops = Map.of_pairs(@laptops.map((student, has_one) => (new.of(student), has_one)))
+  @ever_enrolled = new.in_set(@ever_enrolled)
+  @attended = new.in_set(@attended)
+  @due = new.in_set(@due)
+  @on_time = new.in_set(@on_time)
+  @in_time = new.in_set(@in_time)
+  @apart = Set.of(@apart.map(pair => new.in_pair(pair)))
+  for edit spell in @spells {
+    spell.members = spell.members.map(student => new.of(student)).sorted()
+    spell.lead = new.of(spell.lead)
+  }
+
+  @corrections = Map.of_pairs(@corrections.map((pair, word) => {
+    (new.in_pair(pair), if word is :worked(lead) { Word.worked(new.of(lead)) } else { word })
+  }))
+
+  @partnerships = Map.of_pairs(@partnerships.map(((day, pair), lead) => {
+    ((day, new.in_pair(pair)), lead.map(student => new.of(student)))
+  }))
+
+  @marks = Map.of_pairs(@marks.map(((day, student), mark) => ((day, new.of(student)), mark)))
+  for day in 0..@days_closed { @add_up(day) }
+}
+
 fn Model.end_day(edit self) {
   self = Model {
+    students: @students,
     roster: @roster,
     ever_enrolled: @ever_enrolled,
     apart: @apart,
@@ -246,8 +293,8 @@ fn Model.lead_of(self, pair: (Text, Text)) -> Text? {
 }
 
 fn Model.record_day(edit self) {
-  for student in students {
-    partners = students.filter(other => {
+  for student in @students {
+    partners = @students.filter(other => {
       other != student and @verdict((student, other)) is "counts" | "confirmed"
     })
 
@@ -274,8 +321,8 @@ fn Model.record_day(edit self) {
 
 fn Model.add_up(edit self, day: Int) {
   @records.retain(record => record.day != day)
-  for student in students {
-    partners = students.filter(other => @partnerships.has((day, (student, other))))
+  for student in @students {
+    partners = @students.filter(other => @partnerships.has((day, (student, other))))
     if partners.is_empty() { continue }
     led = partners.any(partner => @partnerships[(day, (student, partner))] == student)
     @records.push(Record { student, day, date: @dates[day], partners, led })
@@ -286,7 +333,7 @@ fn Model.add_up(edit self, day: Int) {
 
 // The lines that REVIEW and CLOSE should reply with.
 pub fn Model.review(self) -> Text {
-  pairs = pairs_of(students).filter(pair => pair.0 < pair.1 and @have_met(pair))
+  pairs = pairs_of(@students).filter(pair => pair.0 < pair.1 and @have_met(pair))
   lines = pairs.map(pair => {
     names =
       [pair.0, pair.1].map(name => if @lead_of(pair) == name { "{name} (lead)" } else { name })
@@ -308,7 +355,7 @@ pub fn Model.history(self, student: Str) -> Text {
 
 // The lines of the reply to DAY.
 pub fn Model.day_lines(self, day: Int) -> List<Text> {
-  students.filter_map(student => {
+  @students.filter_map(student => {
     mark = try @marks.get((day, student))
     record = @records.first_where(each => each.student == student and each.day == day)
       else return "  {student}: {mark}\n"
@@ -326,7 +373,7 @@ fn count_marks(marks: [Text]) -> Text {
 pub fn Model.days(self) -> Text {
   var lines = ""
   for day, date in @dates {
-    marks = students.filter_map(student => @marks.get((day, student)))
+    marks = @students.filter_map(student => @marks.get((day, student)))
     lines.add("  day {day + 1}, {date}: {count_marks(marks)}\n")
   }
 

@@ -3,13 +3,16 @@ import ./console { Classroom }
 
 pub const students: List<Text> = ["A", "B", "C", "D", "E", "F", "G", "H", "I", "J", "K"]
 
+// Only RENAME gives a student one of these.
+pub const other_names: List<Text> = ["Bb", "Z"]
+
 // The lead comes first.
 pub data Desk { number: Int, members: List<Text>, has_spare: Bool, is_pinned: Bool }
 pub data Seating { desks: List<Desk> = [], unseated: List<Text> = [] }
 
 pub fn students_in(text: Str) -> List<Text> {
   words = text.replace(",", "").words().map(word => Text(word))
-  words.filter(word => students.has(word))
+  words.filter(word => students.has(word) or other_names.has(word))
 }
 
 // Each pair is listed both ways round.

@@ -3,7 +3,7 @@ import random
 import ./console { Classroom }
 import ./model { Model, amended_day }
 import ./repair_model
-import ./seating { Seating, pairs_of, students, students_in, swapped }
+import ./seating { Seating, other_names, pairs_of, students, students_in, swapped }
 
 // ## Random requests
 
@@ -20,7 +20,8 @@ const forms = """
 // The last two strike partnerships, so they're rarer, to leave a term enough history.
 const marks: List<Text> = ["present", "present", "late", "late", "excused", "absent"]
 
-// A * becomes most of the students who are enrolled, a ? a mark, and an @ a day's number.
+// A * becomes most of the students who are enrolled, a ? a mark, an @ a day's number, and a ! any
+// name, which may be free.
 pub fn random_request(model: Model, edit rng: random.Rng) -> Text {
   choices = forms.replace("\n", ";").split(';').map(form => Text(form))
   form: Text = match rng.below(200) {
@@ -31,13 +32,15 @@ pub fn random_request(model: Model, edit rng: random.Rng) -> Text {
     4 if rng.choice(model.partnerships.keys()) is some((day, (a, b))) => {
       "AMEND {day + 1} STRIKE {a} {b}"
     }
+    5..=10 => "RENAME _ !"
     else => choices[rng.below(choices.size)]
   }
 
   var words = List<Text>()
   for word in form.words() {
     match word {
-      "_" => words.push(students[rng.below(students.size)])
+      "_" => words.push(model.students[rng.below(model.students.size)])
+      "!" => words.push(rng.choice(students + other_names) else panic("there are names"))
       "#" => words.push("{1 + rng.below(5)}")
       "?" => words.push(marks[rng.below(marks.size)])
       "@" => words.push("{random_day(model, edit rng)}")
@@ -110,6 +113,10 @@ pub fn Term.send(edit self, request: Str) -> Text {
   if objections.is_empty() {
     expect (request, refusal) == (request, "")
     if request == "CLOSE" { expect reply.starts_with(@model.review() + "OK closed") }
+    if request.words().list() is ["RENAME", former, name] {
+      expect reply == "OK renamed {former} to {name}"
+    }
+
     if request.starts_with("AMEND") {
       @accept_amendment(request, reply)
     } else {
@@ -129,6 +136,14 @@ pub fn Term.send(edit self, request: Str) -> Text {
   if request.cut(' ').0 is "CLOSE" | "CANCEL" | "ENROLL" | "AMEND" { @check_history() }
   if refusal != "" or request.starts_with("AMEND") {
     expect @seating == before
+    return reply
+  }
+
+  if request.words().list() is ["RENAME", former, name] {
+    expect @seating.desks == before.desks.map(desk => desk.swapped(former, name))
+    expect @seating.unseated == swapped(before.unseated, former, name).sorted()
+    expect @newcomers_for(request) == swapped(newcomers, former, name)
+    @check_history()
     return reply
   }
 
@@ -224,13 +239,13 @@ test "the rules hold through a term of random requests" {
     term.wait(random_wait(edit rng))
   }
 
-  // Each of the 21 commands and AMEND's 3 forms was accepted, and each of the 16 reasons for a
+  // Each of the 22 commands and AMEND's 3 forms was accepted, and each of the 17 reasons for a
   // refusal was given.
-  expect term.seen.size == 40
+  expect term.seen.size == 42
   expect term.model.records.size > 100
 
   // This brings back those who withdrew, and so checks their history too.
-  for name in students { _ = term.send("ENROLL {name} 3 yes") }
+  for name in copy term.model.students { _ = term.send("ENROLL {name} 3 yes") }
 }
 
 // `stet test --for 5m` keeps trying new terms here.
