@@ -316,6 +316,50 @@ test "whatever fails, an amendment is saved whole or not at all, and a confirmed
   })
 }
 
+test "a new spelling survives a power failure" {
+  with_server(() => {
+    sign_in("before")
+    for name in ["Beto", "Pena"] { _ = send("before", "ENROLL {name} 3 yes") }
+    expect send("before", "RENAME pena Peña") == "OK renamed Pena to Peña"
+    power_loss()
+    start([])
+    sign_in("after")
+    expect send("after", "ROSTER")
+      == "  Beto: skill 3, brings a laptop\n  Peña: skill 3, brings a laptop\nOK 2 students"
+  })
+}
+
+test "of two consoles that give out the same name at once, one is refused" {
+  requests = ["RENAME ana Zoe", each("RENAME beto zoe", "ENROLL ZOE 3 yes")]
+  with_server(() => {
+    close_a_day("console")
+    for request in requests { sign_in(request) }
+    replies = simulate(only: [], () => tasks.map(requests, request => send(request, request)))
+    expect replies.count(reply => reply.starts_with("OK ")) == 1
+    expect send("console", "ROSTER").lower_ascii().count("zoe") == 1
+    expect send("console", "DAYS").contains("2 present, 1 late, 0 excused, 1 absent")
+  })
+}
+
+test "whatever fails, a new name is saved everywhere or nowhere, and a confirmed one is kept" {
+  with_server(() => {
+    close_a_day("before")
+    for request in ["OPEN", "HERE ana caro", "PROPOSE", "ANNOUNCE"] { _ = send("before", request) }
+    reply = simulate(() => send("before", "RENAME ana Zoe"))
+
+    if reply.is_empty() { wait(5s) }
+    sign_in("after")
+    is_saved = send("after", "ROSTER").contains("Zoe")
+    for query in ["ROSTER", "REQUESTS", "BOARD", "REVIEW", "DAY 1", "HISTORY caro"] {
+      shown = send("after", query)
+      expect (shown.contains("Zoe"), shown.contains("Ana")) == (is_saved, not is_saved)
+    }
+
+    if reply.contains("OK renamed") { expect is_saved }
+    if reply.starts_with("ERR not-saved") { expect not is_saved }
+  })
+}
+
 // Sends a request to the server and to its twin, at the same moment.
 fn compare(connection: Str, request: Str, edit twin: Term) {
   twin.wait(Clock.now() - twin.class.now)

@@ -66,7 +66,15 @@ mv reply board
 for name in "${names[@]:2}"; do ask "AMEND 1 WORKED ${names[1]} $name ${names[0]}"; done
 ask "AMEND 1 MARK ${names[1]} absent"
 [ "$(wc -l < reply)" = 200 ] || fail "everyone should have lost a partner"
-ask 'DAY 1'
+
+# Another, who also worked with everyone, goes from first in order of name to last.
+renamed=z${names[0]:1}
+ask "RENAME ${names[0]} $renamed" "OK renamed ${names[0]} to $renamed"
+sed -i "s/${names[0]}/$renamed/" board
+for request in ROSTER REQUESTS PLAN REVIEW REGISTER "HISTORY ${names[2]}" 'DAY 1'; do
+  ask "$request"
+  grep -q "$renamed" reply && ! grep -q "${names[0]}" reply || fail "$request has the old name"
+done
 mv reply day
 
 kill -9 "$pid"
@@ -74,7 +82,7 @@ wait "$pid" 2> /dev/null || true
 start_server
 ask BOARD
 cmp reply board || fail "the board changed in a crash"
-ask "HISTORY ${names[0]}"
+ask "HISTORY $renamed"
 [ "$(wc -l < reply)" = "$days" ] || fail "history was lost in a crash"
 ask 'DAY 1'
 cmp reply day || fail "an amended day changed in a crash"

@@ -1,13 +1,14 @@
 #!/bin/bash
-# Starts the built server on a data folder that the last version without a register wrote. That had
-# Ana, Beto and Caro enrolled, and --min-minutes 0. It was sent these requests, all on 2027-01-09:
+# Starts the built server on data folders that earlier versions wrote: the last without a register,
+# and the last without RENAME. Each had Ana, Beto and Caro enrolled, and --min-minutes 0. It was sent
+# these requests, all on 2027-01-09:
 #   OPEN; HERE ana beto; PROPOSE; ANNOUNCE; CLOSE
 #   OPEN; HERE ana caro; PROPOSE; ANNOUNCE; LEFT ana
 set -e
 trap 'kill "$pid" 2> /dev/null || true' EXIT
 export INSTRUCTOR_TOKEN=a-token-just-for-this-script
-tar -xzf "$(dirname "$0")/saved/before_the_register.tar.gz" --no-same-owner
 
+unpack() { rm -rf data; tar -xzf "$(dirname "$0")/saved/$1.tar.gz" --no-same-owner; }
 connect() { exec 3<> "/dev/tcp/127.0.0.1/$PORT"; }
 
 # Sends the request $1, and expects the other arguments as the lines of its reply.
@@ -29,6 +30,12 @@ start_server() {
   ask "LOGIN $INSTRUCTOR_TOKEN" 'OK signed in'
 }
 
+crash() {
+  kill -9 "$pid"
+  wait "$pid" 2> /dev/null || true
+}
+
+unpack before_the_register
 start_server
 ask 'DAY 1' 'Ana: present, with Beto (took the lead)' 'Beto: present, with Ana' \
   'OK day 1, 2027-01-09'
@@ -53,8 +60,33 @@ ask CLOSE 'Ana + Caro (lead): 0 min, counts' 'OK closed 2027-01-09, and recorded
 ask 'DAY 2' 'Ana: present, with Caro' 'Beto: absent' 'Caro: present, with Ana (took the lead)' \
   'OK day 2, 2027-01-09'
 
-kill -9 "$pid"
-wait "$pid" 2> /dev/null || true
+crash
 start_server
 ask DAYS 'day 1, 2027-01-09: 2 present, 0 late, 1 excused, 0 absent' \
   'day 2, 2027-01-09: 2 present, 0 late, 0 excused, 1 absent' 'OK 2 days'
+
+for version in before_the_register before_rename; do
+  crash
+  unpack "$version"
+  start_server
+  ask 'RENAME ana Zoe' 'OK renamed Ana to Zoe'
+  crash
+  start_server
+
+  # Only the later version marked those who didn't come.
+  caro=() absences='0 absent'
+  if [ "$version" = before_rename ]; then caro=('Caro: absent') absences='1 absent, 0%'; fi
+  ask 'DAY 1' 'Beto: present, with Zoe' "${caro[@]}" 'Zoe: present, with Beto (took the lead)' \
+    'OK day 1, 2027-01-09'
+  ask REGISTER 'Beto: 1 present, 0 late, 0 excused, 0 absent, 100%' \
+    "Caro: 0 present, 0 late, 0 excused, $absences" \
+    'Zoe: 1 present, 0 late, 0 excused, 0 absent, 100%' 'OK 3 students'
+  ask 'HISTORY zoe' '2027-01-09: with Beto (took the lead)' 'OK Zoe led on 1 of 1 day'
+  for request in 'HISTORY ana' 'AMEND 1 MARK ana late'; do
+    ask "$request" "ERR unknown-student: ana isn't on the roster"
+  done
+
+  ask CLOSE 'Caro (lead) + Zoe: 0 min, counts' 'OK closed 2027-01-09, and recorded 1 partnership'
+  ask 'DAY 2' 'Beto: absent' 'Caro: present, with Zoe (took the lead)' 'Zoe: present, with Caro' \
+    'OK day 2, 2027-01-09'
+done
