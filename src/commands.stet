@@ -22,15 +22,29 @@ pub fn run(edit state: State, command: Command, now: Moment, timing: Timing) -> 
   // The reply to ANNOUNCE is the board, with nothing added.
   claim if succeeds and command is :announce { result == board.announcement(state) }
 
+  // RENAME is accepted just if the student is enrolled and no other has the name. They then have it
+  // everywhere, and nobody's desk, lead, requests, mark, partners or time together has changed.
+  spec renaming = promises.renaming_in(command, old state.roster)
+  claim if command is :rename(_, _) {
+    succeeds == (renaming is some(change) and (old state).roster.allows(change))
+  }
+
+  claim if succeeds and renaming is some(change) {
+    promises.renaming_follows(change, old state, state, now, timing.class_ends)
+  }
+
+  // That takes the place of the claims below that follow a student by their name.
+  spec keeps_names = command is not :rename(_, _)
+
   // APART stores the request that it names, and ALLOW drops the one that it names. Every other
   // request stays as it was, through every command.
-  claim if succeeds { promises.requests_follow(command, old state, state) }
+  claim if succeeds and keeps_names { promises.requests_follow(command, old state, state) }
 
-  // Requests and the history are stored by name, so a new spelling would lose them.
-  claim state.roster.keeps_names(old state.roster)
+  // Requests and the history are stored by name, so any other new spelling would lose them.
+  claim if keeps_names { state.roster.keeps_names(old state.roster) }
 
   // HERE, LEFT and WITHDRAW mark just those they name, and otherwise everyone stays all day.
-  claim if succeeds { promises.attendance_follows(command, old state, state) }
+  claim if succeeds and keeps_names { promises.attendance_follows(command, old state, state) }
 
   // A day is announced from ANNOUNCE until it ends, and meanwhile there's no new proposal.
   claim if succeeds { promises.announcement_follows(command, old state, state) }
@@ -43,7 +57,10 @@ pub fn run(edit state: State, command: Command, now: Moment, timing: Timing) -> 
 
   // Nobody stays flagged who could join a pair or take a partner from a trio.
   // - That's only tested for a proposal, and for students who could be grouped with each other.
-  claim if succeeds and state.has_proposal() and command is not :propose | :amend(_, _) {
+  claim if succeeds
+      and keeps_names
+      and state.has_proposal()
+      and command is not :propose | :amend(_, _) {
     repair.no_group_has_room(state.room)
   }
 
@@ -53,22 +70,25 @@ pub fn run(edit state: State, command: Command, now: Moment, timing: Timing) -> 
   // Time together starts from nothing at the announcement. Each command adds the time since the
   // last one, by the day's clock, for just those who shared a group until now.
   spec clock = promises.clock(old state, now, timing.class_ends)
-  claim if succeeds { promises.time_is_counted(old state, state, clock) }
+  claim if succeeds and keeps_names { promises.time_is_counted(old state, state, clock) }
 
   // No time counts after the day's clock has stopped.
-  claim if succeeds {
+  claim if succeeds and keeps_names {
     promises.stop_is_kept(old state, state, now, timing.class_ends)
   }
 
   // WORKED and STRIKE override the clock for just those they name, and the latest one wins.
-  claim if succeeds { promises.corrections_follow(command, old state, state) }
+  claim if succeeds and keeps_names { promises.corrections_follow(command, old state, state) }
 
   // A stored request can always be dropped, and two who shared a group can always be struck.
   claim if promises.takes_back_a_record(command, old state, clock) { succeeds }
 
   // Only CLOSE and AMEND change the history. CLOSE adds a day on which each student has just the
   // partners with whom a partnership took place.
-  claim command is :close | :amend(_, _) or identical(state.history, old state.history)
+  claim if keeps_names and command is not :close | :amend(_, _) {
+    identical(state.history, old state.history)
+  }
+
   claim if command is :close { succeeds == promises.is_announced(old state) }
   claim if succeeds and command is :close {
     promises.day_is_recorded(old state, state, clock, timing.min_time)
@@ -76,7 +96,7 @@ pub fn run(edit state: State, command: Command, now: Moment, timing: Timing) -> 
 
   // The announcement marks everyone present or absent, and only an arrival changes that. CLOSE
   // records those marks, except that an absent student who has a partner was late.
-  claim if succeeds and promises.has_its_roll(old state) {
+  claim if succeeds and keeps_names and promises.has_its_roll(old state) {
     promises.marks_follow(command, old state, state)
   }
 
@@ -100,7 +120,7 @@ pub fn run(edit state: State, command: Command, now: Moment, timing: Timing) -> 
     )
   }
 
-  claim if succeeds { state.history.keeps_days(old state.history) }
+  claim if succeeds and keeps_names { state.history.keeps_days(old state.history) }
   claim command is :close or state.history.days_closed == old state.history.days_closed
 
   // Nothing else is left of a day that has ended, so nothing else can affect a later one.
@@ -147,12 +167,20 @@ fn seat_the_flagged(edit state: State) {
 }
 
 fn apply(edit state: State, command: Command, now: Moment, timing: Timing) -> Reply {
-  claim state.roster.keeps_names(old state.roster)
-  claim if succeeds { promises.requests_follow(command, old state, state) }
-  claim if succeeds { promises.attendance_follows(command, old state, state) }
-  claim if succeeds { promises.corrections_follow(command, old state, state) }
+  spec renaming = promises.renaming_in(command, old state.roster)
+  claim if command is :rename(_, _) {
+    succeeds == (renaming is some(change) and (old state).roster.allows(change))
+  }
+
+  claim if succeeds and renaming is some(change) { promises.is_renamed(old state, state, change) }
+
+  spec keeps_names = command is not :rename(_, _)
+  claim if keeps_names { state.roster.keeps_names(old state.roster) }
+  claim if succeeds and keeps_names { promises.requests_follow(command, old state, state) }
+  claim if succeeds and keeps_names { promises.attendance_follows(command, old state, state) }
+  claim if succeeds and keeps_names { promises.corrections_follow(command, old state, state) }
   claim if succeeds { promises.announcement_follows(command, old state, state) }
-  claim if succeeds {
+  claim if succeeds and keeps_names {
     promises.adds_no_time(old state, state, now, timing.class_ends)
   }
 
@@ -166,7 +194,7 @@ fn apply(edit state: State, command: Command, now: Moment, timing: Timing) -> Re
     state.today is none and state.room.present.is_empty() and state.room.groups.is_empty()
   }
 
-  claim if succeeds and promises.has_its_roll(old state) {
+  claim if succeeds and keeps_names and promises.has_its_roll(old state) {
     promises.marks_follow(command, old state, state)
   }
 
@@ -184,7 +212,7 @@ fn apply(edit state: State, command: Command, now: Moment, timing: Timing) -> Re
     )
   }
 
-  claim if succeeds { state.history.keeps_days(old state.history) }
+  claim if succeeds and keeps_names { state.history.keeps_days(old state.history) }
 
   match command {
     :enroll(student) => Reply { summary: "enrolled {state.roster.enroll(student)}" }

@@ -39,16 +39,22 @@ pub data Renaming { former: Name, current: Name }
 // Nobody else had the new name, so this could leave it alone. Exchanging the two means that it
 // can't merge two students, whatever it's given.
 pub fn Renaming.apply(self, name: Name) -> Name {
+  claim if name == @former { result == @current } else { name == @current or result == name }
+
   if name == @former { @current } else if name == @current { @former } else { name }
 }
 
 // For a list that's kept in order of name.
 pub fn Renaming.apply_and_sort(self, names: [Name]) -> List<Name> {
+  claim every name: Name { result.has(name) == names.has(@apply(name)) }
+
   names.map(name => @apply(name)).sorted()
 }
 
 // The entries keep their order.
 pub fn Renaming.apply_to_keys<V: Copy + Owned>(self, map: Map<Name, V>) -> Map<Name, V> {
+  claim every name: Name { identical(result.get(name), map.get(@apply(name))) }
+
   Map.of(map.entry_list(), entry => (@apply(entry.key), entry.value))
 }
 

@@ -2,7 +2,7 @@
 // command with the State after it.
 import ./day { ClassEnd, Day }
 import ./history { History }
-import ./names { Name }
+import ./names { Name, Renaming }
 import ./protocol { Amendment, Command }
 import ./roll { Mark }
 import ./roster { Roster }
@@ -260,4 +260,62 @@ pub spec fn amendment_follows(
 
 spec fn amended_mark(amendment: Amendment, roster: Roster, name: Name, earlier: Mark?) -> Mark? {
   if amendment is :mark(typed, mark) and roster.remembers(typed, name) { mark } else { earlier }
+}
+
+// ## Renaming
+
+// It's none unless the command is a RENAME of an enrolled student.
+pub spec fn renaming_in(command: Command, roster: Roster) -> Renaming? {
+  :rename(typed, current) = command else return none
+  Renaming { former: try roster.enrolled_name(typed), current }
+}
+
+// The student has their new name wherever they had the old one, and nothing else has changed.
+pub spec fn is_renamed(before: State, after: State, renaming: Renaming) -> Bool {
+  keeps_all_but_time(before, after, renaming) and match (sheet_of(before), sheet_of(after)) {
+    (some(earlier), some(sheet)) => sheet.is_renamed(earlier, renaming)
+    (none, none) => true
+    else => false
+  }
+}
+
+// The same for a whole command, which counts the time first.
+pub spec fn renaming_follows(
+  renaming: Renaming,
+  before: State,
+  after: State,
+  now: Moment,
+  class_ends: ClassEnd?,
+) -> Bool {
+  keeps_all_but_time(before, after, renaming) and match (sheet_of(before), sheet_of(after)) {
+    (some(earlier), some(sheet)) => {
+      until = earlier.clock(now, class_ends)
+      sheet.counted_until == until
+        and sheet.stops_at == earlier.stop_time(class_ends)
+        and every pair: Pair {
+          renamed = timesheet.in_order(renaming.apply(pair.0), renaming.apply(pair.1))
+          if pair.0 < pair.1 {
+            sheet.time_together(renamed) == time_together(before, pair, until)
+              and sheet.instructors_word(renamed) == earlier.instructors_word(pair)
+          }
+        }
+    }
+    (none, none) => true
+    else => false
+  }
+}
+
+spec fn keeps_all_but_time(before: State, after: State, renaming: Renaming) -> Bool {
+  after.roster.is_renamed(before.roster, renaming)
+    and after.room.is_renamed(before.room, renaming)
+    and after.history.keeps_days_through(renaming, before.history)
+    and (not before.history.is_consistent()
+      or (after.history.is_renamed(before.history, renaming) and after.history.is_consistent()))
+    and after.today?.date == before.today?.date
+    and after.has_proposal() == before.has_proposal()
+    and if has_its_roll(before) {
+      has_its_roll(after) and every name: Name {
+        mark_today(after, renaming.apply(name)) == mark_today(before, name)
+      }
+    }
 }

@@ -348,13 +348,54 @@ spec fn Room.other_requests_match(self, before: Room, a: Name, b: Name) -> Bool 
 
 // ## Renaming
 
+// Everyone has the same desk, place, laptop and requests as before.
+pub spec fn Room.is_renamed(self, before: Room, renaming: Renaming) -> Bool {
+  opaque
+  @spares == before.spares
+    and @groups.size == before.groups.size
+    and (every i in 0..@groups.size { @groups[i].is_renamed(before.groups[i], renaming) })
+    and every a: Name {
+      @present.get(renaming.apply(a)) == before.present.get(a) and every b: Name {
+        @must_stay_apart(renaming.apply(a), renaming.apply(b)) == before.must_stay_apart(a, b)
+      }
+    }
+}
+
+spec fn Group.is_renamed(self, before: Group, renaming: Renaming) -> Bool {
+  (@desk, @is_pinned, @uses_spare) == (before.desk, before.is_pinned, before.uses_spare)
+    and @newcomer == before.newcomer.map(name => renaming.apply(name))
+    and @members.size == before.members.size
+    and every i in 0..@members.size { @members[i] == renaming.apply(before.members[i]) }
+}
+
 pub fn Room.rename(edit self, renaming: Renaming) {
-  @present = renaming.apply_to_keys(@present)
-  @groups = @groups.map(group => group.renamed(renaming))
-  @requests = Set.of(@requests.map(((a, b)) => (renaming.apply(a), renaming.apply(b))))
+  claim @is_renamed(old self, renaming)
+
+  present = renaming.apply_to_keys(@present)
+  groups = @groups.map(group => group.renamed(renaming))
+  requests = Set.of(@requests.map(((a, b)) => (renaming.apply(a), renaming.apply(b))))
+  prove every a: Name {
+    every b: Name {
+      requests.has((a, b)) == @requests.has((renaming.apply(a), renaming.apply(b)))
+    }
+  }
+
+  prove every name: Name {
+    groups.count(group => group.members.has(name))
+      == @groups.count(group => group.members.has(renaming.apply(name)))
+  }
+
+  prove every name: Name { @groups.count(group => group.members.has(name)) <= 1 }
+  prove every name: Name { groups.count(group => group.members.has(name)) <= 1 }
+  self = Room { present, groups, spares: @spares, requests }
 }
 
 fn Group.renamed(self, renaming: Renaming) -> Group {
+  claim result.is_renamed(self, renaming)
+  claim every name: Name {
+    result.members.has(name) == @members.has(renaming.apply(name))
+  }
+
   Group {
     ..self,
     members: @members.map(name => renaming.apply(name)),

@@ -19,11 +19,19 @@ pub Roster is store.Tables
 pub fn Roster.new() -> Roster { Roster {} }
 
 // In alphabetical order.
-pub fn Roster.students(self) -> List<Student> { @by_key.all().values() }
+pub fn Roster.students(self) -> List<Student> {
+  claim every key: Text {
+    if @by_key.row(key) is some(student) { result.has(student) }
+  }
+
+  @by_key.all().values()
+}
 
 pub spec fn Roster.finds(self, typed: Str, name: Name) -> Bool {
   @by_key.row(names.key(typed))?.name == name
 }
+
+pub spec fn Roster.enrolled_name(self, typed: Str) -> Name? { @by_key.row(names.key(typed))?.name }
 
 // Unlike `finds`, this is still true once they've withdrawn.
 pub spec fn Roster.remembers(self, typed: Str, name: Name) -> Bool {
@@ -35,6 +43,28 @@ pub spec fn Roster.keeps_names(self, before: Roster) -> Bool {
   every key: Text {
     before.spelling(key) is none or @spelling(key) == before.spelling(key)
   }
+}
+
+// One student has the new name, with the same skill and laptop, and the old one finds nobody else.
+pub spec fn Roster.is_renamed(self, before: Roster, renaming: Renaming) -> Bool {
+  (former_key, new_key) = (names.key(Text(renaming.former)), names.key(Text(renaming.current)))
+  student = before.by_key.row(former_key) else return false
+  student.name == renaming.former and identical(@withdrawn, before.withdrawn) and every key: Text {
+    @by_key.row(key)
+      == if key == new_key {
+        some(Student { ..student, name: renaming.current })
+      } else if key == former_key {
+        none
+      } else {
+        before.by_key.row(key)
+      }
+  }
+}
+
+// Whether no other student has the new name, in any case or accents, even one who has withdrawn.
+pub spec fn Roster.allows(self, renaming: Renaming) -> Bool {
+  key = names.key(Text(renaming.current))
+  key == names.key(Text(renaming.former)) or @spelling(key) is none
 }
 
 spec fn Roster.spelling(self, key: Text) -> Name? {
@@ -99,6 +129,10 @@ pub fn Roster.update(edit self, student: Student) -> Name {
 
 // A student who has withdrawn still has their name, since their records are kept under it.
 pub fn Roster.rename(edit self, renaming: Renaming) {
+  require @has(renaming.former)
+  claim succeeds == (old self).allows(renaming)
+  claim if succeeds { @is_renamed(old self, renaming) } else { identical(self, old self) }
+
   (former_key, key) = (names.key(Text(renaming.former)), names.key(Text(renaming.current)))
   if key != former_key and (@by_key.get(key) else @withdrawn.get(key)) is some(other) {
     fail Refusal.name_taken(other.name)

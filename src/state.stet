@@ -130,8 +130,11 @@ pub fn State.partnerships(self, now: Moment, timing: Timing) -> List<Partnership
 
 // Everything about a student is stored under their name, so it all moves to the new one.
 pub fn State.rename(edit self, renaming: Renaming) {
-  if renaming.former == renaming.current { return }
+  claim succeeds == (old @roster).allows(renaming)
+  claim if succeeds { promises.is_renamed(old self, self, renaming) }
+
   @roster.rename(renaming)
+  if renaming.former == renaming.current { return }
   @room.rename(renaming)
   @history.rename(renaming)
   edit today = @today else return

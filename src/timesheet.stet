@@ -240,7 +240,24 @@ pub fn Timesheet.strike(edit self, a: Name, b: Name) {
 
 // ## Renaming
 
+pub spec fn in_order(a: Name, b: Name) -> Pair {
+  if a < b { (a, b) } else { (b, a) }
+}
+
+// The clock is as it was, and so are each two students' time together and the instructor's word.
+pub spec fn Timesheet.is_renamed(self, before: Timesheet, renaming: Renaming) -> Bool {
+  @counted_until == before.counted_until and @stops_at == before.stops_at and every pair: Pair {
+    renamed = in_order(renaming.apply(pair.0), renaming.apply(pair.1))
+    if pair.0 < pair.1 {
+      @time_together(renamed) == before.time_together(pair)
+        and @instructors_word(renamed) == before.instructors_word(pair)
+    }
+  }
+}
+
 pub fn Timesheet.rename(edit self, renaming: Renaming) {
+  claim @is_renamed(old self, renaming)
+
   @attended = Set.of(@attended.map(name => renaming.apply(name)))
   @ongoing = @ongoing.map(stint => Stint {
     members: renaming.apply_and_sort(stint.members),
