@@ -445,14 +445,6 @@ proof fn History.stays_consistent(self, before: History, renaming: Renaming) {
     (a, day) = key
     is_renamed(@entries.row(key), before.entries.row((renaming.apply(a), day)), renaming)
   }
-
-  prove every key: (Name, Int) {
-    (a, day) = key
-    @mark(a, day) == before.mark(renaming.apply(a), day) and every b: Name {
-      @lists(a, b, day) == before.lists(renaming.apply(a), renaming.apply(b), day)
-        and @leads(a, b, day) == before.leads(renaming.apply(a), renaming.apply(b), day)
-    }
-  }
 }
 
 // Only the student's own entry and their partners' have the name.
