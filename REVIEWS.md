@@ -45,3 +45,39 @@ README.md or NOTES.md names each of these, and each could hurt someone.
 - A second server on one folder, and a data folder that was linked, cut short, or replaced while in use. It either refused or kept everything.
 
 I didn't try a day across midnight, an earlier version's data, or a `RENAME` that passes the store's limit on one change.
+
+## 2027-01-09, a second look, at 6396346
+One very small bug, and one line of NOTES.md that's wrong. I saw no lost data, panic or slow reply. I looked where the review above didn't, and didn't retry its findings, since the code is the same.
+
+### Bugs
+**1. A name with a dotless ı isn't found in capitals, and a second student can be given it.** Seen on the built server.
+
+    ENROLL Yıldız 3 yes
+    ENROLL Zoe 3 yes
+    OPEN
+    HERE YILDIZ
+    RENAME zoe YILDIZ
+
+- Right: `HERE` finds her, and `RENAME` is refused. `YILDIZ` is her name in capitals, and README.md says that case and accents don't matter.
+- Seen: `ERR unknown-student: YILDIZ isn't on the roster`, and then `OK renamed Zoe to YILDIZ`. `ROSTER` lists both.
+- `yildiz` doesn't find her either. Nor does `lukasz` find Łukasz, or `soren` Søren, though the owner may not call those accents.
+
+**2. NOTES.md is wrong about who gets a mark.** It says that a student who is withdrawn "during the day" is still marked, and that one who is enrolled during it is marked only if they come. Enroll Ana, Beto and Caro, and send `OPEN`, `HERE ana beto caro`, `ENROLL Eva 3 yes`, `WITHDRAW caro`, `PROPOSE`, `ANNOUNCE` and `CLOSE`. `DAY 1` has `Eva: absent`, and no Caro. That's what README.md and the register's ticket ask for, so the program is right, and the line is true only after the announcement.
+
+### For the owner to decide
+Each follows from a rule in NOTES.md or README.md, and each could hurt someone.
+- **`LEAD` can say `OK Beto leads`, and leave Ana recorded as the lead.** Announce Ana (lead), Beto and Caro at 08:00, send `LEFT caro` at 15:55, and then `LEAD beto` and `CLOSE`. `LEAD` covers only the time since Caro left, so `DAY 1` has Ana taking the lead, and not Beto. It's also overridden by an earlier `WORKED ana beto`. `REVIEW` and `CLOSE` show it, and `WORKED` or `AMEND` puts it right. Should `LEAD`'s reply warn?
+- **A student who forgot their laptop has it again after stepping out.** Ana usually brings one, and Beto doesn't. After `LAPTOP ana no`, `LEFT ana` and `HERE ana`, the two are seated together with no laptop or spare, and no warning.
+- **A latecomer can't be marked as here without their laptop.** `LAPTOP dani no` is refused before `HERE dani`, so there are two repairs. With desks of Ana + Beto + Caro, Eva + Fede and Gabi + Hugo, where only Beto and Caro have no laptop, `HERE dani` moved Caro to Dani. `LAPTOP dani no` then moved her again, and parted Eva and Fede.
+- **A day that's opened early has the wrong date for good.** `OPEN` on Friday after class, and take the roll and announce on Monday. The board and the register have Friday's date, and `AMEND` can't change it.
+- **A day that's closed too soon counts twice.** Open, announce and close another on the same date, and someone who missed that one date has `2 absent` in `REGISTER`. No day or mark can be removed, so the only way round is to mark each student `excused` on one of the two.
+
+### What I tried
+- 180 random classes begun on builds of the five earlier versions that landed, and upgraded through up to three of them, often in the middle of a day. Every view was the same after each upgrade, and random commands, renames and amendments then worked. Two of the builds from before the register refused newer data, and left it whole.
+- Days across midnight and a weekend, with renames, a power failure and the clock set back. These, and the times above, ran the real `main` on a simulated clock.
+- 120,000 random commands on announced days, looking for a group whose desk, lead or pin changed unasked, and for a changed desk that the reply left out. There were none.
+- 4,500 proposals for 9 to 12 students, with pins, spares and requests, against an exact search. None had a needless flag or trio. One had a first repeat that a spare would have avoided. First days for 24, 40 and 200 students had the smallest possible gaps in skill.
+- 240 days of 200 students with 2,000 requests, on one connection. The slowest reply took 0.09 s, and a restart took 0.11 s.
+- A piped script of 2,226 requests, 24 strangers flooding the port, every connection taken, writes failing at a limit on file size, and a copy of the data folder made while the server ran.
+
+I didn't try a `RENAME` that passes the store's limit on one change.
