@@ -1,4 +1,4 @@
-import ./console { Classroom }
+import ./console { Classroom, with_no_minimum }
 
 // Caro and Dani haven't come yet.
 fn one_pair() -> Classroom {
@@ -102,6 +102,65 @@ test "a correction has to be possible" {
   class.run("CANCEL; OPEN; HERE ana beto")
   expect class.refusal("WORKED ana beto") == "not-announced"
   expect class.refusal("LEAD ana") == "no-group"
+}
+
+// ## A lead who wouldn't be recorded
+
+// Ana has led Beto and Caro since 08:00, and it's now 15:55.
+fn trio_at_the_end_of_class() -> Classroom {
+  var class = Classroom("Ana Beto Caro Dani")
+  class.run("OPEN; HERE ana beto caro; PROPOSE; ANNOUNCE")
+  class.now += 7h + 55m
+  class
+}
+
+test "LEAD warns that whoever led longer is still recorded, and WORKED puts it right" {
+  var class = trio_at_the_end_of_class()
+  class.run("LEFT caro")
+  expect class.ask("LEAD beto") == """
+      desk 1: Beto (lead) + Ana
+      still recorded: Ana (lead) + Beto: 475 min, counts
+    OK Beto leads
+    """
+  class.run("WORKED beto ana; CLOSE")
+  expect class.ask("DAY 1").contains("  Beto: present, with Ana, Caro (took the lead)\n")
+}
+
+test "LEAD warns of a partnership that would have no lead" {
+  var class = trio_at_the_end_of_class()
+  class.run("LEFT ana")
+  expect class.ask("LEAD caro") == """
+      desk 1: Caro (lead) + Beto
+      still recorded: Beto + Caro: 475 min, counts
+    OK Caro leads
+    """
+}
+
+test "LEAD has no warning if it covers the whole day" {
+  var class = trio_at_the_end_of_class()
+  expect class.ask("LEAD beto") == "  desk 1: Beto (lead) + Ana + Caro\nOK Beto leads"
+}
+
+test "LEAD warns of an earlier WORKED each time, until it's struck" {
+  var class = with_no_minimum("Ana Beto")
+  class.run("OPEN; HERE ana beto; PROPOSE; ANNOUNCE; WORKED ana beto")
+  warning = "  still recorded: Ana (lead) + Beto: 0 min, confirmed\nOK Beto leads"
+  expect class.ask("LEAD beto") == "  desk 1: Beto (lead) + Ana\n{warning}"
+  expect class.ask("LEAD beto") == warning
+  class.run("STRIKE ana beto")
+  expect class.ask("LEAD beto") == "OK Beto leads"
+}
+
+test "LEAD's warnings come between the desks and the flags" {
+  var class = trio_at_the_end_of_class()
+  class.run("PIN ana beto caro; HERE dani; WORKED ana beto caro")
+  expect class.ask("LEAD caro") == """
+      desk 1: Caro (lead) + Ana + Beto, pinned
+      still recorded: Ana (lead) + Caro: 475 min, confirmed
+      still recorded: Beto + Caro: 475 min, confirmed
+      FLAGGED: Dani
+    OK Caro leads
+    """
 }
 
 // ## A day that's left open
