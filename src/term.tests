@@ -2,6 +2,7 @@
 import random
 import ./console { Classroom }
 import ./model { Model, amended_day }
+import ./names { Name }
 import ./repair_model
 import ./seating { Seating, other_names, pairs_of, students, students_in, swapped }
 
@@ -83,7 +84,8 @@ fn check_seating(model: Model, seating: Seating) {
   }
 }
 
-// `seen` has each verb that was accepted, and each word that a request was refused with.
+// `seen` has each verb that was accepted, each word that a request was refused with, and each kind
+// of warning.
 pub data Term {
   class: Classroom = Classroom {},
   model: Model = Model {},
@@ -158,6 +160,7 @@ pub fn Term.send(edit self, request: Str) -> Text {
   }
 
   if request == "PROPOSE" { @check_proposed_leads() }
+  if request.words().list() is ["LEAD", name] { @check_lead_is_recorded(name, reply) }
   reply
 }
 
@@ -205,6 +208,27 @@ fn Term.check_proposed_leads(self) {
   }
 }
 
+// Closes a copy of the day. LEAD's reply has to have warned of just those partnerships in the group
+// that the history then has without this lead.
+fn Term.check_lead_is_recorded(edit self, lead: Str, reply: Str) {
+  group = @seating.desk_of(lead)?.members else panic("a lead has a group")
+  var closed = copy @class
+  lines = closed.ask("CLOSE").lines().map(line => Text(line.trim()))
+  var unled = List<Text>()
+  if closed.state.history.entries.get((Name(lead), @model.days_closed)) is some(entry) {
+    partners = entry.partners.filter(name => not entry.followers.has(name)).map(name => Text(name))
+    unled = lines.filter(line => {
+      pair = students_in(line.cut(':').0)
+      pair.has(lead) and pair.any(name => group.has(name) and partners.has(name))
+    })
+  }
+
+  expect reply.lines()
+      .filter_map(line => line.strip_prefix("  still recorded: ").map(rest => Text(rest)))
+    == unled
+  if not unled.is_empty() { @seen.add("still recorded") }
+}
+
 fn Term.check_history(edit self) {
   for name in @model.roster.keys() {
     expect @class.ask("HISTORY {name}").starts_with(@model.history(name))
@@ -240,8 +264,8 @@ test "the rules hold through a term of random requests" {
   }
 
   // Each of the 22 commands and AMEND's 3 forms was accepted, and each of the 17 reasons for a
-  // refusal was given.
-  expect term.seen.size == 42
+  // refusal was given, as was LEAD's warning.
+  expect term.seen.size == 43
   expect term.model.records.size > 100
 
   // This brings back those who withdrew, and so checks their history too.
