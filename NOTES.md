@@ -18,6 +18,7 @@ None.
 12. Apart from a student's new name, a closed day changes only through an `AMEND` that names it, and only in the marks and partnerships of the students who are named.
 13. Renaming changes no desk, lead, mark or minute.
 14. No reply shows a student under a name that they no longer have, apart from the reply to that `RENAME`.
+15. If the day is closed straight after `LEAD`, that student is the lead of every partnership that's recorded between them and the rest of their group, unless its reply said otherwise.
 
 ## Other rules
 ### Proposals
@@ -51,6 +52,7 @@ None.
 ### The record
 - A partnership has taken place once two students have shared an announced group for 15 minutes of the day, or for what `--min-minutes` says. The instructor can correct that before closing.
 - `LEAD`, or a `PIN` that names another lead, covers all the time since that group last changed members. If two students had several leads, the one who led longest is recorded, and in a tie the earlier one. If that was the third of their trio, neither is. A student led that day if they led any partnership that counts.
+- `LEAD`'s `still recorded` lines are in `REVIEW`'s order, after the desks and before `FLAGGED`. `PIN` and `SWAP` give no such warning.
 - `WORKED` and `STRIKE` override the clock and `LEAD` for the whole day, and the latest of them wins. `WORKED` takes any students who have been here since the announcement, even two who asked to stay apart, since it seats nobody.
 - A day has Bogotá's date. Its clock runs from the announcement until the first midnight there, or until `--class-ends` if that comes after the announcement and before that midnight. It does so even while the server is down.
 - The announcement fixes when the clock stops, so a restart with another `--class-ends` applies from the next one.

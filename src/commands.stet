@@ -152,7 +152,12 @@ pub fn run(edit state: State, command: Command, now: Moment, timing: Timing) -> 
   // The replies to PROPOSE and ANNOUNCE already show every group.
   if state.has_proposal() and command is not :propose | :announce | :amend(_, _) | :rename(_, _) {
     seat_the_flagged(edit state)
-    reply.lines += queries.changes(groups_before, state.room)
+    reply.lines += queries.changed_desks(groups_before, state.room)
+    if command is :set_lead(typed) {
+      reply.lines += queries.lead_warnings(state, state.roster.name(typed), now, timing)
+    }
+
+    reply.lines += queries.flags(state.room)
   }
 
   reply

@@ -73,13 +73,23 @@ pub fn plan(state: State) -> Reply {
   Reply { lines, summary: "{title} for {today.date}: {room.present.size} here, {spares}" }
 }
 
-// Lists the desks that a command changed, and everyone who is still flagged.
-pub fn changes(before: [Group], room: Room) -> List<Text> {
+pub fn changed_desks(before: [Group], room: Room) -> List<Text> {
   changed = room.groups_by_desk().filter(group => not before.has(group))
   freed = before.map(group => group.desk).filter(desk => room.is_free(desk)).sorted()
-  changed.map(group => describe(group))
-    + freed.map(desk => "desk {desk} is free")
-    + labeled("FLAGGED", room.unseated())
+  changed.map(group => describe(group)) + freed.map(desk => "desk {desk} is free")
+}
+
+pub fn flags(room: Room) -> List<Text> { labeled("FLAGGED", room.unseated()) }
+
+// LEAD doesn't outweigh an earlier group's time, or WORKED. So this lists the student's
+// partnerships in their group that closing now would record without them as the lead.
+pub fn lead_warnings(state: State, lead: Name, now: Moment, timing: Timing) -> List<Text> {
+  if not state.current_day().is_announced() { return [] }
+  group = state.room.group_of(lead) else panic("a lead has a group")
+  state.partnerships(now, timing)
+    .filter(each => each.outcome.took_place and each.lead != lead)
+    .filter(each => each.has(lead) and group.without(lead).any(other => each.has(other)))
+    .map(each => "still recorded: {each.line()}")
 }
 
 fn describe(group: Group) -> Text {

@@ -341,6 +341,8 @@ fn Tally.judge(self, pair: Pair, correction: Correction?, min_time: Duration) ->
   Partnership { pair, lead, time: @time, outcome }
 }
 
+pub fn Partnership.has(self, name: Name) -> Bool { @pair.0 == name or @pair.1 == name }
+
 pub fn Partnership.line(self) -> Text {
   both = [@pair.0, @pair.1].map(name => if @lead == name { "{name} (lead)" } else { "{name}" })
   "{both.join(" + ")}: {@time.seconds() / 60} min, {@outcome.label}"
