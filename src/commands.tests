@@ -1,4 +1,4 @@
-import ./console { Classroom, three_pairs }
+import ./console { Classroom, three_pairs, with_no_minimum }
 
 // ## Roll call
 
@@ -9,7 +9,7 @@ test "the roll call shows who is here and who has no laptop" {
   expect class.refusal("OPEN") == "still-open"
   expect class.ask("HERE caro ANA beto ana") == "OK 3 here"
   expect class.ask("LEFT beto") == "OK 2 here"
-  expect class.refusal("LAPTOP beto no") == "absent"
+  expect class.ask("LAPTOP beto no") == "OK Beto has no laptop with them"
   class.run("LAPTOP caro no; HERE caro")
   expect class.ask("PLAN") == """
       here: Ana, Caro
@@ -41,6 +41,58 @@ test "requests and spares outlast the day, but attendance and a forgotten laptop
   expect class.ask("REQUESTS") == "OK 0 requests"
   expect class.refusal("APART ana ANA") == "not-a-group"
   expect class.refusal("SPARES -1") == "bad-value"
+}
+
+// ## Laptops
+
+// Beto brings no laptop. He was announced with Ana, who has forgotten hers and stepped out.
+fn forgotten_laptop() -> Classroom {
+  var class = with_no_minimum("Ana")
+  class.run("ENROLL Beto 3 no; OPEN; HERE ana beto; PROPOSE; ANNOUNCE; LAPTOP ana no; LEFT ana")
+  class
+}
+
+test "a forgotten laptop is remembered until the day ends, even under a new name" {
+  var class = forgotten_laptop()
+  expect class.ask("HERE ana") == "  FLAGGED: Ana, Beto\nOK 2 here"
+  class.run("LEFT ana; RENAME ana Zoe")
+  expect class.ask("HERE zoe") == "  FLAGGED: Beto, Zoe\nOK 2 here"
+  expect class.ask("ROSTER").contains("  Zoe: skill 3, brings a laptop\n")
+  class.run("{each("CLOSE", "CANCEL")}; OPEN; HERE zoe beto; PROPOSE")
+  expect class.seating() == "Beto+Zoe"
+}
+
+test "only LAPTOP overrules LAPTOP, and only for that student" {
+  (requests, seating) = each(
+    ("UPDATE ana 3 yes", "Ana Beto"),
+    ("WITHDRAW ana; ENROLL Ana 3 yes", "Ana Beto"),
+    ("LAPTOP ana yes; UPDATE ana 3 no", "Ana+Beto"),
+    ("RENAME ana Zoe; ENROLL Ana 3 yes", "Ana+Beto"),
+  )
+  var class = forgotten_laptop()
+  class.run("{requests}; HERE ana")
+  expect class.seating() == seating
+}
+
+test "a latecomer's laptop can be noted before they come" {
+  var class = with_no_minimum("Ana Dani Eva Fede")
+  class.run("ENROLL Beto 3 no; ENROLL Caro 3 no; OPEN; HERE ana beto caro eva fede")
+  class.run("PIN ana beto caro; PROPOSE; UNPIN ana; ANNOUNCE")
+  expect class.ask("LAPTOP dani no") == "OK Dani has no laptop with them"
+  expect class.ask("PLAN").contains("  no laptop: Beto, Caro\n  absent: Dani\n")
+  if each(true, false) {
+    expect class.ask("HERE dani") == "  desk 2: Eva (lead) + Fede + Dani\nOK 6 here"
+  } else {
+    class.run("CLOSE")
+    expect class.ask("DAY 1").contains("  Dani: absent\n")
+  }
+}
+
+test "LAPTOP needs an open day and an enrolled student" {
+  var class = Classroom("Ana Beto")
+  expect class.refusal("LAPTOP ana no") == "no-day"
+  class.run("OPEN; WITHDRAW beto")
+  expect class.refusal("LAPTOP beto no") == "unknown-student"
 }
 
 // ## Proposals

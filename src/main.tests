@@ -133,6 +133,17 @@ test "after a power failure, requests still hold, and anyone can read the board"
   })
 }
 
+test "a forgotten laptop is remembered through a power failure" {
+  with_server(() => {
+    begin_day("before")
+    for request in ["LAPTOP caro no", "LAPTOP ana no", "LEFT ana"] { _ = send("before", request) }
+    power_loss()
+    start([])
+    sign_in("after")
+    expect send("after", "HERE ana") == "  FLAGGED: Ana, Caro\nOK 2 here"
+  })
+}
+
 test "a stranger is told the same, whatever the reason that a student is flagged" {
   reason = each("APART ana dani", "APART dani caro", "PIN ana caro")
   with_server(() => {

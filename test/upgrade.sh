@@ -90,3 +90,14 @@ for version in before_the_register before_rename; do
   ask 'DAY 2' 'Beto: absent' 'Caro: present, with Zoe (took the lead)' 'Zoe: present, with Caro' \
     'OK day 2, 2027-01-09'
 done
+
+# This folder is from the last version whose LAPTOP held only until the student left. It had Álvaro,
+# beto, Zoe, Yıldız, Łukasz, Søren, Soren and Đoan enrolled, all but beto with a laptop, and was sent:
+#   APART Soren Zoe; OPEN; HERE zoe beto alvaro; PROPOSE; ANNOUNCE; CLOSE
+#   WITHDRAW Đoan; OPEN; HERE zoe beto; LAPTOP zoe no; PROPOSE
+crash
+unpack before_all_day_laptops
+start_server
+ask 'LEFT zoe' 'FLAGGED: beto' 'OK 1 here'
+ask 'SPARES 1' 'FLAGGED: beto' 'OK 1 spare laptop'
+ask 'HERE zoe' 'desk 1: beto (lead) + Zoe, on a spare laptop' 'OK 2 here'
