@@ -23,6 +23,7 @@ pub data Model {
   class_ends: Duration = 24h,  // since midnight
   phase: Phase = :no_day,
   laptops: Map<Text, Bool> = Map(),  // for those who are here
+  said: Map<Text, Bool> = Map(),     // today's latest LAPTOP for each student
   attended: Set<Text> = Set(),       // since the announcement
   due: Set<Text> = Set(),            // those who were enrolled at the announcement
   on_time: Set<Text> = Set(),        // those who were here at it
@@ -55,10 +56,10 @@ pub fn Model.objections(self, request: Str, seating: Seating) -> List<Text> {
   pairs = pairs_of(named)
   if verb == "AMEND" { return @objections_to_amendment(request) }
   if verb == "RENAME" { return @objections_to_name(named[0], named[1]) }
-  is_about_seats = verb is "LAPTOP" | "PIN" | "UNPIN" | "SWAP" | "LEAD"
+  is_about_seats = verb is "PIN" | "UNPIN" | "SWAP" | "LEAD"
   is_about_record = verb is "WORKED" | "STRIKE" | "CLOSE"
   needs_day =
-    is_about_seats or is_about_record or verb is "HERE" | "LEFT" | "PROPOSE" | "ANNOUNCE" | "CANCEL"
+    is_about_seats or is_about_record or verb is "HERE" | "LEFT" | "LAPTOP" | "PROPOSE" | "ANNOUNCE" | "CANCEL"
   groups = seating_asked_for(verb, named, seating)
 
   // Whatever REQUESTS or REVIEW lists can be corrected, even after a withdrawal.
@@ -144,11 +145,14 @@ pub fn Model.accept(edit self, request: Str, now: Moment) {
       _ = @laptops.swap_remove(name)
     }
     ["HERE", ..] => for name in named {
-      if not @laptops.has(name) { @laptops[name] = @roster[name].brings_laptop }
+      if not @laptops.has(name) { @laptops[name] = @said.get(name) else @roster[name].brings_laptop }
       if @time_left > 0s { @in_time.add(name) }
     }
     ["LEFT", ..] => @laptops.retain((name, _) => not named.has(name))
-    ["LAPTOP", name, answer] => @laptops[name] = answer == "yes"
+    ["LAPTOP", name, answer] => {
+      @said[name] = answer == "yes"
+      if @laptops.has(name) { @laptops[name] = answer == "yes" }
+    }
     ["SPARES", count] => @spares = count.to_int() else panic("it was accepted")
     ["APART", ..] => @apart.extend(pairs_of(named))
     ["ALLOW", ..] => @apart.retain(pair => not pairs_of(named).has(pair))
@@ -207,6 +211,7 @@ fn Model.rename(edit self, former: Text, name: Text) {
   @students = swapped(@students, former, name).sorted()
   @roster = Map.of_pairs(@roster.map((student, row) => (new.of(student), row)))
   @laptops = Map.of_pairs(@laptops.map((student, has_one) => (new.of(student), has_one)))
+  @said = Map.of_pairs(@said.map((student, has_one) => (new.of(student), has_one)))
   @ever_enrolled = new.in_set(@ever_enrolled)
   @attended = new.in_set(@attended)
   @due = new.in_set(@due)

@@ -84,6 +84,11 @@ fn check_seating(model: Model, seating: Seating) {
   }
 }
 
+fn check_laptops(model: Model, plan: Str) {
+  line = plan.lines().first_where(each => each.starts_with("  no laptop:")) else ""
+  expect students_in(line) == model.students.filter(name => model.laptops.get(name) == false)
+}
+
 // `seen` has each verb that was accepted, each word that a request was refused with, and each kind
 // of warning.
 pub data Term {
@@ -131,8 +136,10 @@ pub fn Term.send(edit self, request: Str) -> Text {
     @seen.add(refusal)
   }
 
-  @seating = Seating.read(@class.ask("PLAN"))
+  plan = @class.ask("PLAN")
+  @seating = Seating.read(plan)
   check_seating(@model, @seating)
+  check_laptops(@model, plan)
   @check_board()
   @check_lists()
   if request.cut(' ').0 is "CLOSE" | "CANCEL" | "ENROLL" | "AMEND" { @check_history() }
@@ -147,6 +154,10 @@ pub fn Term.send(edit self, request: Str) -> Text {
     expect @newcomers_for(request) == swapped(newcomers, former, name)
     @check_history()
     return reply
+  }
+
+  if request.words().list() is ["LAPTOP", name, _] and not @model.laptops.has(name) {
+    expect @seating == before
   }
 
   effects = repair_model.direct_effects(@model, request, before, @seating)
