@@ -19,6 +19,7 @@ None.
 13. Renaming changes no desk, lead, mark or minute.
 14. No reply shows a student under a name that they no longer have, apart from the reply to that `RENAME`.
 15. If the day is closed straight after `LEAD`, that student is the lead of every partnership that's recorded between them and the rest of their group, unless its reply said otherwise.
+16. A student is taken to have a laptop, or not, as that day's latest `LAPTOP` for them says, whenever it was sent.
 
 ## Other rules
 ### Proposals
@@ -47,7 +48,9 @@ None.
 - A group that loses its laptop takes a spare, or else is broken up. If its lead leaves, the next member leads.
 - If `SPARES` takes back a spare that's in use, the group at the highest desk is broken up, and pinned groups come last.
 - Students who are named in one `LEFT` or `PIN` leave their groups all at once. If several groups then need a spare, pinned ones come first, and then the lowest desk.
-- `LAPTOP` holds until the student leaves. Each arrival starts from what the roster says, so `UPDATE` doesn't change the laptop of someone who is here.
+- `LAPTOP` holds for the day even through an `UPDATE`, or a withdrawal and a new `ENROLL`. Without one, each arrival starts from what the roster says, so `UPDATE` doesn't change the laptop of someone who is here.
+- `PLAN`'s `no laptop` lists only students who are here.
+- On a day that an earlier version left open, whoever is here and differs from the roster in their laptop is taken to have had a `LAPTOP`. It kept nothing of those who had left.
 
 ### The record
 - A partnership has taken place once two students have shared an announced group for 15 minutes of the day, or for what `--min-minutes` says. The instructor can correct that before closing.

@@ -130,6 +130,7 @@ pub fn run(edit state: State, command: Command, now: Moment, timing: Timing) -> 
 
   state.count_time(now, timing.class_ends)
   state.take_roll()  // An earlier version announced its days without one.
+  state.recall_laptops()
   prove promises.time_is_counted(old state, state, clock)
   prove promises.stop_is_kept(old state, state, now, timing.class_ends)
   prove promises.clock(state, now, timing.class_ends) == clock
@@ -308,7 +309,7 @@ fn arrive(edit state: State, typed: [Text]) -> Reply {
     }
 
     if state.room.present.has(student.name) { continue }
-    state.room.check_in(student.name, student.brings_laptop)
+    state.room.check_in(student.name, state.noted_laptop(student.name) else student.brings_laptop)
     state.note_arrival(student.name)
   }
 
@@ -350,8 +351,9 @@ fn set_laptop(edit state: State, typed: Str, has_laptop: Bool) -> Reply {
     state.room.present.has(name) == (old state).room.present.has(name)
   }
 
-  name = state.present_student(typed)
-  state.room.check_in(name, has_laptop)
+  state.check_day_is_open()
+  name = state.roster.name(typed)
+  state.note_laptop(name, has_laptop)
   Reply { summary: "{name} has {if has_laptop { "a" } else { "no" }} laptop with them" }
 }
 
@@ -395,7 +397,7 @@ fn announce(edit state: State, now: Moment, class_ends: ClassEnd?) -> Reply {
 fn open_day(edit state: State, now: Moment) -> Reply {
   if state.today is some(today) { fail Refusal.still_open(today.date) }
   date = day.date_in_bogota(now)
-  state.today = Day { date }
+  state.today = Day { date, laptops: Map() }
   Reply { summary: "roll call for {date}" }
 }
 

@@ -2,6 +2,7 @@
 import time
 import tzdata
 import zone
+import ./names { Name }
 import ./roll { Roll }
 import ./timesheet { Timesheet }
 
@@ -12,6 +13,8 @@ pub data Day {
   date: time.Date,
   phase: Phase = :roll_call,
   roll: Roll? = none,  // The announcement takes it.
+  // The latest LAPTOP for each student. It's none if an earlier version saved the day.
+  laptops: Map<Name, Bool>? = none,
 }
 
 pub fn Day.is_announced(self) -> Bool { @phase is :announced(_) }

@@ -58,8 +58,9 @@ pub fn Model.objections(self, request: Str, seating: Seating) -> List<Text> {
   if verb == "RENAME" { return @objections_to_name(named[0], named[1]) }
   is_about_seats = verb is "PIN" | "UNPIN" | "SWAP" | "LEAD"
   is_about_record = verb is "WORKED" | "STRIKE" | "CLOSE"
-  needs_day =
-    is_about_seats or is_about_record or verb is "HERE" | "LEFT" | "LAPTOP" | "PROPOSE" | "ANNOUNCE" | "CANCEL"
+  needs_day = is_about_seats
+    or is_about_record
+    or verb is "HERE" | "LEFT" | "LAPTOP" | "PROPOSE" | "ANNOUNCE" | "CANCEL"
   groups = seating_asked_for(verb, named, seating)
 
   // Whatever REQUESTS or REVIEW lists can be corrected, even after a withdrawal.
@@ -145,7 +146,10 @@ pub fn Model.accept(edit self, request: Str, now: Moment) {
       _ = @laptops.swap_remove(name)
     }
     ["HERE", ..] => for name in named {
-      if not @laptops.has(name) { @laptops[name] = @said.get(name) else @roster[name].brings_laptop }
+      if not @laptops.has(name) {
+        @laptops[name] = @said.get(name) else @roster[name].brings_laptop
+      }
+
       if @time_left > 0s { @in_time.add(name) }
     }
     ["LEFT", ..] => @laptops.retain((name, _) => not named.has(name))

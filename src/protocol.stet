@@ -62,7 +62,7 @@ table Verb | arguments: Str      | purpose: Str {
   open     | ""                  | "start the day's roll call"
   here     | "name..."           | "mark students as here"
   left     | "name..."           | "mark students as gone"
-  laptop   | "name yes|no"       | "say whether a student has a laptop with them"
+  laptop   | "name yes|no"       | "say whether a student has a laptop with them today"
   propose  | ""                  | "group everyone who is here and isn't pinned"
   pin      | "lead name [name]"  | "fix a pair or a trio"
   unpin    | "name"              | "let that student's group change again"

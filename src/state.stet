@@ -114,6 +114,25 @@ pub fn State.note_arrival(edit self, name: Name) {
   if edit today.roll is some(roll) { roll.note_arrival(name, sheet.is_running()) }
 }
 
+// What today's latest LAPTOP for a student said, if there has been one.
+pub fn State.noted_laptop(self, name: Name) -> Bool? { (try @today?.laptops).get(name) }
+
+pub fn State.note_laptop(edit self, name: Name, has_laptop: Bool) {
+  edit today = @today else fail Refusal.no_day
+  edit laptops = today.laptops else panic("an earlier version's have been recalled")
+  laptops[name] = has_laptop
+  if @room.present.has(name) { @room.check_in(name, has_laptop) }
+}
+
+// On a day that an earlier version saved, all that's left of a LAPTOP is that someone who is here
+// differs from the roster.
+pub fn State.recall_laptops(edit self) {
+  edit today = @today else return
+  if today.laptops is not none { return }
+  noted = @roster.students().filter(each => @room.present.get(each.name) == not each.brings_laptop)
+  today.laptops = Map.of(noted, each => (each.name, not each.brings_laptop))
+}
+
 pub fn State.timesheet_to_edit(edit self) -> edit Timesheet fails Refusal {
   edit today = @today else fail Refusal.no_day
   if edit today.phase is :announced(sheet) { return sheet }
@@ -140,6 +159,7 @@ pub fn State.rename(edit self, renaming: Renaming) {
   edit today = @today else return
   if edit today.phase is :announced(sheet) { sheet.rename(renaming) }
   if edit today.roll is some(roll) { roll.rename(renaming) }
+  today.laptops = today.laptops.map(laptops => renaming.apply_to_keys(laptops))
 }
 
 // Returns the day that has ended.
