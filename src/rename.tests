@@ -35,7 +35,8 @@ test "the new name has to be valid and free, and the student enrolled" {
 test "requests and the new name outlast a withdrawal, and a new student gets neither" {
   var class = Classroom("Ana Beto Caro")
   class.run("APART ana beto; APART caro ana; WITHDRAW caro; RENAME ana Ana-M; WITHDRAW ana-m")
-  expect class.ask("ENROLL ANA-M 3 yes") == "OK enrolled Ana-M"
+  expect class.ask("ENROLL ANA-M 3 yes")
+    == "OK enrolled Ana-M again, with the withdrawn Ana-M's marks, partners and requests"
   class.run("ENROLL Ana 3 yes; OPEN; HERE ana ana-m beto; PIN ana beto")
   expect class.ask("REQUESTS") == "  Ana-M and Beto\n  Caro and Ana-M\nOK 2 requests"
   expect class.refusal("PIN ana-m beto") == "kept-apart"

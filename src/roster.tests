@@ -1,4 +1,4 @@
-import ./console { Classroom }
+import ./console { Classroom, with_no_minimum }
 
 test "an update changes the skill and the laptop, but not the spelling" {
   var class = Classroom("Sofía")
@@ -12,9 +12,23 @@ test "a student who withdraws leaves their group, and keeps their requests if th
   class.run("APART sofia ana; OPEN; HERE sofia beto; PROPOSE; WITHDRAW sofia")
   expect class.seating() == "Beto"
   expect class.refusal("HERE sofia") == "unknown-student"
-  expect class.ask("ENROLL SOFIA 2 yes") == "  FLAGGED: Beto\nOK enrolled Sofía"
+  expect class.ask("ENROLL SOFIA 2 yes") == """
+      FLAGGED: Beto
+    OK enrolled Sofía again, with the withdrawn Sofía's marks, partners and requests
+    """
   class.run("HERE sofia ana")
   expect class.refusal("PIN sofia ana") == "kept-apart"
+}
+
+test "ENROLL says that it brought a record back, which can be put aside for a new student" {
+  var class = with_no_minimum("Ana Beto")
+  class.run("OPEN; HERE ana beto; PROPOSE; ANNOUNCE; CLOSE; APART ana beto; WITHDRAW ana")
+  expect class.ask("ENROLL ANA 1 no")
+    == "OK enrolled Ana again, with the withdrawn Ana's marks, partners and requests"
+  class.run("RENAME ana Ana-M; WITHDRAW ana-m")
+  expect class.ask("ENROLL Ana 1 no") == "OK enrolled Ana"
+  expect class.ask("REGISTER").starts_with("  Ana: 0 present, 0 late, 0 excused, 0 absent\n")
+  expect class.ask("REQUESTS") == "  Ana-M and Beto\nOK 1 request"
 }
 
 test "the day can still be corrected after one of its students withdraws" {
