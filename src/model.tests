@@ -340,6 +340,12 @@ fn Model.add_up(edit self, day: Int) {
   @records.sort_by(record => record.day)
 }
 
+// The last line of the reply to an ENROLL that's about to be accepted.
+pub fn Model.enrollment_reply(self, name: Str) -> Text {
+  if not @ever_enrolled.has(name) { return "OK enrolled {name}" }
+  "OK enrolled {name} again, with the withdrawn {name}'s marks, partners and requests"
+}
+
 // The lines that REVIEW and CLOSE should reply with.
 pub fn Model.review(self) -> Text {
   pairs = pairs_of(@students).filter(pair => pair.0 < pair.1 and @have_met(pair))

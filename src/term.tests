@@ -124,6 +124,10 @@ pub fn Term.send(edit self, request: Str) -> Text {
       expect reply == "OK renamed {former} to {name}"
     }
 
+    if request.words().list() is ["ENROLL", name, ..] {
+      expect reply.lines().last() == @model.enrollment_reply(name)
+    }
+
     if request.starts_with("AMEND") {
       @accept_amendment(request, reply)
     } else {
