@@ -12,7 +12,7 @@ import ./refusal { Refusal }
 import ./register
 import ./repair
 import ./reply { Reply }
-import ./roster { Roster }
+import ./roster { Roster, Student }
 import ./state { State }
 import ./timesheet { Timesheet }
 
@@ -221,7 +221,7 @@ fn apply(edit state: State, command: Command, now: Moment, timing: Timing) -> Re
   claim if succeeds and keeps_names { state.history.keeps_days(old state.history) }
 
   match command {
-    :enroll(student) => Reply { summary: "enrolled {state.roster.enroll(student)}" }
+    :enroll(student) => enroll(edit state.roster, student)
     :update(student) => Reply { summary: "updated {state.roster.update(student)}" }
     :rename(typed, name) => {
       former = state.roster.name(typed)
@@ -277,6 +277,16 @@ fn apply(edit state: State, command: Command, now: Moment, timing: Timing) -> Re
     :close => close_day(edit state, now, timing)
     :cancel => cancel_day(edit state)
     :amend(number, amendment) => amend_day(edit state.history, state.roster, number, amendment)
+  }
+}
+
+// A withdrawn student's name brings back their record, and only the instructor knows if it's them.
+fn enroll(edit roster: Roster, student: Student) -> Reply {
+  is_back = roster.has_withdrawn(Text(student.name))
+  name = roster.enroll(student)
+  if not is_back { return Reply { summary: "enrolled {name}" } }
+  Reply {
+    summary: "enrolled {name} again, with the withdrawn {name}'s marks, partners and requests",
   }
 }
 

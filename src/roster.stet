@@ -146,6 +146,8 @@ pub fn Roster.rename(edit self, renaming: Renaming) {
 // Whether an enrolled student is spelled just so.
 pub fn Roster.has(self, name: Name) -> Bool { @by_key.get(names.key(Text(name)))?.name == name }
 
+pub fn Roster.has_withdrawn(self, typed: Str) -> Bool { @withdrawn.has(names.key(typed)) }
+
 pub fn Roster.withdraw(edit self, typed: Str) -> Name {
   student = @student(typed)
   @by_key.remove(names.key(typed))
