@@ -101,3 +101,4 @@ start_server
 ask 'LEFT zoe' 'FLAGGED: beto' 'OK 1 here'
 ask 'SPARES 1' 'FLAGGED: beto' 'OK 1 spare laptop'
 ask 'HERE zoe' 'desk 1: beto (lead) + Zoe, on a spare laptop' 'OK 2 here'
+ask 'HISTORY zoe' '2027-01-09: with Álvaro, beto (took the lead)' 'OK Zoe led on 1 of 1 day'
