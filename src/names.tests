@@ -1,5 +1,8 @@
 // A name's case and accents make no difference.
+import random
 import ./console { Classroom, with_no_minimum }
+import ./seating { students_in }
+import ./term { Term }
 
 // ## Order of name
 
@@ -36,4 +39,49 @@ test "lists, and a tie for the lead, follow the roster's order" {
     OK closed 2027-01-11, and recorded 3 partnerships
     """
   expect class.ask("HISTORY zoe").starts_with("  2027-01-11: with Álvaro, beto\n")
+}
+
+// ## Any spelling
+
+// The ways to write each letter that begins a name in the random terms.
+const spellings: List<Text> = [
+  "AaÁà", "BbḂḃ", "CcÇč", "DdĎḍ", "EeÉë", "FfḞḟ", "GgĞġ", "HhĤḧ", "IiİÍï", "JjĴĵ", "KkĶḱ", "ZzŽż",
+]
+
+fn respelled(request: Str, edit rng: random.Rng) -> Text {
+  words = request.words().map(word => {
+    if students_in(word).is_empty() { return Text(word) }
+    letters = spellings.first_where(each => each[0] == word[0]) else panic("it's listed")
+    "{rng.choice(letters.char_list()) else panic("it has spellings")}{word[1..]}"
+  })
+
+  words.join(" ")
+}
+
+fn in_small_letters(reply: Str) -> Text {
+  var text = reply.lower_ascii()
+  for letters in spellings {
+    for letter in letters.char_list()[2..] { text = text.replace("{letter}", letters[1..2]) }
+  }
+
+  text
+}
+
+// The term's own class has plain names, and is checked against the model.
+test "a class gets the same replies, however its names are spelled and typed" (seed: u64) {
+  var rng = random.new(seed), plain = Term {}, class = Classroom {}
+  start = term.enrollments(edit rng) + ["OPEN", "HERE A B C G H", "PROPOSE", "ANNOUNCE"]
+  for step in 0..200 {
+    request = start.get(step) else term.random_request(plain.model, edit rng)
+    expect in_small_letters(class.ask(respelled(request, edit rng)))
+      == plain.send(request).lower_ascii()
+
+    plain.wait(1m * rng.below(20))
+    class.now = plain.class.now
+    name = plain.model.students[rng.below(plain.model.students.size)]
+    lists: List<Text> = ["ROSTER", "REQUESTS", "PLAN", "BOARD", "REVIEW", "REGISTER"]
+    for query in lists + ["HISTORY {name}", "DAY {plain.model.days_closed}"] {
+      expect in_small_letters(class.ask(query)) == plain.class.ask(query).lower_ascii()
+    }
+  }
 }
