@@ -20,6 +20,7 @@ None.
 14. No reply shows a student under a name that they no longer have, apart from the reply to that `RENAME`.
 15. If the day is closed straight after `LEAD`, that student is the lead of every partnership that's recorded between them and the rest of their group, unless its reply said otherwise.
 16. A student is taken to have a laptop, or not, as that day's latest `LAPTOP` for them says, whenever it was sent.
+17. The case and accents of a name never decide a seat, a lead or a place in a list.
 
 ## Other rules
 ### Proposals
@@ -75,7 +76,7 @@ None.
 ### Names
 - A withdrawn student still has their name, so `RENAME` can't give it to another. To free it, enroll them, rename them and withdraw them again.
 - Pins and requests to stay apart follow a renamed student. `REQUESTS` keeps the order in which they were made.
-- Whatever is decided by order of name, such as a tie in a later proposal, goes by the new name.
+- Whatever is listed or decided by order of name, such as a tie in a proposal, follows `ROSTER`'s order, on closed days too. After `RENAME` it goes by the new name.
 
 ### Connections
 - There's one port, for the instructor and the board alike.

@@ -10,7 +10,7 @@ import ./timesheet { Partnership }
 pub data Entry {
   date: time.Date?,  // It's none if the day is undated.
   mark: Mark,
-  partners: List<Name>,   // in order of name
+  partners: List<Name>,   // in no set order
   followers: List<Name>,  // the partners whom they led
 }
 
@@ -321,9 +321,9 @@ fn Entry.add_partners(edit self, others: [Name], is_lead: Bool) {
         == if others.has(name) { is_lead } else { (old @followers).has(name) }
   }
 
-  @partners = (@partners.filter(name => not others.has(name)) + others).sorted()
+  @partners = @partners.filter(name => not others.has(name)) + others
   @followers.retain(name => not others.has(name))
-  if is_lead { @followers = (@followers + others).sorted() }
+  if is_lead { @followers.extend(others) }
 }
 
 pub fn History.strike(edit self, day: Int, a: Name, b: Name) {
@@ -493,7 +493,7 @@ fn Entry.renamed(self, renaming: Renaming) -> Entry {
 
   Entry {
     ..self,
-    partners: renaming.apply_and_sort(@partners),
-    followers: renaming.apply_and_sort(@followers),
+    partners: renaming.apply_to_all(@partners),
+    followers: renaming.apply_to_all(@followers),
   }
 }

@@ -4,7 +4,8 @@ import unicode
 pub const max_size = 64
 
 // A name as the roster spells it, which identifies a student everywhere. What the instructor types
-// is plain text until the roster has looked it up.
+// is plain text until the roster has looked it up. `<` and `sorted` go by its bytes, so use `place`
+// or `alphabetical` for any order that a user could notice.
 pub type Name = distinct Text
 
 // A name is one word, and has nothing in it that a terminal would act on.
@@ -29,6 +30,11 @@ pub fn key(typed: Str) -> Text {
   plain
 }
 
+// Where a name comes in the roster's order.
+pub fn place(name: Name) -> Text { key(Text(name)) }
+
+pub fn alphabetical(names: [Name]) -> List<Name> { names.sorted_by(place) }
+
 pub fn join(names: [Name], separator: Str = ", ") -> Text {
   names.map(name => Text(name)).join(separator)
 }
@@ -44,11 +50,10 @@ pub fn Renaming.apply(self, name: Name) -> Name {
   if name == @former { @current } else if name == @current { @former } else { name }
 }
 
-// For a list that's kept in order of name.
-pub fn Renaming.apply_and_sort(self, names: [Name]) -> List<Name> {
+pub fn Renaming.apply_to_all(self, names: [Name]) -> List<Name> {
   claim every name: Name { result.has(name) == names.has(@apply(name)) }
 
-  names.map(name => @apply(name)).sorted()
+  names.map(name => @apply(name))
 }
 
 // The entries keep their order.

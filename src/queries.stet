@@ -40,7 +40,7 @@ fn list_days(state: State, name: Name) -> Reply {
   days = state.history.days_worked(name).map(((_, entry)) => entry)
   lines = days.map(day => {
     lead = if day.led() { " (took the lead)" } else { "" }
-    "{date_text(day.date)}: with {names.join(day.partners)}{lead}"
+    "{date_text(day.date)}: with {names.join(names.alphabetical(day.partners))}{lead}"
   })
 
   days_led = days.count(day => day.led())

@@ -42,14 +42,12 @@ pub fn show_day(history: History, number: Int) -> Reply {
 fn title(history: History, day: Int) -> Text { "day {day + 1}, {date_text(history.date(day))}" }
 
 pub fn day_lines(history: History, day: Int) -> List<Text> {
-  entries = history.entries_on(day).sorted_by(((name, _)) => roster_order(name))
+  entries = history.entries_on(day).sorted_by(((name, _)) => names.place(name))
   entries.map(((name, entry)) => line(name, entry))
 }
 
 fn line(name: Name, entry: Entry) -> Text {
   if entry.partners.is_empty() { return "{name}: {entry.mark.name}" }
-  partners = names.join(entry.partners.sorted_by(roster_order))
+  partners = names.join(names.alphabetical(entry.partners))
   "{name}: {entry.mark.name}, with {partners}{if entry.led() { " (took the lead)" } else { "" }}"
 }
-
-fn roster_order(name: Name) -> Text { names.key(Text(name)) }

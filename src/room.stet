@@ -124,7 +124,7 @@ pub fn Room.unseated(self) -> List<Name> {
     every i in 0..j { result[i] != result[j] }
   }
 
-  @present.keys().filter(name => not @is_seated(name)).sorted()
+  names.alphabetical(@present.keys().filter(name => not @is_seated(name)))
 }
 
 pub fn Room.has_laptop(self, name: Name) -> Bool { @present.get(name) == true }

@@ -5,11 +5,11 @@ import ./names { Name, Renaming }
 import ./refusal { Refusal }
 import ./room { Room }
 
-// The names are in order. A trio is three of these.
+// The names are sorted by their bytes, so that two students have one key. A trio is three of these.
 pub type Pair = (Name, Name)
 
 // A group's unbroken time together. Its latest lead is credited with all of it, so the instructor
-// can say who really led at the end of the day. The members are in order of name.
+// can say who really led at the end of the day. The members are sorted as a Pair is.
 data Stint { members: List<Name>, lead: Name, time: Duration }
 
 // The time that two students spent together, in any groups.
@@ -260,7 +260,7 @@ pub fn Timesheet.rename(edit self, renaming: Renaming) {
 
   @attended = Set.of(@attended.map(name => renaming.apply(name)))
   @ongoing = @ongoing.map(stint => Stint {
-    members: renaming.apply_and_sort(stint.members),
+    members: renaming.apply_to_all(stint.members).sorted(),
     lead: renaming.apply(stint.lead),
     time: stint.time,
   })
@@ -296,7 +296,7 @@ pub fn Timesheet.partnerships(self, min_time: Duration) -> List<Partnership> {
 
   @tallies()
     .map((pair, tally) => tally.judge(pair, @corrections.get(pair), min_time))
-    .sorted_by(each => each.pair)
+    .sorted_by(each => each.students().map(name => names.place(name)))
 }
 
 fn Timesheet.tallies(self) -> Map<Pair, Tally> {
@@ -341,9 +341,11 @@ fn Tally.judge(self, pair: Pair, correction: Correction?, min_time: Duration) ->
   Partnership { pair, lead, time: @time, outcome }
 }
 
+fn Partnership.students(self) -> List<Name> { names.alphabetical([@pair.0, @pair.1]) }
+
 pub fn Partnership.has(self, name: Name) -> Bool { @pair.0 == name or @pair.1 == name }
 
 pub fn Partnership.line(self) -> Text {
-  both = [@pair.0, @pair.1].map(name => if @lead == name { "{name} (lead)" } else { "{name}" })
+  both = @students().map(name => if @lead == name { "{name} (lead)" } else { "{name}" })
   "{both.join(" + ")}: {@time.seconds() / 60} min, {@outcome.label}"
 }
