@@ -4,6 +4,17 @@ import ./console { Classroom, with_no_minimum }
 import ./seating { students_in }
 import ./term { Term }
 
+test "ı counts as i, and a stroke as an accent" {
+  var class = Classroom("Yıldız Łukasz Søren Zoe Đoan")
+  expect class.ask("ROSTER").lines().map(line => Text(line.cut(':').0.trim()))
+    == ["Đoan", "Łukasz", "Søren", "Yıldız", "Zoe", "OK 5 students"]
+  class.run("OPEN")
+  expect class.ask("HERE YILDIZ lukasz soren") == "OK 3 here"
+  expect class.refusal("RENAME zoe YILDIZ") == "name-taken"
+  expect class.refusal("ENROLL Soren 3 yes") == "already-enrolled"
+  expect class.ask("RENAME doan Doan") == "OK renamed Đoan to Doan"
+}
+
 // ## Order of name
 
 // Only Caro brings a laptop.

@@ -102,3 +102,20 @@ ask 'LEFT zoe' 'FLAGGED: beto' 'OK 1 here'
 ask 'SPARES 1' 'FLAGGED: beto' 'OK 1 spare laptop'
 ask 'HERE zoe' 'desk 1: beto (lead) + Zoe, on a spare laptop' 'OK 2 here'
 ask 'HISTORY zoe' '2027-01-09: with Álvaro, beto (took the lead)' 'OK Zoe led on 1 of 1 day'
+
+# Søren and Soren now count as the same name, but are still two students.
+usual='skill 3, brings a laptop'
+ask ROSTER "Álvaro: $usual" 'beto: skill 3, no laptop' "Łukasz: $usual" "Soren: $usual" \
+  "Søren: $usual" "Yıldız: $usual" "Zoe: $usual" 'OK 7 students'
+ask REQUESTS 'Soren and Zoe' 'OK 1 request'
+ask 'LEFT zoe beto' 'desk 1 is free' 'OK 0 here'
+ask 'ENROLL doan 3 yes' \
+  "OK enrolled Đoan again, with the withdrawn Đoan's marks, partners and requests"
+ask 'HERE YILDIZ lukasz' 'desk 1: Łukasz (lead) + Yıldız' 'OK 2 here'
+ask 'RENAME zoe YILDIZ' 'ERR name-taken: another student, enrolled or withdrawn, is called Yıldız'
+ask 'HERE Søren zoe' 'desk 2: Søren (lead) + Zoe' 'OK 4 here'
+
+crash
+start_server
+ask 'HERE Soren' 'desk 1: Łukasz (lead) + Yıldız + Soren' 'OK 5 here'
+ask 'PIN Soren zoe' 'ERR kept-apart: that would go against a request to stay apart'
