@@ -1,5 +1,6 @@
 // A name's case and accents make no difference.
 import random
+import unicode
 import ./console { Classroom, with_no_minimum }
 import ./seating { students_in }
 import ./term { Term }
@@ -54,9 +55,21 @@ test "lists, and a tie for the lead, follow the roster's order" {
 
 // ## Any spelling
 
+test "any letter has the same key in capitals, in small letters and with an accent" {
+  for code in 0..0x2_0000 {
+    letter = Char.of(u32(code)) else continue
+    if not unicode.is_letter(letter) { continue }
+    name = "{letter}"
+    for typed in [unicode.upper(name), unicode.lower(name), "{name}\u{301}"] {
+      expect (name, key(typed)) == (name, key(name))
+    }
+  }
+}
+
 // The ways to write each letter that begins a name in the random terms.
 const spellings: List<Text> = [
-  "AaÁà", "BbḂḃ", "CcÇč", "DdĎḍ", "EeÉë", "FfḞḟ", "GgĞġ", "HhĤḧ", "IiİÍï", "JjĴĵ", "KkĶḱ", "ZzŽż",
+  "AaÁà", "BbḂḃ", "CcÇč", "DdĎḍĐđ", "EeÉë", "FfḞḟ", "GgĞġ", "HhĤḧ", "IiİÍïı", "JjĴĵ", "KkĶḱ",
+  "ZzŽż",
 ]
 
 fn respelled(request: Str, edit rng: random.Rng) -> Text {
