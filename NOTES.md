@@ -20,7 +20,7 @@ None.
 14. No reply shows a student under a name that they no longer have, apart from the reply to that `RENAME`.
 15. If the day is closed straight after `LEAD`, that student is the lead of every partnership that's recorded between them and the rest of their group, unless its reply said otherwise.
 16. A student is taken to have a laptop, or not, as that day's latest `LAPTOP` for them says, whenever it was sent.
-17. The case and accents of a name never decide a seat, a lead or a place in a list.
+17. The case and accents of a name never decide a seat, a lead or a place in a list. Only between two with the same name, from an earlier version, does the plain letter come first.
 
 ## Other rules
 ### Proposals
@@ -77,6 +77,7 @@ None.
 - A withdrawn student still has their name, so `RENAME` can't give it to another. To free it, enroll them, rename them and withdraw them again.
 - Pins and requests to stay apart follow a renamed student. `REQUESTS` keeps the order in which they were made.
 - Whatever is listed or decided by order of name, such as a tie in a proposal, follows `ROSTER`'s order, on closed days too. After `RENAME` it goes by the new name.
+- Two whom an earlier version enrolled under what's now one name are told apart by ı, ł, ø and đ, even once either has withdrawn. A spelling that fits neither finds nobody, and can't be enrolled. `RENAME` may change their case or other accents, but those letters only with a name that's free.
 
 ### Connections
 - There's one port, for the instructor and the board alike.

@@ -20,18 +20,27 @@ pub fn parse(typed: Str) -> Name? {
   }
 }
 
-// Spellings that differ only in case or accents have the same key, so "jose" finds José.
-pub fn key(typed: Str) -> Text {
-  var plain = ""
+// Spellings that differ only in case or accents have the same first part, so "jose" finds José. The
+// second part keeps ı, ł, ø and đ, since an earlier version could enroll both Søren and Soren.
+// The roster's rows are saved under these, so a change to them needs a new `key_version` there.
+pub type Key = (Text, Text)
+
+pub fn key(typed: Str) -> Key {
+  var letters = ""
   for c in unicode.nfd(unicode.name_key(typed)).chars {
-    if c is not '\u{300}'..='\u{36f}' { plain.push_char(c) }
+    if c is not '\u{300}'..='\u{36f}' { letters.push_char(c) }
   }
 
-  plain
+  key_of_letters(letters)
+}
+
+// Unicode doesn't write these four as a plain letter with an accent.
+pub fn key_of_letters(letters: Text) -> Key {
+  (letters.replace("ı", "i").replace("ł", "l").replace("ø", "o").replace("đ", "d"), letters)
 }
 
 // Where a name comes in the roster's order.
-pub fn place(name: Name) -> Text { key(Text(name)) }
+pub fn place(name: Name) -> Key { key(Text(name)) }
 
 pub fn alphabetical(names: [Name]) -> List<Name> { names.sorted_by(place) }
 
@@ -65,4 +74,5 @@ pub fn Renaming.apply_to_keys<V: Copy + Owned>(self, map: Map<Name, V>) -> Map<N
 
 expect parse("María-José") == Name("María-José")
 expect parse(each("", "4na", "a b", "a+b", "a\u{1b}[2J", "a".repeat(65))) is none
-expect key(each("José", "JOSE", "Jose\u{301}")) == "jose"
+expect key(each("José", "JOSE", "Jose\u{301}")) == ("jose", "jose")
+expect key(each("Søren", "SØREN", "Sǿren")) == ("soren", "søren")

@@ -61,7 +61,7 @@ test "any letter has the same key in capitals, in small letters and with an acce
     if not unicode.is_letter(letter) { continue }
     name = "{letter}"
     for typed in [unicode.upper(name), unicode.lower(name), "{name}\u{301}"] {
-      expect (name, key(typed)) == (name, key(name))
+      expect (name, key(typed).0) == (name, key(name).0)
     }
   }
 }

@@ -1,6 +1,6 @@
 // The students of one class.
 import server/store
-import ./names { Name, Renaming }
+import ./names { Key, Name, Renaming }
 import ./refusal { Refusal }
 
 pub const max_students = 200
@@ -9,18 +9,24 @@ pub type Skill = Int where 1 <= it <= 5
 pub data Student { name: Name, skill: Skill, brings_laptop: Bool }
 
 pub type Roster {
-  by_key: store.Table<Text, Student> = store.Table(),
+  by_key: store.Table<Key, Student> = store.Table(),
   // A student who comes back gets the same spelling, and so keeps their requests and history.
-  withdrawn: store.Table<Text, Student> = store.Table(),
+  withdrawn: store.Table<Key, Student> = store.Table(),
 }
 
-pub Roster is store.Tables
+pub Roster is store.Tables {
+  by_key as store.key_version(2, by: upgrade_key)
+  withdrawn as store.key_version(2, by: upgrade_key)
+}
+
+// Earlier versions saved only what's now a key's second part.
+fn upgrade_key(old: Text) -> Key? { names.key_of_letters(old) }
 
 pub fn Roster.new() -> Roster { Roster {} }
 
 // In alphabetical order.
 pub fn Roster.students(self) -> List<Student> {
-  claim every key: Text {
+  claim every key: Key {
     if @by_key.row(key) is some(student) { result.has(student) }
   }
 
@@ -28,28 +34,28 @@ pub fn Roster.students(self) -> List<Student> {
 }
 
 pub spec fn Roster.finds(self, typed: Str, name: Name) -> Bool {
-  @by_key.row(names.key(typed))?.name == name
+  @by_key.row(@key_for(typed))?.name == name
 }
 
-pub spec fn Roster.enrolled_name(self, typed: Str) -> Name? { @by_key.row(names.key(typed))?.name }
+pub spec fn Roster.enrolled_name(self, typed: Str) -> Name? { @by_key.row(@key_for(typed))?.name }
 
 // Unlike `finds`, this is still true once they've withdrawn.
 pub spec fn Roster.remembers(self, typed: Str, name: Name) -> Bool {
-  @spelling(names.key(typed)) == name
+  @spelling(@key_for(typed)) == name
 }
 
 // Whoever had been enrolled has the same name as before, even if they've withdrawn or come back.
 pub spec fn Roster.keeps_names(self, before: Roster) -> Bool {
-  every key: Text {
+  every key: Key {
     before.spelling(key) is none or @spelling(key) == before.spelling(key)
   }
 }
 
 // One student has the new name, with the same skill and laptop, and the old one finds nobody else.
 pub spec fn Roster.is_renamed(self, before: Roster, renaming: Renaming) -> Bool {
-  (former_key, new_key) = (names.key(Text(renaming.former)), names.key(Text(renaming.current)))
+  (former_key, new_key) = (names.place(renaming.former), names.place(renaming.current))
   student = before.by_key.row(former_key) else return false
-  student.name == renaming.former and identical(@withdrawn, before.withdrawn) and every key: Text {
+  student.name == renaming.former and identical(@withdrawn, before.withdrawn) and every key: Key {
     @by_key.row(key)
       == if key == new_key {
         some(Student { ..student, name: renaming.current })
@@ -62,17 +68,32 @@ pub spec fn Roster.is_renamed(self, before: Roster, renaming: Renaming) -> Bool 
 }
 
 // Whether no other student has the new name, in any case or accents, even one who has withdrawn.
+// Two who already share a name may each keep their key.
 pub spec fn Roster.allows(self, renaming: Renaming) -> Bool {
-  key = names.key(Text(renaming.current))
-  key == names.key(Text(renaming.former)) or @spelling(key) is none
+  (former_key, key) = (names.place(renaming.former), names.place(renaming.current))
+  key == former_key or every other: Key {
+    other.0 != key.0 or other == former_key or @spelling(other) is none
+  }
 }
 
-spec fn Roster.spelling(self, key: Text) -> Name? {
+spec fn Roster.spelling(self, key: Key) -> Name? {
   (@by_key.row(key) else @withdrawn.row(key))?.name
 }
 
+// The students, enrolled or withdrawn, who have this name in any case or accents. Only an earlier
+// version could give it to more than one.
+fn Roster.namesakes(self, key: Key) -> List<(Key, Student)> {
+  @by_key.all().under(key.0).to_list() + @withdrawn.all().under(key.0).to_list()
+}
+
+// If several students have the name, it takes the letters that tell them apart.
+fn Roster.key_for(self, typed: Str) -> Key {
+  key = names.key(typed)
+  if @namesakes(key) is [only] { only.0 } else { key }
+}
+
 pub fn Roster.student(self, typed: Str) -> Student {
-  @by_key.get(names.key(typed)) else fail unknown(typed)
+  @by_key.get(@key_for(typed)) else fail unknown(typed)
 }
 
 // Only a valid name is echoed, since other text could act on the terminal.
@@ -92,7 +113,7 @@ pub fn Roster.names(self, typed: [Text]) -> List<Name> {
 
 // For a command that corrects what's stored about a student, which outlasts their withdrawal.
 pub fn Roster.name_on_record(self, typed: Str) -> Name {
-  key = names.key(typed)
+  key = @key_for(typed)
   (@by_key.get(key) else @withdrawn.get(key))?.name else fail unknown(typed)
 }
 
@@ -111,9 +132,13 @@ pub fn Roster.names_on_record(self, typed: [Text]) -> List<Name> {
 }
 
 pub fn Roster.enroll(edit self, student: Student) -> Name {
-  key = names.key(Text(student.name))
+  key = @key_for(Text(student.name))
   if @by_key.get(key) is some(known) { fail Refusal.already_enrolled(known.name) }
   if @by_key.size() >= max_students { fail Refusal.full(max_students, "students") }
+  if not @withdrawn.has(key) and @namesakes(key).first() is some((_, other)) {
+    fail Refusal.name_taken(other.name)
+  }
+
   name = @withdrawn.get(key)?.name else student.name
   @withdrawn.remove(key)
   @by_key.insert(key, Student { ..student, name })
@@ -123,7 +148,8 @@ pub fn Roster.enroll(edit self, student: Student) -> Name {
 // The name keeps its spelling.
 pub fn Roster.update(edit self, student: Student) -> Name {
   name = @name(Text(student.name))
-  @by_key.put(names.key(Text(student.name)), Student { ..student, name })
+  key = @key_for(Text(student.name))
+  @by_key.put(key, Student { ..student, name })
   name
 }
 
@@ -133,8 +159,9 @@ pub fn Roster.rename(edit self, renaming: Renaming) {
   claim succeeds == (old self).allows(renaming)
   claim if succeeds { @is_renamed(old self, renaming) } else { identical(self, old self) }
 
-  (former_key, key) = (names.key(Text(renaming.former)), names.key(Text(renaming.current)))
-  if key != former_key and (@by_key.get(key) else @withdrawn.get(key)) is some(other) {
+  (former_key, key) = (names.place(renaming.former), names.place(renaming.current))
+  if key != former_key
+      and @namesakes(key).first_where(each => each.0 != former_key) is some((_, other)) {
     fail Refusal.name_taken(other.name)
   }
 
@@ -144,13 +171,14 @@ pub fn Roster.rename(edit self, renaming: Renaming) {
 }
 
 // Whether an enrolled student is spelled just so.
-pub fn Roster.has(self, name: Name) -> Bool { @by_key.get(names.key(Text(name)))?.name == name }
+pub fn Roster.has(self, name: Name) -> Bool { @by_key.get(names.place(name))?.name == name }
 
-pub fn Roster.has_withdrawn(self, typed: Str) -> Bool { @withdrawn.has(names.key(typed)) }
+pub fn Roster.has_withdrawn(self, typed: Str) -> Bool { @withdrawn.has(@key_for(typed)) }
 
 pub fn Roster.withdraw(edit self, typed: Str) -> Name {
   student = @student(typed)
-  @by_key.remove(names.key(typed))
-  @withdrawn.put(names.key(typed), student)
+  key = @key_for(typed)
+  @by_key.remove(key)
+  @withdrawn.put(key, student)
   student.name
 }

@@ -51,3 +51,43 @@ test "a full roster has room again once someone withdraws" {
   expect class.refusal("ENROLL Ana 3 yes") == "full"
   class.run("WITHDRAW s0; ENROLL Ana 3 yes")
 }
+
+// ## Two students whose names now count as the same
+
+// Only an earlier version could enroll them both.
+fn with_namesakes(spellings: Str) -> Classroom {
+  var class = Classroom("Zoe")
+  for spelling in spellings.words() {
+    student = Student { name: Name(Text(spelling)), skill: 3, brings_laptop: true }
+    class.state.roster.by_key.insert(names.key(spelling), student)
+  }
+
+  class
+}
+
+test "each of two namesakes is found by their own letters, even while one is withdrawn" {
+  (first, second) = each(("Søren", "Soren"), ("Soren", "Søren"), ("Yıldız", "YILDIZ"))
+  var class = with_namesakes("{first} {second}")
+  class.run("APART {first} zoe; UPDATE {second} 5 no; OPEN; WITHDRAW {first}")
+  expect class.refusal("HERE {first}") == "unknown-student"
+  expect class.refusal("ENROLL {second} 3 yes") == "already-enrolled"
+  expect class.ask("ENROLL {first} 1 yes").starts_with("OK enrolled {first} again")
+  class.run("HERE {second} zoe; PIN {second} zoe; HERE {first}")
+  expect class.refusal("PIN {first} zoe") == "kept-apart"
+  roster = class.ask("ROSTER")
+  expect roster.contains("{first}: skill 1") and roster.contains("{second}: skill 5")
+}
+
+test "a spelling that fits neither of two namesakes finds nobody, and isn't free" {
+  var class = with_namesakes("Yıldız Yildiz")
+  expect class.refusal("HISTORY Yıldiz") == "unknown-student"
+  if each(true, false) { class.run("WITHDRAW Yıldız; WITHDRAW Yildiz") }
+  expect class.refusal(each("ENROLL Yıldiz 3 yes", "RENAME zoe Yıldiz")) == "name-taken"
+}
+
+test "a namesake can't take the other's letters, and any spelling finds whoever keeps the name" {
+  var class = with_namesakes("Søren Soren")
+  expect class.refusal("RENAME Søren Sören") == "name-taken"
+  class.run("RENAME Søren SØREN; RENAME Soren Soren-B")
+  expect class.ask("HISTORY soren") == "OK SØREN led on 0 of 0 days"
+}
