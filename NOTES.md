@@ -26,7 +26,8 @@ None.
 ### Proposals
 - A proposal tries first for the fewest flagged students, then for the fewest trios, and then for the best partners. A repeat is worse than any one gap in skill, and other things being equal, a recent repeat is worse than an old one.
 - A gap in skill of one level or none is ideal, and wider ones are avoided.
-- If everyone who isn't pinned can have a new partner without a spare, they all get one. A large class of odd size may, rarely, get a needless repeat.
+- If everyone who isn't pinned can have a new partner without a spare, they all get one. But a proposal can, rarely, make a needless repeat when laptops are short, or in a large class of odd size.
+- It can also miss the oldest repeats, or flag someone needlessly when requests are very many.
 - If laptops are short, it makes more trios, and then flags whoever is left.
 - The proposed lead is whoever has led least, compared with the days that they didn't. In a tie, it's whoever led longest ago.
 - `PROPOSE` may be repeated before the announcement. It keeps pins, and undoes swaps outside them.
@@ -58,7 +59,7 @@ None.
 - `LEAD`, or a `PIN` that names another lead, covers all the time since that group last changed members. If two students had several leads, the one who led longest is recorded, and in a tie the earlier one. If that was the third of their trio, neither is. A student led that day if they led any partnership that counts.
 - `LEAD`'s `still recorded` lines are in `REVIEW`'s order, after the desks and before `FLAGGED`. `PIN` and `SWAP` give no such warning.
 - `WORKED` and `STRIKE` override the clock and `LEAD` for the whole day, and the latest of them wins. `WORKED` takes any students who have been here since the announcement, even two who asked to stay apart, since it seats nobody.
-- A day has Bogotá's date. Its clock runs from the announcement until the first midnight there, or until `--class-ends` if that comes after the announcement and before that midnight. It does so even while the server is down.
+- A day has Bogotá's date at its `OPEN`. Its clock runs from the announcement until the first midnight there, or until `--class-ends` if that comes after the announcement and before that midnight. It does so even while the server is down.
 - The announcement fixes when the clock stops, so a restart with another `--class-ends` applies from the next one.
 - Once the clock has stopped, the day stays open and every command works. A group that's made then has 0 minutes, which is enough only with `--min-minutes 0`.
 - If an earlier version announced the open day, its longest partnership dates the announcement. Time that it had already counted stays.
@@ -67,7 +68,7 @@ None.
 
 ### The register
 - Someone who left before the announcement, or arrives just as the clock stops or later, is absent unless they have a partnership that counts. Someone who is marked present or late stays so, however often they leave and come back.
-- A student who is withdrawn during the day is still marked. One who is enrolled during it is marked only if they come.
+- A student who is withdrawn after the announcement is still marked. One who is enrolled after it is marked only if they come.
 - `DAYS` counts the marks of withdrawn students too. `DAY` lists each student's partners in the roster's order.
 - `HISTORY` has only the days on which the student had a partner.
 - `AMEND n WORKED` takes two who asked to stay apart. With three names, the other two's partnership has no lead, whoever led it before.
