@@ -53,6 +53,7 @@ pub spec fn Roster.keeps_names(self, before: Roster) -> Bool {
 
 // One student has the new name, with the same skill and laptop, and the old one finds nobody else.
 pub spec fn Roster.is_renamed(self, before: Roster, renaming: Renaming) -> Bool {
+  opaque
   (former_key, new_key) = (names.place(renaming.former), names.place(renaming.current))
   student = before.by_key.row(former_key) else return false
   student.name == renaming.former and identical(@withdrawn, before.withdrawn) and every key: Key {
@@ -80,16 +81,20 @@ spec fn Roster.spelling(self, key: Key) -> Name? {
   (@by_key.row(key) else @withdrawn.row(key))?.name
 }
 
-// The students, enrolled or withdrawn, who have this name in any case or accents. Only an earlier
-// version could give it to more than one.
-fn Roster.namesakes(self, key: Key) -> List<(Key, Student)> {
-  @by_key.all().under(key.0).to_list() + @withdrawn.all().under(key.0).to_list()
+// The keys of the students, enrolled or withdrawn, who have this name in any case or accents. Only
+// an earlier version could give it to more than one.
+fn Roster.namesakes(self, key: Key) -> List<Key> {
+  @by_key.keys_in(:under(key.0)) + @withdrawn.keys_in(:under(key.0))
+}
+
+fn Roster.name_taken_by(self, key: Key) -> Refusal {
+  :name_taken((@by_key.get(key) else @withdrawn.get(key))?.name else panic("it's a student's key"))
 }
 
 // If several students have the name, it takes the letters that tell them apart.
 fn Roster.key_for(self, typed: Str) -> Key {
   key = names.key(typed)
-  if @namesakes(key) is [only] { only.0 } else { key }
+  if @namesakes(key) is [only] { only } else { key }
 }
 
 pub fn Roster.student(self, typed: Str) -> Student {
@@ -135,8 +140,8 @@ pub fn Roster.enroll(edit self, student: Student) -> Name {
   key = @key_for(Text(student.name))
   if @by_key.get(key) is some(known) { fail Refusal.already_enrolled(known.name) }
   if @by_key.size() >= max_students { fail Refusal.full(max_students, "students") }
-  if not @withdrawn.has(key) and @namesakes(key).first() is some((_, other)) {
-    fail Refusal.name_taken(other.name)
+  if not @withdrawn.has(key) and @namesakes(key).first() is some(other) {
+    fail @name_taken_by(other)
   }
 
   name = @withdrawn.get(key)?.name else student.name
@@ -160,9 +165,8 @@ pub fn Roster.rename(edit self, renaming: Renaming) {
   claim if succeeds { @is_renamed(old self, renaming) } else { identical(self, old self) }
 
   (former_key, key) = (names.place(renaming.former), names.place(renaming.current))
-  if key != former_key
-      and @namesakes(key).first_where(each => each.0 != former_key) is some((_, other)) {
-    fail Refusal.name_taken(other.name)
+  if key != former_key and @namesakes(key).first_where(each => each != former_key) is some(other) {
+    fail @name_taken_by(other)
   }
 
   student = @by_key.get(former_key) else panic("the student is enrolled")

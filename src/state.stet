@@ -50,6 +50,16 @@ pub State is saved_state.Stored {
 
 // Whether the roster has lost this name and gained another, which has its place on a closed day.
 fn State.has_renamed_on(self, day: Int, former: Name, before: State) -> Bool {
+  claim every renaming: Renaming {
+    if before.roster.allows(renaming)
+        and @roster.is_renamed(before.roster, renaming)
+        and @history.keeps_days_through(renaming, before.history)
+        and before.history.entries.row((former, day)) is not none
+        and @history.entries.row((former, day)) is none {
+      result
+    }
+  }
+
   earlier = before.history.entries.get((former, day)) else return false
   before.roster.has(former) and not @roster.has(former) and @roster.students().any(student => {
     key = (student.name, day)

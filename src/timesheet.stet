@@ -260,7 +260,7 @@ pub fn Timesheet.rename(edit self, renaming: Renaming) {
 
   @attended = Set.of(@attended.map(name => renaming.apply(name)))
   @ongoing = @ongoing.map(stint => Stint {
-    members: renaming.apply_to_all(stint.members).sorted(),
+    members: renamed_members(stint.members, renaming),
     lead: renaming.apply(stint.lead),
     time: stint.time,
   })
@@ -278,6 +278,12 @@ pub fn Timesheet.rename(edit self, renaming: Renaming) {
 
     (renamed_pair(entry.key, renaming), correction)
   })
+}
+
+fn renamed_members(members: [Name], renaming: Renaming) -> List<Name> {
+  claim every name: Name { result.has(name) == members.has(renaming.apply(name)) }
+
+  renaming.apply_to_all(members).sorted()
 }
 
 // The new name may put the two in the other order.
