@@ -46,6 +46,13 @@ pub fn run(edit state: State, command: Command, now: Moment, timing: Timing) -> 
   // HERE, LEFT and WITHDRAW mark just those they name, and otherwise everyone stays all day.
   claim if succeeds and keeps_names { promises.attendance_follows(command, old state, state) }
 
+  // The day keeps each student's latest LAPTOP, and whenever they're here, the seating goes by it.
+  claim if succeeds and keeps_names and promises.keeps_laptops(old state) {
+    promises.laptops_follow(command, old state, state)
+  }
+
+  claim if succeeds and promises.heeds_laptops(old state) { promises.heeds_laptops(state) }
+
   // A day is announced from ANNOUNCE until it ends, and meanwhile there's no new proposal.
   claim if succeeds { promises.announcement_follows(command, old state, state) }
 
@@ -204,6 +211,11 @@ fn apply(edit state: State, command: Command, now: Moment, timing: Timing) -> Re
     promises.marks_follow(command, old state, state)
   }
 
+  claim if succeeds and keeps_names and promises.keeps_laptops(old state) {
+    promises.laptops_follow(command, old state, state)
+  }
+
+  claim if succeeds and promises.heeds_laptops(old state) { promises.heeds_laptops(state) }
   claim if succeeds and command is :close { promises.marks_are_recorded(old state, state) }
   claim if succeeds and (old state).history.is_consistent() { state.history.is_consistent() }
   claim if succeeds
@@ -304,6 +316,8 @@ fn arrive(edit state: State, typed: [Text]) -> Reply {
     promises.marks_follow(:arrive(typed), old state, state)
   }
 
+  claim if promises.heeds_laptops(old state) { promises.heeds_laptops(state) }
+
   state.check_day_is_open()
   students = typed.map(each => state.roster.student(each))
   prove every i in 0..typed.size { state.roster.finds(typed[i], students[i].name) }
@@ -313,6 +327,7 @@ fn arrive(edit state: State, typed: [Text]) -> Reply {
         == ((old state).room.present.has(name) or any i in 0..at { students[i].name == name })
     }
 
+    invariant if promises.heeds_laptops(old state) { promises.heeds_laptops(state) }
     invariant promises.differs_only_in_roll(state.today, old state.today)
     invariant if promises.has_its_roll(old state) {
       promises.marks_follow(:arrive(typed), old state, state)
@@ -360,6 +375,12 @@ fn set_laptop(edit state: State, typed: Str, has_laptop: Bool) -> Reply {
   claim every name: Name {
     state.room.present.has(name) == (old state).room.present.has(name)
   }
+
+  claim if succeeds {
+    promises.laptops_follow(:set_laptop(typed, has_laptop), old state, state)
+  }
+
+  claim if succeeds and promises.heeds_laptops(old state) { promises.heeds_laptops(state) }
 
   state.check_day_is_open()
   name = state.roster.name(typed)

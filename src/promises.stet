@@ -58,6 +58,37 @@ pub spec fn announcement_follows(command: Command, before: State, after: State) 
 
 pub spec fn is_announced(state: State) -> Bool { sheet_of(state) is not none }
 
+// ## Laptops
+
+// That's false of a day that an earlier version left open.
+pub spec fn keeps_laptops(state: State) -> Bool {
+  state.today is none or state.today?.laptops is not none
+}
+
+pub spec fn laptop_said(state: State, name: Name) -> Bool? {
+  laptops = state.today?.laptops else return none
+  laptops.get(name)
+}
+
+pub spec fn laptops_follow(command: Command, before: State, after: State) -> Bool {
+  opaque
+  keeps_laptops(after) and every name: Name {
+    laptop_said(after, name) == match command {
+      :set_laptop(typed, has_one) if before.roster.finds(typed, name) => some(has_one)
+      :close | :cancel => none
+      else => laptop_said(before, name)
+    }
+  }
+}
+
+// Nobody who is here is taken to have a laptop, or not, against the instructor's word.
+pub spec fn heeds_laptops(state: State) -> Bool {
+  opaque
+  every name: Name {
+    if laptop_said(state, name) is some(has_one) { state.room.present.get(name) != not has_one }
+  }
+}
+
 // ## Repairs
 
 // Whether a repair is the only way that it changes a group that nobody has left.
@@ -184,7 +215,7 @@ pub spec fn has_its_roll(state: State) -> Bool {
 }
 
 pub spec fn differs_only_in_roll(a: Day?, b: Day?) -> Bool {
-  a?.date == b?.date and identical(a?.phase, b?.phase)
+  a?.date == b?.date and identical(a?.phase, b?.phase) and identical(a?.laptops, b?.laptops)
 }
 
 pub spec fn mark_today(state: State, name: Name) -> Mark? {
@@ -313,6 +344,10 @@ spec fn keeps_all_but_time(before: State, after: State, renaming: Renaming) -> B
       or (after.history.is_renamed(before.history, renaming) and after.history.is_consistent()))
     and after.today?.date == before.today?.date
     and after.has_proposal() == before.has_proposal()
+    and (not keeps_laptops(before)
+      or (keeps_laptops(after) and every name: Name {
+        laptop_said(after, renaming.apply(name)) == laptop_said(before, name)
+      }))
     and if has_its_roll(before) {
       has_its_roll(after) and every name: Name {
         mark_today(after, renaming.apply(name)) == mark_today(before, name)

@@ -280,6 +280,10 @@ fn Room.reseat_if_possible(edit self, group: Group) {
 // Marks a student as present. If they already are, it only changes whether they have a laptop.
 pub fn Room.check_in(edit self, name: Name, has_laptop: Bool) {
   claim @present.get(name) == has_laptop
+  claim every other: Name {
+    other == name or @present.get(other) == (old @present).get(other)
+  }
+
   claim (old @present).has(name) or @groups == old @groups
 
   former = @group_of(name)
@@ -291,6 +295,10 @@ pub fn Room.check_in(edit self, name: Name, has_laptop: Bool) {
 pub fn Room.check_out(edit self, leavers: [Name]) {
   claim every name: Name {
     @present.has(name) == ((old @present).has(name) and not leavers.has(name))
+  }
+
+  claim every name: Name {
+    leavers.has(name) or @present.get(name) == (old @present).get(name)
   }
 
   claim every former in old @groups {
