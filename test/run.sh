@@ -59,15 +59,29 @@ awk '$2 - $1 <= 10 || $2 - $1 >= 190 { exit 1 }' pairs || fail "a request wasn't
 for request in OPEN "HERE ${names[*]:1}" PROPOSE ANNOUNCE; do ask "$request"; done
 ask "HERE ${names[0]}" 'OK 200 here'
 [ "$(grep -c desk reply)" = 2 ] || fail "a latecomer should turn the one trio into two pairs"
-ask BOARD
-mv reply board
 
 # One student turns out to have worked with everyone on day 1, and then not to have come at all.
 for name in "${names[@]:2}"; do ask "AMEND 1 WORKED ${names[1]} $name ${names[0]}"; done
 ask "AMEND 1 MARK ${names[1]} absent"
 [ "$(wc -l < reply)" = 200 ] || fail "everyone should have lost a partner"
 
-# Another, who also worked with everyone, goes from first in order of name to last.
+# One student is confirmed to have followed everyone today, and is then named as a lead.
+for name in "${names[@]:1}"; do ask "WORKED $name ${names[0]}"; done
+ask "LEAD ${names[0]}"
+[ "$(grep -c 'still recorded' reply)" = 1 ] || fail "LEAD should warn of their one partner"
+
+# Everyone leaves, and is said to have a laptop before they come back.
+ask "LEFT ${names[*]}" 'OK 0 here'
+for name in "${names[@]}"; do ask "LAPTOP $name yes"; done
+ask "WITHDRAW ${names[1]}"
+ask "ENROLL ${names[1]} 2 no" "OK enrolled ${names[1]} again"
+ask "HERE ${names[*]}" 'OK 200 here'
+ask PLAN
+! grep -q 'no laptop' reply || fail "a LAPTOP was forgotten"
+ask BOARD
+mv reply board
+
+# The student who worked with everyone, today and on day 1, goes from first in order of name to last.
 renamed=z${names[0]:1}
 ask "RENAME ${names[0]} $renamed" "OK renamed ${names[0]} to $renamed"
 sed -i "s/${names[0]}/$renamed/" board
