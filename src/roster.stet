@@ -93,6 +93,10 @@ fn Roster.name_taken_by(self, key: Key) -> Refusal {
 
 // If several students have the name, it takes the letters that tell them apart.
 fn Roster.key_for(self, typed: Str) -> Key {
+  // A spelling never leads to another name, or away from the student who has just those letters.
+  claim result.0 == names.key(typed).0
+  claim if @spelling(names.key(typed)) is not none { result == names.key(typed) }
+
   key = names.key(typed)
   if @namesakes(key) is [only] { only } else { key }
 }
