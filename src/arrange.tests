@@ -1,4 +1,4 @@
-import ./console { Classroom, three_pairs }
+import ./console { Classroom, three_pairs, with_no_minimum }
 
 test "a pin pairs up the partners it leaves, and outlasts a new proposal" {
   var class = three_pairs()
@@ -36,6 +36,18 @@ test "a swap changes just those two places" {
       desk 3: Eva (lead) + Beto
     OK swapped
     """
+}
+
+test "a swap hands over the lead and the pin, and a new proposal keeps only the pinned side" {
+  var class = with_no_minimum("Ana Beto Caro Dani")
+  class.run("OPEN; HERE ana beto caro dani; PIN ana beto; PROPOSE")
+  expect class.ask("SWAP ana dani") == """
+      desk 1: Dani (lead) + Beto, pinned
+      desk 2: Caro (lead) + Ana
+    OK swapped
+    """
+  expect class.ask("PROPOSE")
+    .starts_with("  desk 1: Dani (lead) + Beto, pinned\n  desk 2: Ana (lead) + Caro\nOK draft")
 }
 
 test "a flagged student can be swapped in" {

@@ -74,6 +74,14 @@ test "only LAPTOP overrules LAPTOP, and only for that student" {
   expect class.seating() == seating
 }
 
+test "UPDATE changes the laptop of someone who is here only when they next arrive" {
+  var class = with_no_minimum("Ana")
+  class.run("ENROLL Beto 3 no; OPEN; HERE ana beto; PROPOSE; ANNOUNCE")
+  expect class.ask("UPDATE ana 3 no") == "OK updated Ana"
+  class.run("LEFT ana")
+  expect class.ask("HERE ana") == "  FLAGGED: Ana, Beto\nOK 2 here"
+}
+
 test "a latecomer's laptop can be noted before they come" {
   var class = with_no_minimum("Ana Dani Eva Fede")
   class.run("ENROLL Beto 3 no; ENROLL Caro 3 no; OPEN; HERE ana beto caro eva fede")

@@ -68,6 +68,18 @@ test "the console forgives case, spacing and typos" {
   })
 }
 
+test "a line that isn't UTF-8 is refused, which closes only a stranger's connection" {
+  refusal = "ERR bad-value: expected text in UTF-8\n"
+  with_server(() => {
+    sign_in("console")
+    expect write_bytes("console", concat(["HERE Jos", [0xE9], "\n"]), 1s).bytes() == refusal
+    expect send("console", "ROSTER") == "OK 0 students"
+
+    reply = write_bytes("stranger", [0xFF, '\n'], 1s)
+    expect reply.bytes() == refusal and reply.is_closed()
+  })
+}
+
 test "QUIT, or a line that's too long, closes the connection" {
   with_server(() => {
     quit = write_bytes("polite", "QUIT\nHELP\n", 1s)

@@ -16,6 +16,17 @@ test "ı counts as i, and a stroke as an accent" {
   expect class.ask("RENAME doan Doan") == "OK renamed Đoan to Doan"
 }
 
+test "ß counts as ss, but æ and þ are letters of their own, which come after z" {
+  var class = Classroom("Zoe Ægir Strauß Þór")
+  expect class.ask("ROSTER").lines().map(line => Text(line.cut(':').0.trim()))
+    == ["Strauß", "Zoe", "Ægir", "Þór", "OK 4 students"]
+  class.run("OPEN")
+  expect class.ask("HERE STRAUSS ægir") == "OK 2 here"
+  expect class.refusal("HERE aegir") == "unknown-student"
+  expect class.ask("ENROLL Strauss 3 yes") == "ERR already-enrolled: Strauß is on the roster"
+  expect class.ask("ENROLL Aegir 3 yes") == "OK enrolled Aegir"
+}
+
 // ## Order of name
 
 // Only Caro brings a laptop.

@@ -1,5 +1,5 @@
 import random
-import ./console { Classroom, three_pairs }
+import ./console { Classroom, three_pairs, with_no_minimum }
 import ./names
 import ./seating
 
@@ -62,6 +62,34 @@ test "a pair whose only laptop dies join other pairs" {
   var class = three_pairs()
   class.run("LAPTOP caro no")
   expect class.seating() == "Ana+Beto+Caro Dani+Eva+Fer"
+}
+
+test "SPARES takes a spare back from the highest desk, and from a pinned group last" {
+  var class = with_no_minimum("")
+  for name in "Ana Beto Caro Dani Eva Fede".words() { class.run("ENROLL {name} 3 no") }
+  class.run("SPARES 3; OPEN; HERE ana beto caro dani eva fede")
+  class.run("PIN ana beto; PIN caro dani; PIN eva fede; PROPOSE; UNPIN ana; UNPIN caro; ANNOUNCE")
+  expect class.ask("SPARES 2") == """
+      desk 1: Ana (lead) + Beto + Caro, on a spare laptop
+      desk 2 is free
+      FLAGGED: Dani
+    OK 2 spare laptops
+    """
+  expect class.ask("SPARES 1") == """
+      desk 1 is free
+      FLAGGED: Ana, Beto, Caro, Dani
+    OK 1 spare laptop
+    """
+}
+
+test "a new request moves whoever is named second, even from a pinned trio" {
+  var class = with_no_minimum("Ana Beto Caro Dani Eva")
+  class.run("OPEN; HERE ana beto caro dani eva; PIN ana beto caro; PROPOSE; ANNOUNCE")
+  expect class.ask("APART caro ana") == """
+      desk 1: Beto (lead) + Caro, pinned
+      desk 2: Dani (lead) + Eva + Ana
+    OK they'll stay apart
+    """
 }
 
 test "a trio gives up its latecomer, though the lead has changed since they came" {

@@ -40,6 +40,16 @@ test "the day can still be corrected after one of its students withdraws" {
   expect class.ask("HISTORY caro").starts_with("  2027-01-11: with Beto, Dani")
 }
 
+test "a withdrawn student has no HISTORY, but stays on their closed days, which can be amended" {
+  var class = with_no_minimum("Ana Beto")
+  class.run("OPEN; HERE ana beto; PROPOSE; ANNOUNCE; WORKED ana beto; PIN beto ana; CLOSE")
+  class.run("WITHDRAW ana")
+  expect class.refusal("HISTORY ana") == "unknown-student"
+  expect class.ask("HISTORY beto").starts_with("  2027-01-11: with Ana\n")
+  expect class.ask("AMEND 1 MARK ana late")
+    == "  Ana: late, with Beto (took the lead)\nOK amended day 1"
+}
+
 test "a withdrawn student's request can be dropped" {
   var class = Classroom("Ana Sofía")
   class.run("APART sofia ana; WITHDRAW sofia; ALLOW ana sofia")

@@ -163,6 +163,13 @@ test "LEAD's warnings come between the desks and the flags" {
     """
 }
 
+test "a PIN that names another lead gives no warning, and WORKED's lead is recorded" {
+  var class = with_no_minimum("Ana Beto")
+  class.run("OPEN; HERE ana beto; PROPOSE; ANNOUNCE; WORKED ana beto")
+  expect class.ask("PIN beto ana") == "  desk 1: Beto (lead) + Ana, pinned\nOK pinned"
+  expect class.ask("CLOSE").starts_with("  Ana (lead) + Beto: 0 min, confirmed\n")
+}
+
 // ## A day that's left open
 
 // Ana and Beto are announced at 08:00, and Caro joins them at 15:58. It's now 07:30 the next day.
