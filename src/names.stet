@@ -4,8 +4,8 @@ import unicode
 pub const max_size = 64
 
 // A name as the roster spells it, which identifies a student everywhere. What the instructor types
-// is plain text until the roster has looked it up. `<` and `sorted` go by its bytes, so use `place`
-// or `alphabetical` for any order that a user could notice.
+// is plain text until the roster has looked it up. `<` and `sorted` go by its bytes, so use its
+// `key` or `alphabetical` for any order that a user could notice.
 pub type Name = distinct Text
 
 // A name is one word, and has nothing in it that a terminal would act on.
@@ -20,10 +20,22 @@ pub fn parse(typed: Str) -> Name? {
   }
 }
 
-// Spellings that differ only in case or accents have the same first part, so "jose" finds José. The
-// second part keeps ı, ł, ø and đ, since an earlier version could enroll both Søren and Soren.
-// The roster's rows are saved under these, so a change to them needs a new `key_version` there.
-pub type Key = (Text, Text)
+// A name with no case or accents, so that "jose" finds José, and "soren" finds Søren.
+type Plain = Text
+
+// The same, but with ı, ł, ø and đ kept, since an earlier version could enroll Søren and Soren.
+type Letters = Text
+
+// What a name is both looked up and ordered by. The roster's rows are saved under these, so any
+// change to them needs a new `key_version` there, and so would a record in place of the tuple.
+pub type Key = (Plain, Letters)
+
+pub fn plain(key: Key) -> Text {
+  (text, _) = key
+  text
+}
+
+pub fn Name.key(self) -> Key { key(Str(self)) }
 
 pub fn key(typed: Str) -> Key {
   var letters = ""
@@ -39,10 +51,7 @@ pub fn key_of_letters(letters: Text) -> Key {
   (letters.replace("ı", "i").replace("ł", "l").replace("ø", "o").replace("đ", "d"), letters)
 }
 
-// Where a name comes in the roster's order.
-pub fn place(name: Name) -> Key { key(Text(name)) }
-
-pub fn alphabetical(names: [Name]) -> List<Name> { names.sorted_by(place) }
+pub fn alphabetical(names: [Name]) -> List<Name> { names.sorted_by(name => name.key()) }
 
 pub fn join(names: [Name], separator: Str = ", ") -> Text {
   names.map(name => Text(name)).join(separator)

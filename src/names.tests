@@ -72,7 +72,7 @@ test "any letter has the same key in capitals, in small letters and with an acce
     if not unicode.is_letter(letter) { continue }
     name = "{letter}"
     for typed in [unicode.upper(name), unicode.lower(name), "{name}\u{301}"] {
-      expect (name, key(typed).0) == (name, key(name).0)
+      expect (name, plain(key(typed))) == (name, plain(key(name)))
     }
   }
 }

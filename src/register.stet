@@ -42,7 +42,7 @@ pub fn show_day(history: History, number: Int) -> Reply {
 fn title(history: History, day: Int) -> Text { "day {day + 1}, {date_text(history.date(day))}" }
 
 pub fn day_lines(history: History, day: Int) -> List<Text> {
-  entries = history.entries_on(day).sorted_by(((name, _)) => names.place(name))
+  entries = history.entries_on(day).sorted_by(((name, _)) => name.key())
   entries.map(((name, entry)) => line(name, entry))
 }
 

@@ -19,7 +19,7 @@ pub Roster is store.Tables {
   withdrawn as store.key_version(2, by: upgrade_key)
 }
 
-// Earlier versions saved only what's now a key's second part.
+// Earlier versions saved only a key's letters.
 fn upgrade_key(old: Text) -> Key? { names.key_of_letters(old) }
 
 pub fn Roster.new() -> Roster { Roster {} }
@@ -54,7 +54,7 @@ pub spec fn Roster.keeps_names(self, before: Roster) -> Bool {
 // One student has the new name, with the same skill and laptop, and the old one finds nobody else.
 pub spec fn Roster.is_renamed(self, before: Roster, renaming: Renaming) -> Bool {
   opaque
-  (former_key, new_key) = (names.place(renaming.former), names.place(renaming.current))
+  (former_key, new_key) = (renaming.former.key(), renaming.current.key())
   student = before.by_key.row(former_key) else return false
   student.name == renaming.former and identical(@withdrawn, before.withdrawn) and every key: Key {
     @by_key.row(key)
@@ -71,9 +71,9 @@ pub spec fn Roster.is_renamed(self, before: Roster, renaming: Renaming) -> Bool 
 // Whether no other student has the new name, in any case or accents, even one who has withdrawn.
 // Two who already share a name may each keep their key.
 pub spec fn Roster.allows(self, renaming: Renaming) -> Bool {
-  (former_key, key) = (names.place(renaming.former), names.place(renaming.current))
+  (former_key, key) = (renaming.former.key(), renaming.current.key())
   key == former_key or every other: Key {
-    other.0 != key.0 or other == former_key or @spelling(other) is none
+    names.plain(other) != names.plain(key) or other == former_key or @spelling(other) is none
   }
 }
 
@@ -84,7 +84,7 @@ spec fn Roster.spelling(self, key: Key) -> Name? {
 // The keys of the students, enrolled or withdrawn, who have this name in any case or accents. Only
 // an earlier version could give it to more than one.
 fn Roster.namesakes(self, key: Key) -> List<Key> {
-  @by_key.keys_in(:under(key.0)) + @withdrawn.keys_in(:under(key.0))
+  @by_key.keys_in(:under(names.plain(key))) + @withdrawn.keys_in(:under(names.plain(key)))
 }
 
 fn Roster.name_taken_by(self, key: Key) -> Refusal {
@@ -94,7 +94,7 @@ fn Roster.name_taken_by(self, key: Key) -> Refusal {
 // If several students have the name, it takes the letters that tell them apart.
 fn Roster.key_for(self, typed: Str) -> Key {
   // A spelling never leads to another name, or away from the student who has just those letters.
-  claim result.0 == names.key(typed).0
+  claim names.plain(result) == names.plain(names.key(typed))
   claim if @spelling(names.key(typed)) is not none { result == names.key(typed) }
 
   key = names.key(typed)
@@ -168,7 +168,7 @@ pub fn Roster.rename(edit self, renaming: Renaming) {
   claim succeeds == (old self).allows(renaming)
   claim if succeeds { @is_renamed(old self, renaming) } else { identical(self, old self) }
 
-  (former_key, key) = (names.place(renaming.former), names.place(renaming.current))
+  (former_key, key) = (renaming.former.key(), renaming.current.key())
   if key != former_key and @namesakes(key).first_where(each => each != former_key) is some(other) {
     fail @name_taken_by(other)
   }
@@ -179,7 +179,7 @@ pub fn Roster.rename(edit self, renaming: Renaming) {
 }
 
 // Whether an enrolled student is spelled just so.
-pub fn Roster.has(self, name: Name) -> Bool { @by_key.get(names.place(name))?.name == name }
+pub fn Roster.has(self, name: Name) -> Bool { @by_key.get(name.key())?.name == name }
 
 pub fn Roster.has_withdrawn(self, typed: Str) -> Bool { @withdrawn.has(@key_for(typed)) }
 

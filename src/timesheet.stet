@@ -302,7 +302,7 @@ pub fn Timesheet.partnerships(self, min_time: Duration) -> List<Partnership> {
 
   @tallies()
     .map((pair, tally) => tally.judge(pair, @corrections.get(pair), min_time))
-    .sorted_by(each => each.students().map(name => names.place(name)))
+    .sorted_by(each => each.students().map(name => name.key()))
 }
 
 fn Timesheet.tallies(self) -> Map<Pair, Tally> {
