@@ -294,12 +294,14 @@ fn apply(edit state: State, command: Command, now: Moment, timing: Timing) -> Re
 
 // A withdrawn student's name brings back their record, and only the instructor knows if it's them.
 fn enroll(edit roster: Roster, student: Student) -> Reply {
-  is_back = roster.has_withdrawn(Text(student.name))
-  name = roster.enroll(student)
-  if not is_back { return Reply { summary: "enrolled {name}" } }
-  Reply {
-    summary: "enrolled {name} again, with the withdrawn {name}'s marks, partners and requests",
+  summary = match roster.enroll(student) {
+    :new(name) => "enrolled {name}"
+    :again(name) => {
+      "enrolled {name} again, with the withdrawn {name}'s marks, partners and requests"
+    }
   }
+
+  Reply { summary }
 }
 
 // ## Attendance

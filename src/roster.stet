@@ -33,15 +33,17 @@ pub fn Roster.students(self) -> List<Student> {
   @by_key.all().values()
 }
 
+// ## Terms for claims
+
 pub spec fn Roster.finds(self, typed: Str, name: Name) -> Bool {
-  @by_key.row(@key_for(typed))?.name == name
+  @by_key.row(@resolve(typed))?.name == name
 }
 
-pub spec fn Roster.enrolled_name(self, typed: Str) -> Name? { @by_key.row(@key_for(typed))?.name }
+pub spec fn Roster.enrolled_name(self, typed: Str) -> Name? { @by_key.row(@resolve(typed))?.name }
 
 // Unlike `finds`, this is still true once they've withdrawn.
 pub spec fn Roster.remembers(self, typed: Str, name: Name) -> Bool {
-  @spelling(@key_for(typed)) == name
+  @spelling(@resolve(typed)) == name
 }
 
 // Whoever had been enrolled has the same name as before, even if they've withdrawn or come back.
@@ -81,18 +83,26 @@ spec fn Roster.spelling(self, key: Key) -> Name? {
   (@by_key.row(key) else @withdrawn.row(key))?.name
 }
 
+// ## Finding a student
+
+// A student's row in either table.
+data Row { key: Key, student: Student, is_enrolled: Bool }
+
+fn Roster.row_at(self, key: Key) -> Row? {
+  if @by_key.get(key) is some(student) { return Row { key, student, is_enrolled: true } }
+  Row { key, student: try @withdrawn.get(key), is_enrolled: false }
+}
+
 // The keys of the students, enrolled or withdrawn, who have this name in any case or accents. Only
 // an earlier version could give it to more than one.
 fn Roster.namesakes(self, key: Key) -> List<Key> {
-  @by_key.keys_in(:under(names.plain(key))) + @withdrawn.keys_in(:under(names.plain(key)))
+  plain = names.plain(key)
+  @by_key.keys_in(:under(plain)) + @withdrawn.keys_in(:under(plain))
 }
 
-fn Roster.name_taken_by(self, key: Key) -> Refusal {
-  :name_taken((@by_key.get(key) else @withdrawn.get(key))?.name else panic("it's a student's key"))
-}
-
-// If several students have the name, it takes the letters that tell them apart.
-fn Roster.key_for(self, typed: Str) -> Key {
+// The key of the one student who has this name. If there are several, or none, it's the key of just
+// the letters that were typed.
+fn Roster.resolve(self, typed: Str) -> Key {
   // A spelling never leads to another name, or away from the student who has just those letters.
   claim names.plain(result) == names.plain(names.key(typed))
   claim if @spelling(names.key(typed)) is not none { result == names.key(typed) }
@@ -101,14 +111,23 @@ fn Roster.key_for(self, typed: Str) -> Key {
   if @namesakes(key) is [only] { only } else { key }
 }
 
-pub fn Roster.student(self, typed: Str) -> Student {
-  @by_key.get(@key_for(typed)) else fail unknown(typed)
+fn Roster.find(self, typed: Str) -> Row { @row_at(@resolve(typed)) else fail unknown(typed) }
+
+fn Roster.find_enrolled(self, typed: Str) -> Row {
+  row = @find(typed)
+  if not row.is_enrolled { fail unknown(typed) }
+  row
 }
 
 // Only a valid name is echoed, since other text could act on the terminal.
 fn unknown(typed: Str) -> Refusal {
   if names.parse(typed) is some(name) { :unknown_student(name) } else { :bad_value("a name") }
 }
+
+// Whether an enrolled student is spelled just so.
+pub fn Roster.has(self, name: Name) -> Bool { @by_key.get(name.key())?.name == name }
+
+pub fn Roster.student(self, typed: Str) -> Student { @find_enrolled(typed).student }
 
 pub fn Roster.name(self, typed: Str) -> Name { @student(typed).name }
 
@@ -121,10 +140,7 @@ pub fn Roster.names(self, typed: [Text]) -> List<Name> {
 }
 
 // For a command that corrects what's stored about a student, which outlasts their withdrawal.
-pub fn Roster.name_on_record(self, typed: Str) -> Name {
-  key = @key_for(typed)
-  (@by_key.get(key) else @withdrawn.get(key))?.name else fail unknown(typed)
-}
+pub fn Roster.name_on_record(self, typed: Str) -> Name { @find(typed).student.name }
 
 pub fn Roster.names_on_record(self, typed: [Text]) -> List<Name> {
   claim if succeeds {
@@ -140,26 +156,43 @@ pub fn Roster.names_on_record(self, typed: [Text]) -> List<Name> {
   typed.map(each => @name_on_record(each))
 }
 
-pub fn Roster.enroll(edit self, student: Student) -> Name {
-  key = @key_for(Text(student.name))
-  if @by_key.get(key) is some(known) { fail Refusal.already_enrolled(known.name) }
+// ## Changes
+
+pub type Enrolled = new(Name) | again(Name)
+
+// A withdrawn student's name brings them back, spelled as it was.
+pub fn Roster.enroll(edit self, student: Student) -> Enrolled {
+  key = @resolve(Str(student.name))
+  known = @row_at(key)
+  if known is some(row) and row.is_enrolled { fail Refusal.already_enrolled(row.student.name) }
   if @by_key.size() >= max_students { fail Refusal.full(max_students, "students") }
-  if not @withdrawn.has(key) and @namesakes(key).first() is some(other) {
-    fail @name_taken_by(other)
+  if known?.student.name is some(name) {
+    @withdrawn.remove(key)
+    @by_key.insert(key, Student { ..student, name })
+    return :again(name)
   }
 
-  name = @withdrawn.get(key)?.name else student.name
-  @withdrawn.remove(key)
-  @by_key.insert(key, Student { ..student, name })
-  name
+  if @namesakes(key).first() is some(other) { fail @name_taken_by(other) }
+  @by_key.insert(key, student)
+  :new(student.name)
+}
+
+fn Roster.name_taken_by(self, key: Key) -> Refusal {
+  :name_taken(@row_at(key)?.student.name else panic("it's a student's key"))
 }
 
 // The name keeps its spelling.
 pub fn Roster.update(edit self, student: Student) -> Name {
-  name = @name(Text(student.name))
-  key = @key_for(Text(student.name))
-  @by_key.put(key, Student { ..student, name })
-  name
+  row = @find_enrolled(Str(student.name))
+  @by_key.put(row.key, Student { ..student, name: row.student.name })
+  row.student.name
+}
+
+pub fn Roster.withdraw(edit self, typed: Str) -> Name {
+  row = @find_enrolled(typed)
+  @by_key.remove(row.key)
+  @withdrawn.put(row.key, row.student)
+  row.student.name
 }
 
 // A student who has withdrawn still has their name, since their records are kept under it.
@@ -176,17 +209,4 @@ pub fn Roster.rename(edit self, renaming: Renaming) {
   student = @by_key.get(former_key) else panic("the student is enrolled")
   @by_key.remove(former_key)
   @by_key.insert(key, Student { ..student, name: renaming.current })
-}
-
-// Whether an enrolled student is spelled just so.
-pub fn Roster.has(self, name: Name) -> Bool { @by_key.get(name.key())?.name == name }
-
-pub fn Roster.has_withdrawn(self, typed: Str) -> Bool { @withdrawn.has(@key_for(typed)) }
-
-pub fn Roster.withdraw(edit self, typed: Str) -> Name {
-  student = @student(typed)
-  key = @key_for(typed)
-  @by_key.remove(key)
-  @withdrawn.put(key, student)
-  student.name
 }
