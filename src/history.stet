@@ -65,10 +65,6 @@ pub fn History.date(self, day: Int) -> time.Date? {
   @dates.get(day) else @entries_on(day).first()?.1.date
 }
 
-pub fn date_text(date: time.Date?) -> Text {
-  if date is some(known) { "{known}" } else { "undated" }
-}
-
 pub fn History.entries_on(self, day: Int) -> List<(Name, Entry)> {
   @entries.all_with_key(by => by.day, day).map(row => (row.key().0, row.value()))
 }

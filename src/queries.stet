@@ -1,6 +1,5 @@
 // What the instructor can look at.
 import ./day { Timing }
-import ./history { date_text }
 import ./names { Name }
 import ./protocol { Query }
 import ./register
@@ -15,7 +14,7 @@ pub fn run(state: State, query: Query, now: Moment, timing: Timing) -> Reply {
     :requests => list_requests(state)
     :plan => plan(state)
     :review => list_partnerships("closing now would record", state.partnerships(now, timing))
-    :history(typed) => list_days(state, state.roster.name(typed))
+    :history(typed) => register.show_history(state.history, state.roster.name(typed))
     :days => register.list_days(state.history)
     :register => register.list_attendance(state.history, state.roster)
     :day(number) => register.show_day(state.history, number)
@@ -34,17 +33,6 @@ fn list_students(state: State) -> Reply {
 fn list_requests(state: State) -> Reply {
   lines = state.room.requests.map(((a, b)) => "{a} and {b}")
   Reply { lines, summary: lines.size.with_noun("request", "requests") }
-}
-
-fn list_days(state: State, name: Name) -> Reply {
-  days = state.history.days_worked(name).map(((_, entry)) => entry)
-  lines = days.map(day => {
-    lead = if day.led() { " (took the lead)" } else { "" }
-    "{date_text(day.date)}: with {names.join(names.alphabetical(day.partners))}{lead}"
-  })
-
-  days_led = days.count(day => day.led())
-  Reply { lines, summary: "{name} led on {days_led} of {days.size.with_noun("day", "days")}" }
 }
 
 pub fn list_partnerships(title: Str, partnerships: [Partnership]) -> Reply {

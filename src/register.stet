@@ -1,9 +1,12 @@
 // What the instructor reads of the closed days.
-import ./history { Entry, History, date_text }
+import time
+import ./history { Entry, History }
 import ./names { Name }
 import ./reply { Reply }
 import ./roll { Mark }
 import ./roster { Roster }
+
+// ## DAYS and REGISTER
 
 pub fn list_days(history: History) -> Reply {
   lines = List.filled_by(history.days_closed, day => {
@@ -34,12 +37,12 @@ fn percent_attended(marks: [Mark]) -> Int? {
   if due == 0 { none } else { 100 * attended / due }
 }
 
+// ## DAY and HISTORY
+
 pub fn show_day(history: History, number: Int) -> Reply {
   day = history.day_numbered(number)
   Reply { lines: day_lines(history, day), summary: title(history, day) }
 }
-
-fn title(history: History, day: Int) -> Text { "day {day + 1}, {date_text(history.date(day))}" }
 
 pub fn day_lines(history: History, day: Int) -> List<Text> {
   entries = history.entries_on(day).sorted_by(((name, _)) => name.key())
@@ -48,6 +51,25 @@ pub fn day_lines(history: History, day: Int) -> List<Text> {
 
 fn line(name: Name, entry: Entry) -> Text {
   if entry.partners.is_empty() { return "{name}: {entry.mark.name}" }
-  partners = names.join(names.alphabetical(entry.partners))
-  "{name}: {entry.mark.name}, with {partners}{if entry.led() { " (took the lead)" } else { "" }}"
+  "{name}: {entry.mark.name}, {with_partners(entry)}"
+}
+
+pub fn show_history(history: History, name: Name) -> Reply {
+  days = history.days_worked(name).map(((_, entry)) => entry)
+  lines = days.map(day => "{date_text(day.date)}: {with_partners(day)}")
+  days_led = days.count(day => day.led())
+  Reply { lines, summary: "{name} led on {days_led} of {days.size.with_noun("day", "days")}" }
+}
+
+// ## Wording that the replies share
+
+fn title(history: History, day: Int) -> Text { "day {day + 1}, {date_text(history.date(day))}" }
+
+fn date_text(date: time.Date?) -> Text {
+  if date is some(known) { "{known}" } else { "undated" }
+}
+
+fn with_partners(entry: Entry) -> Text {
+  lead = if entry.led() { " (took the lead)" } else { "" }
+  "with {names.join(names.alphabetical(entry.partners))}{lead}"
 }
