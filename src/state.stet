@@ -162,6 +162,7 @@ pub fn State.rename(edit self, renaming: Renaming) {
   claim succeeds == (old @roster).allows(renaming)
   claim if succeeds { promises.is_renamed(old self, self, renaming) }
 
+  // allow(slow-guard): its `require` is meant to run, and loops only over the letters of one name.
   @roster.rename(renaming)
   if renaming.former == renaming.current { return }
   @room.rename(renaming)

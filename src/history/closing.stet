@@ -6,7 +6,8 @@ spec fn were_partners(a: Name, b: Name, partnerships: [Partnership]) -> Bool {
     or partnerships.any(each => each.pair == (b, a) and each.outcome.took_place)
 }
 
-// Whether this is what the roll and the partnerships add up to for one student.
+// Whether this is what the roll and the partnerships add up to for one student. Their partners are
+// exactly those with whom a partnership took place.
 spec fn is_entry_for(
   entry: Entry?,
   student: Name,
@@ -59,13 +60,6 @@ pub fn History.record_day(edit self, date: time.Date, roll: Roll, partnerships: 
 }
 
 fn entry_for(student: Name, date: time.Date, roll: Roll, partnerships: [Partnership]) -> Entry? {
-  // The partners that are recorded are exactly those with whom a partnership took place.
-  claim every other: Name {
-    (result is some(entry) and entry.partners.has(other)) == any each in partnerships {
-      each.outcome.took_place and (each.pair == (student, other) or each.pair == (other, student))
-    }
-  }
-
   claim is_entry_for(result, student, roll, partnerships)
 
   // Whoever had a partner is marked present or late.
@@ -78,10 +72,7 @@ fn entry_for(student: Name, date: time.Date, roll: Roll, partnerships: [Partners
       and (each.pair.0 == student or each.pair.1 == student)
   }
 
-  own = partnerships.filter(each => {
-    each.outcome.took_place and (each.pair.0 == student or each.pair.1 == student)
-  })
-
+  own = partnerships.filter(each => each.outcome.took_place and each.has(student))
   mark = try roll.closing_mark(student, has_partner: not own.is_empty())
   partners = own.map(each => partner_of(student, each))
   followers = own.filter(each => each.lead == student).map(each => partner_of(student, each))

@@ -38,6 +38,8 @@ pub spec fn History.keeps_days_through(self, renaming: Renaming, before: History
     }
 }
 
+// The roster has found the new name free, so no closed day should have it. Nothing proves that, so
+// the `require` is meant to run, or a slip could mix two students' days. It visits no rows.
 pub fn History.rename(edit self, renaming: Renaming) {
   require @entries.count_under(renaming.current) == 0
   claim @keeps_days_through(renaming, old self)
