@@ -5,6 +5,7 @@ import ./board
 import ./day { ClassEnd, Day, Timing }
 import ./history { History }
 import ./names { Name, Renaming }
+import ./old_day
 import ./promises
 import ./protocol { Amendment, Command }
 import ./queries
@@ -12,6 +13,7 @@ import ./refusal { Refusal }
 import ./register
 import ./repair
 import ./reply { Reply }
+import ./roll { Roll }
 import ./roster { Roster, Student }
 import ./state { State }
 import ./timesheet { Timesheet }
@@ -47,7 +49,7 @@ pub fn run(edit state: State, command: Command, now: Moment, timing: Timing) -> 
   claim if succeeds and keeps_names { promises.attendance_follows(command, old state, state) }
 
   // The day keeps each student's latest LAPTOP, and whenever they're here, the seating goes by it.
-  claim if succeeds and keeps_names and promises.keeps_laptops(old state) {
+  claim if succeeds and keeps_names and not old_day.lacks_laptops(old state) {
     promises.laptops_follow(command, old state, state)
   }
 
@@ -103,11 +105,11 @@ pub fn run(edit state: State, command: Command, now: Moment, timing: Timing) -> 
 
   // The announcement marks everyone present or absent, and only an arrival changes that. CLOSE
   // records those marks, except that an absent student who has a partner was late.
-  claim if succeeds and keeps_names and promises.has_its_roll(old state) {
+  claim if succeeds and keeps_names and not old_day.lacks_roll(old state) {
     promises.marks_follow(command, old state, state)
   }
 
-  claim if succeeds and command is :close and promises.has_its_roll(old state) {
+  claim if succeeds and command is :close and not old_day.lacks_roll(old state) {
     promises.marks_are_recorded(old state, state)
   }
 
@@ -135,16 +137,18 @@ pub fn run(edit state: State, command: Command, now: Moment, timing: Timing) -> 
     state.today is none and state.room.present.is_empty() and state.room.groups.is_empty()
   }
 
-  state.count_time(now, timing.class_ends)
-  state.take_roll()  // An earlier version announced its days without one.
-  state.recall_laptops()
+  // A day that an earlier version left open is whole after any command.
+  claim if succeeds { old_day.lacks_nothing(state) }
+
+  old_day.fill_in(edit state, timing.class_ends)
+  state.count_time(now)
   prove promises.time_is_counted(old state, state, clock)
   prove promises.stop_is_kept(old state, state, now, timing.class_ends)
   prove promises.clock(state, now, timing.class_ends) == clock
 
   // This step makes the proof about marks quicker and steadier.
-  prove if promises.has_its_roll(old state) {
-    promises.has_its_roll(state) and every name: Name {
+  prove if not old_day.lacks_roll(old state) {
+    every name: Name {
       promises.mark_today(state, name) == promises.mark_today(old state, name)
     }
   }
@@ -180,6 +184,9 @@ fn seat_the_flagged(edit state: State) {
 }
 
 fn apply(edit state: State, command: Command, now: Moment, timing: Timing) -> Reply {
+  proved require old_day.lacks_nothing(state)
+  claim if succeeds { old_day.lacks_nothing(state) }
+
   spec renaming = promises.renaming_in(command, old state.roster)
   claim if command is :rename(_, _) {
     succeeds == (renaming is some(change) and (old state).roster.allows(change))
@@ -198,7 +205,7 @@ fn apply(edit state: State, command: Command, now: Moment, timing: Timing) -> Re
   }
 
   claim if command is :close { succeeds == promises.is_announced(old state) }
-  claim if succeeds and command is :close and promises.has_saved_stop(old state) {
+  claim if succeeds and command is :close {
     clock = promises.clock(old state, now, timing.class_ends)
     promises.day_is_recorded(old state, state, clock, timing.min_time)
   }
@@ -207,13 +214,9 @@ fn apply(edit state: State, command: Command, now: Moment, timing: Timing) -> Re
     state.today is none and state.room.present.is_empty() and state.room.groups.is_empty()
   }
 
-  claim if succeeds and keeps_names and promises.has_its_roll(old state) {
-    promises.marks_follow(command, old state, state)
-  }
+  claim if succeeds and keeps_names { promises.marks_follow(command, old state, state) }
 
-  claim if succeeds and keeps_names and promises.keeps_laptops(old state) {
-    promises.laptops_follow(command, old state, state)
-  }
+  claim if succeeds and keeps_names { promises.laptops_follow(command, old state, state) }
 
   claim if succeeds and promises.heeds_laptops(old state) { promises.heeds_laptops(state) }
   claim if succeeds and command is :close { promises.marks_are_recorded(old state, state) }
@@ -308,16 +311,15 @@ fn enroll(edit roster: Roster, student: Student) -> Reply {
 
 // Naming someone who is already here changes nothing, so it's safe to repeat.
 fn arrive(edit state: State, typed: [Text]) -> Reply {
+  proved require old_day.lacks_nothing(state)
+  claim old_day.lacks_nothing(state)
   claim state.room.groups == old state.room.groups
   claim if succeeds {
     promises.attendance_follows(:arrive(typed), old state, state)
   }
 
   claim promises.differs_only_in_roll(state.today, old state.today)
-  claim if promises.has_its_roll(old state) {
-    promises.marks_follow(:arrive(typed), old state, state)
-  }
-
+  claim promises.marks_follow(:arrive(typed), old state, state)
   claim if promises.heeds_laptops(old state) { promises.heeds_laptops(state) }
 
   state.check_day_is_open()
@@ -331,9 +333,8 @@ fn arrive(edit state: State, typed: [Text]) -> Reply {
 
     invariant if promises.heeds_laptops(old state) { promises.heeds_laptops(state) }
     invariant promises.differs_only_in_roll(state.today, old state.today)
-    invariant if promises.has_its_roll(old state) {
-      promises.marks_follow(:arrive(typed), old state, state)
-    }
+    invariant promises.marks_follow(:arrive(typed), old state, state)
+    invariant old_day.lacks_nothing(state)
 
     if state.room.present.has(student.name) { continue }
     state.room.check_in(student.name, state.noted_laptop(student.name) else student.brings_laptop)
@@ -401,9 +402,7 @@ fn propose(edit state: State) -> Reply {
 }
 
 fn announce(edit state: State, now: Moment, class_ends: ClassEnd?) -> Reply {
-  claim if succeeds and promises.has_its_roll(old state) {
-    promises.marks_follow(:announce, old state, state)
-  }
+  claim if succeeds { promises.marks_follow(:announce, old state, state) }
 
   edit today = state.today else fail Refusal.no_day
   match today.phase {
@@ -412,15 +411,8 @@ fn announce(edit state: State, now: Moment, class_ends: ClassEnd?) -> Reply {
     :announced(_) => fail Refusal.announced
   }
 
-  state.take_roll()
-
-  // This step makes the proof quicker and steadier.
-  prove if promises.has_its_roll(old state) {
-    every name: Name {
-      promises.mark_today(state, name) == promises.mark_at_announcement(old state, name)
-    }
-  }
-
+  enrolled = state.roster.students().map(student => student.name)
+  today.roll = Roll(enrolled, state.room.present.keys())
   seat_the_flagged(edit state)
   board.announcement(state)
 }
@@ -435,7 +427,8 @@ fn open_day(edit state: State, now: Moment) -> Reply {
 }
 
 fn close_day(edit state: State, now: Moment, timing: Timing) -> Reply {
-  claim if succeeds and promises.has_saved_stop(old state) {
+  proved require old_day.lacks_nothing(state)
+  claim if succeeds {
     clock = promises.clock(old state, now, timing.class_ends)
     promises.day_is_recorded(old state, state, clock, timing.min_time)
   }

@@ -9,12 +9,12 @@ import ./timesheet { Timesheet }
 // Only an announced day has a timesheet, so time in a draft can't be counted.
 pub type Phase = roll_call | draft | announced(Timesheet)
 
+// If an earlier version saved it, `old_day` fills in what it lacks.
 pub data Day {
   date: time.Date,
   phase: Phase = :roll_call,
-  roll: Roll? = none,  // The announcement takes it.
-  // The latest LAPTOP for each student. It's none if an earlier version saved the day.
-  laptops: Map<Name, Bool>? = none,
+  roll: Roll? = none,                // The announcement takes it.
+  laptops: Map<Name, Bool>? = none,  // each student's latest LAPTOP
 }
 
 pub fn Day.is_announced(self) -> Bool { @phase is :announced(_) }

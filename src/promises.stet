@@ -3,6 +3,7 @@
 import ./day { ClassEnd, Day }
 import ./history { History }
 import ./names { Name, Renaming }
+import ./old_day
 import ./protocol { Amendment, Command }
 import ./roll { Mark }
 import ./roster { Roster }
@@ -60,11 +61,6 @@ pub spec fn is_announced(state: State) -> Bool { sheet_of(state) is not none }
 
 // ## Laptops
 
-// That's false of a day that an earlier version left open.
-pub spec fn keeps_laptops(state: State) -> Bool {
-  state.today is none or state.today?.laptops is not none
-}
-
 pub spec fn laptop_said(state: State, name: Name) -> Bool? {
   laptops = state.today?.laptops else return none
   laptops.get(name)
@@ -72,7 +68,7 @@ pub spec fn laptop_said(state: State, name: Name) -> Bool? {
 
 pub spec fn laptops_follow(command: Command, before: State, after: State) -> Bool {
   opaque
-  keeps_laptops(after) and every name: Name {
+  every name: Name {
     laptop_said(after, name) == match command {
       :set_laptop(typed, has_one) if before.roster.finds(typed, name) => some(has_one)
       :close | :cancel => none
@@ -107,15 +103,10 @@ spec fn sheet_of(state: State) -> Timesheet? {
   if state.today?.phase is some(:announced(sheet)) { sheet } else { none }
 }
 
-pub spec fn has_saved_stop(state: State) -> Bool {
-  sheet = sheet_of(state) else return true
-  sheet.stops_at is not none
-}
-
 // What the day's clock reads. It starts from the machine's, at the announcement.
 pub spec fn clock(state: State, now: Moment, class_ends: ClassEnd?) -> Moment {
   sheet = sheet_of(state) else return now
-  sheet.clock(now, class_ends)
+  sheet.clock(now, old_day.stop_time(sheet, class_ends))
 }
 
 // The announcement sets when the clock stops, and nothing moves that. No two students gain more
@@ -123,7 +114,7 @@ pub spec fn clock(state: State, now: Moment, class_ends: ClassEnd?) -> Moment {
 pub spec fn stop_is_kept(before: State, after: State, now: Moment, class_ends: ClassEnd?) -> Bool {
   sheet = sheet_of(after) else return true
   earlier = sheet_of(before) else return sheet.stops_at == day.stop_time(now, class_ends)
-  stop = earlier.stop_time(class_ends)
+  stop = old_day.stop_time(earlier, class_ends)
   time_left = max(stop - earlier.counted_until, 0s)
   sheet.stops_at == stop and every pair: Pair {
     (sheet.time_together(pair) else 0s) <= (earlier.time_together(pair) else 0s) + time_left
@@ -209,11 +200,6 @@ pub spec fn day_is_recorded(before: State, after: State, now: Moment, min_time: 
 
 // ## Marks
 
-// A day has a roll just if it's announced. That's false of one that an earlier version left open.
-pub spec fn has_its_roll(state: State) -> Bool {
-  is_announced(state) == (state.today?.roll is not none)
-}
-
 pub spec fn differs_only_in_roll(a: Day?, b: Day?) -> Bool {
   a?.date == b?.date and identical(a?.phase, b?.phase) and identical(a?.laptops, b?.laptops)
 }
@@ -236,7 +222,7 @@ pub spec fn mark_on_arrival(state: State, earlier: Mark?) -> Mark? {
 
 pub spec fn marks_follow(command: Command, before: State, after: State) -> Bool {
   opaque
-  has_its_roll(after) and every name: Name {
+  every name: Name {
     mark_today(after, name) == match command {
       :announce => mark_at_announcement(before, name)
       :arrive(_) if after.room.present.has(name) and not before.room.present.has(name) => {
@@ -320,9 +306,9 @@ pub spec fn renaming_follows(
 ) -> Bool {
   keeps_all_but_time(before, after, renaming) and match (sheet_of(before), sheet_of(after)) {
     (some(earlier), some(sheet)) => {
-      until = earlier.clock(now, class_ends)
+      until = clock(before, now, class_ends)
       sheet.counted_until == until
-        and sheet.stops_at == earlier.stop_time(class_ends)
+        and sheet.stops_at == old_day.stop_time(earlier, class_ends)
         and every pair: Pair {
           renamed = timesheet.in_order(renaming.apply(pair.0), renaming.apply(pair.1))
           if pair.0 < pair.1 {
@@ -344,13 +330,10 @@ spec fn keeps_all_but_time(before: State, after: State, renaming: Renaming) -> B
       or (after.history.is_renamed(before.history, renaming) and after.history.is_consistent()))
     and after.today?.date == before.today?.date
     and after.has_proposal() == before.has_proposal()
-    and (not keeps_laptops(before)
-      or (keeps_laptops(after) and every name: Name {
-        laptop_said(after, renaming.apply(name)) == laptop_said(before, name)
-      }))
-    and if has_its_roll(before) {
-      has_its_roll(after) and every name: Name {
-        mark_today(after, renaming.apply(name)) == mark_today(before, name)
-      }
-    }
+    and (old_day.lacks_laptops(before) or every name: Name {
+      laptop_said(after, renaming.apply(name)) == laptop_said(before, name)
+    })
+    and (old_day.lacks_roll(before) or every name: Name {
+      mark_today(after, renaming.apply(name)) == mark_today(before, name)
+    })
 }

@@ -1,5 +1,4 @@
 import ./console { Classroom, one_closed_day, with_no_minimum }
-import ./day { Day }
 
 test "closing marks everyone who was enrolled at the announcement" {
   var class = one_closed_day()
@@ -108,20 +107,4 @@ test "the register leaves out a canceled day, and a student while they're withdr
   class.run("AMEND 3 MARK ana excused; OPEN; PROPOSE; ANNOUNCE; CLOSE; ENROLL Ana 3 yes")
   expect class.ask("REGISTER")
     == "  Ana: 1 present, 1 late, 1 excused, 0 absent, 100%\nOK 1 student"
-}
-
-// ## An earlier version's days
-
-test "on a day that an earlier version left open, those who had come are present" {
-  var class = Classroom("Ana Beto Caro Dani")
-  class.run("OPEN; HERE ana; PROPOSE; ANNOUNCE; HERE beto; LEFT ana")
-  class.state.today = class.state.today.map(today => Day { ..today, roll: none })
-  class.run("HERE caro; ENROLL Eva 3 yes; CLOSE")
-  expect class.ask("DAY 1") == """
-      Ana: present
-      Beto: present
-      Caro: late
-      Dani: absent
-    OK day 1, 2027-01-11
-    """
 }

@@ -1,13 +1,13 @@
 // Everything that's saved.
 import server/saved_state
 import server/store
-import ./day { ClassEnd, Day, Timing }
+import ./day { Day, Timing }
 import ./history { History }
 import ./names { Name, Renaming }
+import ./old_day
 import ./preferences { Preferences, Profile }
 import ./promises
 import ./refusal { Refusal }
-import ./roll { Roll }
 import ./room { Room }
 import ./roster { Roster }
 import ./timesheet { Partnership, Timesheet }
@@ -90,33 +90,23 @@ pub fn State.preferences(self) -> Preferences {
   Preferences { profiles: Map.of(present, student => (student.name, Profile(student, @history))) }
 }
 
-pub fn State.count_time(edit self, now: Moment, class_ends: ClassEnd?) {
+pub fn State.count_time(edit self, now: Moment) {
+  proved require old_day.lacks_nothing(self)
+
   if edit @today is some(today) {
-    if edit today.phase is :announced(sheet) { sheet.count_time(@room, now, class_ends) }
-  }
-}
-
-// Marks everyone who is enrolled, if the day is announced and that hasn't been done. If an earlier
-// version announced it, whoever has been here since is taken to have been here then.
-pub fn State.take_roll(edit self) {
-  claim promises.differs_only_in_roll(@today, old @today)
-
-  edit today = @today else return
-  if today.phase is :announced(sheet) and today.roll is none {
-    enrolled = @roster.students().map(student => student.name)
-    today.roll = Roll(enrolled, @room.present.keys() + sheet.attended.keys())
+    if edit today.phase is :announced(sheet) { sheet.count_time(@room, now) }
   }
 }
 
 // Call it once the time has been counted.
 pub fn State.note_arrival(edit self, name: Name) {
+  proved require old_day.lacks_nothing(self)
+  claim old_day.lacks_nothing(self)
   claim promises.differs_only_in_roll(@today, old @today)
-  claim promises.has_its_roll(self) == promises.has_its_roll(old self)
   claim every other: Name {
     earlier = promises.mark_today(old self, other)
-    not promises.has_its_roll(self)
-      or promises.mark_today(self, other)
-        == if other == name { promises.mark_on_arrival(self, earlier) } else { earlier }
+    promises.mark_today(self, other)
+      == if other == name { promises.mark_on_arrival(self, earlier) } else { earlier }
   }
 
   edit today = @today else return
@@ -129,18 +119,9 @@ pub fn State.noted_laptop(self, name: Name) -> Bool? { (try @today?.laptops).get
 
 pub fn State.note_laptop(edit self, name: Name, has_laptop: Bool) {
   edit today = @today else fail Refusal.no_day
-  edit laptops = today.laptops else panic("an earlier version's have been recalled")
+  edit laptops = today.laptops else panic("`old_day` has filled them in")
   laptops[name] = has_laptop
   if @room.present.has(name) { @room.check_in(name, has_laptop) }
-}
-
-// On a day that an earlier version saved, all that's left of a LAPTOP is that someone who is here
-// differs from the roster.
-pub fn State.recall_laptops(edit self) {
-  edit today = @today else return
-  if today.laptops is not none { return }
-  noted = @roster.students().filter(each => @room.present.get(each.name) == not each.brings_laptop)
-  today.laptops = Map.of(noted, each => (each.name, not each.brings_laptop))
 }
 
 pub fn State.timesheet_to_edit(edit self) -> edit Timesheet fails Refusal {
@@ -153,7 +134,8 @@ pub fn State.timesheet_to_edit(edit self) -> edit Timesheet fails Refusal {
 pub fn State.partnerships(self, now: Moment, timing: Timing) -> List<Partnership> {
   :announced(saved) = @current_day().phase else fail Refusal.not_announced
   var sheet = copy saved
-  sheet.count_time(@room, now, timing.class_ends)
+  old_day.fill_in_stop(edit sheet, timing.class_ends)
+  sheet.count_time(@room, now)
   sheet.partnerships(timing.min_time)
 }
 

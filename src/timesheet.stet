@@ -24,7 +24,7 @@ pub type Timesheet {
   ongoing: List<Stint> = [],
   ended: Map<Pair, Tally> = Map(),
   corrections: Map<Pair, Correction> = Map(),
-  pub readonly stops_at: Moment? = none,  // It's none if an earlier version saved the day.
+  pub readonly stops_at: Moment? = none,  // It's none only until `old_day` has filled it in.
 }
   claim every stint in @ongoing { stint.time >= 0s }
   claim every _, tally in @ended { tally.time >= 0s }
@@ -57,6 +57,13 @@ pub fn Timesheet.new(announced_at: Moment, class_ends: ClassEnd?) -> Timesheet {
   Timesheet { counted_until: announced_at, stops_at: day.stop_time(announced_at, class_ends) }
 }
 
+// It gives an earlier version's day a stop, but can't move one.
+pub fn Timesheet.set_stop(edit self, stop: Moment) {
+  proved require @stops_at is none
+
+  @stops_at = stop
+}
+
 // Whether the day's clock was still running when the time was last counted.
 pub fn Timesheet.is_running(self) -> Bool { @stops_at is some(stop) and @counted_until < stop }
 
@@ -73,13 +80,8 @@ pub spec fn Timesheet.time_together(self, pair: Pair) -> Duration? {
   time_with(@ended, @ongoing, pair)
 }
 
-pub spec fn Timesheet.stop_time(self, class_ends: ClassEnd?) -> Moment {
-  @stops_at else @estimate_stop(class_ends)
-}
-
 // What the day's clock reads. Once it has stopped, setting the machine's back doesn't restart it.
-pub spec fn Timesheet.clock(self, now: Moment, class_ends: ClassEnd?) -> Moment {
-  stop = @stop_time(class_ends)
+pub spec fn Timesheet.clock(self, now: Moment, stop: Moment) -> Moment {
   if @counted_until < stop { min(now, stop) } else { @counted_until }
 }
 
@@ -125,20 +127,19 @@ fn pairs_in(members: [Name]) -> Set<Pair> {
 }
 
 // Credits the room's groups with the time since the last call, so call it before they change.
-pub fn Timesheet.count_time(edit self, room: Room, now: Moment, class_ends: ClassEnd?) {
+pub fn Timesheet.count_time(edit self, room: Room, now: Moment) {
+  proved require @stops_at is not none
+  claim @stops_at is some(stop) and @counted_until == (old self).clock(now, stop)
   claim every pair: Pair {
-    @time_together(pair)
-      == (old self).time_together_by((old self).clock(now, class_ends), room, pair)
+    @time_together(pair) == (old self).time_together_by(@counted_until, room, pair)
   }
 
-  claim @counted_until == (old self).clock(now, class_ends)
-  claim @stops_at == (old self).stop_time(class_ends)
+  claim @stops_at == old @stops_at
   claim identical(@corrections, old @corrections)
 
-  stop = @stops_at else @estimate_stop(class_ends)
+  stop = @stops_at else panic("it's required")
   until = if @counted_until >= stop { @counted_until } else { min(now, stop) }
   elapsed = max(until - @counted_until, 0s)  // The machine's clock may have been set back.
-  @stops_at = stop
   @counted_until = until
   @attended.extend(room.present.keys())
 
@@ -170,12 +171,6 @@ pub fn Timesheet.count_time(edit self, room: Room, now: Moment, class_ends: Clas
   }
 
   @ongoing = ongoing
-}
-
-// An earlier version didn't save when it announced the day, so the longest partnership dates that.
-fn Timesheet.estimate_stop(self, class_ends: ClassEnd?) -> Moment {
-  longest = @tallies().map((_, tally) => tally.time).max() else 0s
-  day.stop_time(@counted_until - longest, class_ends)
 }
 
 fn Stint.add_to(self, edit tallies: Map<Pair, Tally>) {
@@ -303,6 +298,10 @@ pub fn Timesheet.partnerships(self, min_time: Duration) -> List<Partnership> {
   @tallies()
     .map((pair, tally) => tally.judge(pair, @corrections.get(pair), min_time))
     .sorted_by(each => each.students().map(name => name.key()))
+}
+
+pub fn Timesheet.longest_partnership(self) -> Duration {
+  @tallies().map((_, tally) => tally.time).max() else 0s
 }
 
 fn Timesheet.tallies(self) -> Map<Pair, Tally> {

@@ -265,3 +265,10 @@ test "a day that an earlier version left open stops too" {
   class.now += 48h
   expect class.ask("CLOSE").starts_with("  Ana (lead) + Beto: {minutes} min")
 }
+
+test "REVIEW stops an earlier version's day too, before any command has" {
+  var class = left_open()
+  as_an_earlier_version_saved_it(edit class)
+  class.end_class_at("16:00")
+  expect class.ask("REVIEW").starts_with("  Ana (lead) + Beto: 480 min")
+}
