@@ -59,6 +59,10 @@ pub spec fn announcement_follows(command: Command, before: State, after: State) 
 
 pub spec fn is_announced(state: State) -> Bool { sheet_of(state) is not none }
 
+pub spec fn has_ended(state: State) -> Bool {
+  state.today is none and state.room.present.is_empty() and state.room.groups.is_empty()
+}
+
 // ## Laptops
 
 pub spec fn laptop_said(state: State, name: Name) -> Bool? {
@@ -121,13 +125,31 @@ pub spec fn stop_is_kept(before: State, after: State, now: Moment, class_ends: C
   }
 }
 
+// Whether it differs only in the time that has been counted, and in what an old day lacked.
+pub spec fn has_the_same_day(before: State, after: State) -> Bool {
+  after.today?.date == before.today?.date
+    and after.has_proposal() == before.has_proposal()
+    and is_announced(after) == is_announced(before)
+    and (every pair: Pair {
+      instructors_word(after, pair) == instructors_word(before, pair)
+    })
+    and (old_day.lacks_roll(before) or identical(after.today?.roll, before.today?.roll))
+    and (old_day.lacks_laptops(before) or identical(after.today?.laptops, before.today?.laptops))
+}
+
 // Once the time has been counted, a command leaves it alone, or else starts it from nothing.
 pub spec fn adds_no_time(before: State, after: State, now: Moment, class_ends: ClassEnd?) -> Bool {
   sheet = sheet_of(after) else return true
-  earlier = sheet_of(before) else Timesheet(now, class_ends)
+  earlier = sheet_of(before) else return starts_afresh(sheet, now, class_ends)
   sheet.counted_until == earlier.counted_until
     and sheet.stops_at == earlier.stops_at
     and every pair: Pair { sheet.time_together(pair) == earlier.time_together(pair) }
+}
+
+spec fn starts_afresh(sheet: Timesheet, now: Moment, class_ends: ClassEnd?) -> Bool {
+  sheet.counted_until == now
+    and sheet.stops_at == day.stop_time(now, class_ends)
+    and every pair: Pair { sheet.time_together(pair) is none }
 }
 
 // Until the day is announced, nobody has any.
@@ -285,6 +307,10 @@ spec fn amended_mark(amendment: Amendment, roster: Roster, name: Name, earlier: 
 pub spec fn renaming_in(command: Command, roster: Roster) -> Renaming? {
   :rename(typed, current) = command else return none
   Renaming { former: try roster.enrolled_name(typed), current }
+}
+
+pub spec fn may_rename(command: Command, roster: Roster) -> Bool {
+  renaming_in(command, roster) is some(renaming) and roster.allows(renaming)
 }
 
 // The student has their new name wherever they had the old one, and nothing else has changed.

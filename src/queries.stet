@@ -61,13 +61,18 @@ pub fn plan(state: State) -> Reply {
   Reply { lines, summary: "{title} for {today.date}: {room.present.size} here, {spares}" }
 }
 
-pub fn changed_desks(before: [Group], room: Room) -> List<Text> {
+// The lines of a command's reply, once there's a proposal: the desks that have changed, any
+// warnings, and whoever is still flagged.
+pub fn changes(before: [Group], state: State, warnings: [Text] = []) -> List<Text> {
+  if not state.has_proposal() { return [] }
+  changed_desks(before, state.room) + warnings + labeled("FLAGGED", state.room.unseated())
+}
+
+fn changed_desks(before: [Group], room: Room) -> List<Text> {
   changed = room.groups_by_desk().filter(group => not before.has(group))
   freed = before.map(group => group.desk).filter(desk => room.is_free(desk)).sorted()
   changed.map(group => describe(group)) + freed.map(desk => "desk {desk} is free")
 }
-
-pub fn flags(room: Room) -> List<Text> { labeled("FLAGGED", room.unseated()) }
 
 // LEAD doesn't outweigh an earlier group's time, or WORKED. So this lists the student's
 // partnerships in their group that closing now would record without them as the lead.

@@ -143,6 +143,7 @@ pub fn State.partnerships(self, now: Moment, timing: Timing) -> List<Partnership
 pub fn State.rename(edit self, renaming: Renaming) {
   claim succeeds == (old @roster).allows(renaming)
   claim if succeeds { promises.is_renamed(old self, self, renaming) }
+  claim if old_day.lacks_nothing(old self) { old_day.lacks_nothing(self) }
 
   // allow(slow-guard): its `require` is meant to run, and loops only over the letters of one name.
   @roster.rename(renaming)
