@@ -1,5 +1,5 @@
-// A plain model of the rules in NOTES.md, which shares no code with the program. It doesn't choose
-// partners, so it's told the seating.
+// A plain model of the rules in README.md and NOTES.md, which shares no code with the program. It
+// doesn't choose partners, so it's told the seating.
 import ./seating { Seating, pairs_of, students, students_in, swapped }
 
 pub type Phase = no_day | roll_call | draft | announced
@@ -22,12 +22,12 @@ pub data Model {
   spares: Int = 0,
   class_ends: Duration = 24h,  // since midnight
   phase: Phase = :no_day,
-  laptops: Map<Text, Bool> = Map(),  // for those who are here
-  said: Map<Text, Bool> = Map(),     // today's latest LAPTOP for each student
-  attended: Set<Text> = Set(),       // since the announcement
-  due: Set<Text> = Set(),            // those who were enrolled at the announcement
-  on_time: Set<Text> = Set(),        // those who were here at it
-  in_time: Set<Text> = Set(),        // those who arrived after it, while the clock ran
+  here: Map<Text, Bool> = Map(),         // for each, whether they have a laptop
+  laptop_said: Map<Text, Bool> = Map(),  // today's latest LAPTOP for each student
+  attended: Set<Text> = Set(),           // since the announcement
+  due: Set<Text> = Set(),                // those who were enrolled at the announcement
+  on_time: Set<Text> = Set(),            // those who were here at it
+  in_time: Set<Text> = Set(),            // those who arrived after it, while the clock ran
   date: Text = "",
   time_left: Duration = 0s,  // until the day's clock stops
   spells: List<Spell> = [],
@@ -40,7 +40,7 @@ pub data Model {
 }
 
 pub fn Model.needs_spare(self, members: [Text]) -> Bool {
-  members.all(name => @laptops.get(name) != true)
+  members.all(name => @here.get(name) != true)
 }
 
 pub fn Model.has_clash(self, members: [Text]) -> Bool {
@@ -76,7 +76,7 @@ pub fn Model.objections(self, request: Str, seating: Seating) -> List<Text> {
     ("no-proposal", verb == "ANNOUNCE" and @phase is :roll_call),
     ("announced", verb is "PROPOSE" | "ANNOUNCE" and @phase is :announced),
     ("not-announced", is_about_record and @phase is :roll_call | :draft),
-    ("absent", is_about_seats and not named.all(name => @laptops.has(name))),
+    ("absent", is_about_seats and not named.all(name => @here.has(name))),
     ("absent", verb == "WORKED" and not named.all(name => @attended.has(name))),
     ("no-group", verb is "UNPIN" | "LEAD" and seating.desk_of(named[0]) is none),
     ("nothing-to-swap", verb == "SWAP" and seating.desk_of(named[0]) == seating.desk_of(named[1])),
@@ -143,19 +143,19 @@ pub fn Model.accept(edit self, request: Str, now: Moment) {
     ["RENAME", former, name] => @rename(former, name)
     ["WITHDRAW", name] => {
       _ = @roster.swap_remove(name)
-      _ = @laptops.swap_remove(name)
+      _ = @here.swap_remove(name)
     }
     ["HERE", ..] => for name in named {
-      if not @laptops.has(name) {
-        @laptops[name] = @said.get(name) else @roster[name].brings_laptop
+      if not @here.has(name) {
+        @here[name] = @laptop_said.get(name) else @roster[name].brings_laptop
       }
 
       if @time_left > 0s { @in_time.add(name) }
     }
-    ["LEFT", ..] => @laptops.retain((name, _) => not named.has(name))
+    ["LEFT", ..] => @here.retain((name, _) => not named.has(name))
     ["LAPTOP", name, answer] => {
-      @said[name] = answer == "yes"
-      if @laptops.has(name) { @laptops[name] = answer == "yes" }
+      @laptop_said[name] = answer == "yes"
+      if @here.has(name) { @here[name] = answer == "yes" }
     }
     ["SPARES", count] => @spares = count.to_int() else panic("it was accepted")
     ["APART", ..] => @apart.extend(pairs_of(named))
@@ -168,7 +168,7 @@ pub fn Model.accept(edit self, request: Str, now: Moment) {
     ["ANNOUNCE"] => {
       @phase = :announced
       @due = Set.of(@roster.keys())
-      @on_time = Set.of(@laptops.keys())
+      @on_time = Set.of(@here.keys())
       time_of_day = 1us * ((now - 5h).micros() % 24h.micros())
       @time_left = (if time_of_day < @class_ends { @class_ends } else { 24h }) - time_of_day
     }
@@ -214,8 +214,8 @@ fn Model.rename(edit self, former: Text, name: Text) {
   new = NewName { former, name }
   @students = swapped(@students, former, name).sorted()
   @roster = Map.of_pairs(@roster.map((student, row) => (new.of(student), row)))
-  @laptops = Map.of_pairs(@laptops.map((student, has_one) => (new.of(student), has_one)))
-  @said = Map.of_pairs(@said.map((student, has_one) => (new.of(student), has_one)))
+  @here = Map.of_pairs(@here.map((student, has_one) => (new.of(student), has_one)))
+  @laptop_said = Map.of_pairs(@laptop_said.map((student, has_one) => (new.of(student), has_one)))
   @ever_enrolled = new.in_set(@ever_enrolled)
   @attended = new.in_set(@attended)
   @due = new.in_set(@due)
@@ -261,7 +261,7 @@ pub fn Model.pass_time(edit self, seating: Seating, wait: Duration) {
   if @phase is not :announced { return }
   time = min(wait, @time_left)
   @time_left -= time
-  @attended.extend(@laptops.keys())
+  @attended.extend(@here.keys())
   for edit spell in @spells {
     if not seating.desks.any(desk => desk.members.sorted() == spell.members) {
       spell.is_over = true

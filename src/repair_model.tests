@@ -90,7 +90,7 @@ pub fn repair_fault(model: Model, kept: Seating, after: Seating) -> Text? {
     return "a group has room for someone who is flagged"
   }
 
-  waiting = model.laptops.keys().filter(name => kept.desk_of(name) is none)
+  waiting = model.here.keys().filter(name => kept.desk_of(name) is none)
   match waiting {
     [_, _] if can_pair_up(model, kept, waiting) and not changed.is_empty() => {
       "two who could be a pair disturbed a group"
@@ -135,7 +135,7 @@ fn partners_from_trios(model: Model, seating: Seating, name: Text) -> List<Text>
 // If one student took a partner from a trio, whether there was a better one to take. Each of the
 // `newcomers` made a trio by joining a pair.
 pub fn took_wrong_partner(model: Model, kept: Seating, after: Seating, newcomers: [Text]) -> Bool {
-  [name] = model.laptops.keys().filter(each => kept.desk_of(each) is none) else return false
+  [name] = model.here.keys().filter(each => kept.desk_of(each) is none) else return false
   faults = Map.of(partners_from_trios(model, kept, name), partner => {
     trio = kept.desk_of(partner) else panic("they're in a trio")
     parts_a_pair = trio.members.any(member => member != partner and newcomers.has(member))

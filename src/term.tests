@@ -74,7 +74,7 @@ pub fn enrollments(edit rng: random.Rng) -> List<Text> {
 // ## Checks
 
 fn check_seating(model: Model, seating: Seating) {
-  expect (seating.seated() + seating.unseated).sorted() == model.laptops.keys().sorted()
+  expect (seating.seated() + seating.unseated).sorted() == model.here.keys().sorted()
   expect Set.of(seating.desks.map(desk => desk.number)).size == seating.desks.size
   expect seating.desks.count(desk => desk.has_spare) <= model.spares
   for desk in seating.desks {
@@ -86,7 +86,7 @@ fn check_seating(model: Model, seating: Seating) {
 
 fn check_laptops(model: Model, plan: Str) {
   line = plan.lines().first_where(each => each.starts_with("  no laptop:")) else ""
-  expect students_in(line) == model.students.filter(name => model.laptops.get(name) == false)
+  expect students_in(line) == model.students.filter(name => model.here.get(name) == false)
 }
 
 // `seen` has each verb that was accepted, each word that a request was refused with, and each kind
@@ -160,7 +160,7 @@ pub fn Term.send(edit self, request: Str) -> Text {
     return reply
   }
 
-  if request.words().list() is ["LAPTOP", name, _] and not @model.laptops.has(name) {
+  if request.words().list() is ["LAPTOP", name, _] and not @model.here.has(name) {
     expect @seating == before
   }
 
