@@ -71,23 +71,7 @@ pub fn enrollments(edit rng: random.Rng) -> List<Text> {
   students.map(name => "ENROLL {name} {1 + rng.below(5)} {if name < "G" { "yes" } else { "no" }}")
 }
 
-// ## Checks
-
-fn check_seating(model: Model, seating: Seating) {
-  expect (seating.seated() + seating.unseated).sorted() == model.here.keys().sorted()
-  expect Set.of(seating.desks.map(desk => desk.number)).size == seating.desks.size
-  expect seating.desks.count(desk => desk.has_spare) <= model.spares
-  for desk in seating.desks {
-    expect 2 <= desk.members.size <= 3
-    expect not model.has_clash(desk.members)
-    expect desk.has_spare == model.needs_spare(desk.members)
-  }
-}
-
-fn check_laptops(model: Model, plan: Str) {
-  line = plan.lines().first_where(each => each.starts_with("  no laptop:")) else ""
-  expect students_in(line) == model.students.filter(name => model.here.get(name) == false)
-}
+// ## A term
 
 // `seen` has each verb that was accepted, each word that a request was refused with, and each kind
 // of warning.
@@ -110,89 +94,117 @@ fn random_term(edit rng: random.Rng) -> Term {
   term
 }
 
-// Returns the reply.
+// A request and its reply, with what the checks need to know of the class before it.
+data Exchange {
+  request: Text,
+  verb: Text,
+  arguments: List<Text>,
+  reply: Text,
+  seating_before: Seating,
+  newcomers_before: List<Text>,
+}
+
+// Sends a request, checks all that follows from it, and returns the reply.
 pub fn Term.send(edit self, request: Str) -> Text {
-  before = copy @seating
-  objections = @model.objections(request, before)
-  newcomers = @newcomers_for(request)
-  reply = @class.ask(request)
-  refusal = console.refusal_in(reply)
+  objections = @model.objections(request, @seating)
+  exchange = @ask(request)
+  refusal = console.refusal_in(exchange.reply)
   if objections.is_empty() {
     expect (request, refusal) == (request, "")
-    if request == "CLOSE" { expect reply.starts_with(@model.review() + "OK closed") }
-    if request.words().list() is ["RENAME", former, name] {
-      expect reply == "OK renamed {former} to {name}"
-    }
-
-    if request.words().list() is ["ENROLL", name, ..] {
-      expect reply.lines().last() == @model.enrollment_reply(name)
-    }
-
-    if request.starts_with("AMEND") {
-      @accept_amendment(request, reply)
-    } else {
-      @model.accept(request, @class.now)
-    }
-
-    @seen.add(request.cut(' ').0)
+    @accept(exchange)
+    @check_views(exchange.verb)
+    @check_groups(exchange)
   } else {
     expect objections.has(refusal)
     @seen.add(refusal)
+    @check_views(exchange.verb)
+    expect @seating == exchange.seating_before
   }
 
+  exchange.reply
+}
+
+fn Term.ask(edit self, request: Str) -> Exchange {
+  words = request.words().map(word => Text(word))
+  (seating_before, newcomers_before) = (copy @seating, @newcomers())
+  reply = @class.ask(request)
+  Exchange {
+    request,
+    verb: words[0],
+    arguments: words[1..],
+    reply,
+    seating_before,
+    newcomers_before,
+  }
+}
+
+// Who joined each trio. No reply shows that, so repair.tests checks that it's kept right.
+fn Term.newcomers(self) -> List<Text> {
+  @class.state.room.groups.filter_map(group => group.newcomer).map(name => Text(name))
+}
+
+pub fn Term.wait(edit self, time: Duration) {
+  @class.now += time
+  @model.pass_time(@seating, time)
+  if @model.phase is :announced {
+    expect @class.ask("REVIEW").starts_with(@model.review() + "OK ")
+  }
+}
+
+// ## The reply to an accepted request
+
+// Checks the reply against the model as it stood, and then has the model follow the request.
+fn Term.accept(edit self, exchange: Exchange) {
+  Exchange { request, verb, arguments, reply, .. } = exchange
+  @seen.add(verb)
+  match verb {
+    "CLOSE" => expect reply.starts_with(@model.review() + "OK closed")
+    "RENAME" => expect reply == "OK renamed {arguments[0]} to {arguments[1]}"
+    "ENROLL" => expect reply.lines().last() == @model.enrollment_reply(arguments[0])
+    else => {}
+  }
+
+  if verb == "AMEND" { @accept_amendment(exchange) } else { @model.accept(request, @class.now) }
+}
+
+// Its reply has the day's lines that changed, so it takes the model both before and after.
+fn Term.accept_amendment(edit self, exchange: Exchange) {
+  day = amended_day(exchange.request)
+  before = @model.day_lines(day)
+  @model.accept(exchange.request, @class.now)
+  changed = @model.day_lines(day).filter(line => not before.has(line))
+  expect exchange.reply == changed.join("") + "OK amended day {day + 1}"
+  @seen.add("AMEND {exchange.arguments[1]}")
+}
+
+// ## The views, after any request
+
+// Reads the new seating from PLAN. The closed days are slow to check, so they're checked only after
+// the commands that could change how they're shown.
+fn Term.check_views(edit self, verb: Str) {
   plan = @class.ask("PLAN")
   @seating = Seating.read(plan)
   check_seating(@model, @seating)
   check_laptops(@model, plan)
   @check_board()
   @check_lists()
-  if request.cut(' ').0 is "CLOSE" | "CANCEL" | "ENROLL" | "AMEND" { @check_history() }
-  if refusal != "" or request.starts_with("AMEND") {
-    expect @seating == before
-    return reply
-  }
-
-  if request.words().list() is ["RENAME", former, name] {
-    expect @seating.desks == before.desks.map(desk => desk.swapped(former, name))
-    expect @seating.unseated == swapped(before.unseated, former, name).sorted()
-    expect @newcomers_for(request) == swapped(newcomers, former, name)
-    @check_history()
-    return reply
-  }
-
-  if request.words().list() is ["LAPTOP", name, _] and not @model.here.has(name) {
-    expect @seating == before
-  }
-
-  effects = repair_model.direct_effects(@model, request, before, @seating)
-  faults = effects.map(kept => repair_model.repair_fault(@model, kept, @seating))
-  if not faults.has(none) {
-    panic("after {request}: {faults.filter_map(fault => fault)}")
-  }
-
-  if effects.all(kept => repair_model.took_wrong_partner(@model, kept, @seating, newcomers)) {
-    panic("after {request}: a trio gave up the wrong student")
-  }
-
-  if request == "PROPOSE" { @check_proposed_leads() }
-  if request.words().list() is ["LEAD", name] { @check_lead_is_recorded(name, reply) }
-  reply
+  if verb is "CLOSE" | "CANCEL" | "ENROLL" | "AMEND" | "RENAME" { @check_history() }
 }
 
-fn Term.accept_amendment(edit self, request: Str, reply: Str) {
-  day = amended_day(request)
-  before = @model.day_lines(day)
-  @model.accept(request, @class.now)
-  changed = @model.day_lines(day).filter(line => not before.has(line))
-  expect reply == changed.join("") + "OK amended day {day + 1}"
-  @seen.add("AMEND {request.words().list()[2]}")
+fn check_seating(model: Model, seating: Seating) {
+  expect (seating.seated() + seating.unseated).sorted() == model.here.keys().sorted()
+  expect Set.of(seating.desks.map(desk => desk.number)).size == seating.desks.size
+  expect seating.desks.count(desk => desk.has_spare) <= model.spares
+  for desk in seating.desks {
+    expect 2 <= desk.members.size <= 3
+    expect not model.has_clash(desk.members)
+    expect desk.has_spare == model.needs_spare(desk.members)
+  }
 }
 
-// Who joined each trio, as the repair after this request will find them. No reply shows that, so
-// repair.tests checks that it's kept right.
-fn Term.newcomers_for(self, request: Str) -> List<Text> {
-  newcomers = @class.state.room.groups.filter_map(group => group.newcomer).map(name => Text(name))
-  if request.words().list() is ["SWAP", a, b] { swapped(newcomers, a, b) } else { newcomers }
+fn check_laptops(model: Model, plan: Str) {
+  line = plan.lines().first_where(each => each.starts_with("  no laptop:")) else ""
+  expect students_in(line) == model.students.filter(name => model.here.get(name) == false)
 }
 
 fn Term.check_board(edit self) {
@@ -214,6 +226,59 @@ fn Term.check_lists(edit self) {
   })
 
   expect @class.ask("ROSTER").starts_with(roster.sorted().join("") + "OK ")
+}
+
+fn Term.check_history(edit self) {
+  for name in @model.roster.keys() {
+    expect @class.ask("HISTORY {name}").starts_with(@model.history(name))
+  }
+
+  expect @class.ask("DAYS").starts_with(@model.days() + "OK {@model.days_closed} day")
+  expect @class.ask("REGISTER").starts_with(@model.register() + "OK {@model.roster.size} student")
+  for day, date in @model.dates {
+    expect @class.ask("DAY {day + 1}")
+      == @model.day_lines(day).join("") + "OK day {day + 1}, {date}"
+  }
+}
+
+// ## The groups, after an accepted request
+
+fn Term.check_groups(edit self, exchange: Exchange) {
+  if exchange.verb is not "AMEND" | "RENAME" { @check_repair(exchange) }
+  match (exchange.verb, exchange.arguments) {
+    ("AMEND", _) => expect @seating == exchange.seating_before
+    ("RENAME", [former, name]) => @check_renamed(exchange, former, name)
+    ("LAPTOP", [name, _]) if not @model.here.has(name) => expect @seating == exchange.seating_before
+    ("PROPOSE", _) => @check_proposed_leads()
+    ("LEAD", [name]) => @check_lead_is_recorded(name, exchange.reply)
+    else => {}
+  }
+}
+
+// The new seating has to be a fair repair of one that the request itself may have left.
+fn Term.check_repair(self, exchange: Exchange) {
+  request = exchange.request
+  effects = repair_model.direct_effects(@model, request, exchange.seating_before, @seating)
+  faults = effects.map(kept => repair_model.repair_fault(@model, kept, @seating))
+  if not faults.has(none) {
+    panic("after {request}: {faults.filter_map(fault => fault)}")
+  }
+
+  newcomers = match (exchange.verb, exchange.arguments) {
+    ("SWAP", [a, b]) => swapped(exchange.newcomers_before, a, b)
+    else => exchange.newcomers_before
+  }
+
+  if effects.all(kept => repair_model.took_wrong_partner(@model, kept, @seating, newcomers)) {
+    panic("after {request}: a trio gave up the wrong student")
+  }
+}
+
+fn Term.check_renamed(self, exchange: Exchange, former: Text, name: Text) {
+  before = exchange.seating_before
+  expect @seating.desks == before.desks.map(desk => desk.swapped(former, name))
+  expect @seating.unseated == swapped(before.unseated, former, name).sorted()
+  expect @newcomers() == swapped(exchange.newcomers_before, former, name)
 }
 
 fn Term.check_proposed_leads(self) {
@@ -244,28 +309,17 @@ fn Term.check_lead_is_recorded(edit self, lead: Str, reply: Str) {
   if not unled.is_empty() { @seen.add("still recorded") }
 }
 
-fn Term.check_history(edit self) {
-  for name in @model.roster.keys() {
-    expect @class.ask("HISTORY {name}").starts_with(@model.history(name))
-  }
-
-  expect @class.ask("DAYS").starts_with(@model.days() + "OK {@model.days_closed} day")
-  expect @class.ask("REGISTER").starts_with(@model.register() + "OK {@model.roster.size} student")
-  for day, date in @model.dates {
-    expect @class.ask("DAY {day + 1}")
-      == @model.day_lines(day).join("") + "OK day {day + 1}, {date}"
-  }
-}
-
-pub fn Term.wait(edit self, time: Duration) {
-  @class.now += time
-  @model.pass_time(@seating, time)
-  if @model.phase is :announced {
-    expect @class.ask("REVIEW").starts_with(@model.review() + "OK ")
-  }
-}
-
 // ## The tests
+
+// What a long term has to see: each command, each form of AMEND, each refusal and LEAD's warning.
+const all_there_is_to_see: List<Text> = [
+  "ENROLL", "UPDATE", "RENAME", "WITHDRAW", "APART", "ALLOW", "SPARES", "OPEN", "HERE", "LEFT",
+  "LAPTOP", "PROPOSE", "PIN", "UNPIN", "SWAP", "ANNOUNCE", "LEAD", "WORKED", "STRIKE", "CLOSE",
+  "CANCEL", "AMEND", "AMEND MARK", "AMEND WORKED", "AMEND STRIKE", "already-enrolled",
+  "unknown-student", "name-taken", "no-request", "not-a-group", "no-day", "still-open",
+  "no-proposal", "announced", "not-announced", "absent", "no-group", "nothing-to-swap",
+  "kept-apart", "no-laptop", "never-together", "unknown-day", "still recorded",
+]
 
 test "the rules hold through a term of random requests" {
   set_time_limit(120s)
@@ -278,9 +332,8 @@ test "the rules hold through a term of random requests" {
     term.wait(random_wait(edit rng))
   }
 
-  // Each of the 22 commands and AMEND's 3 forms was accepted, and each of the 17 reasons for a
-  // refusal was given, as was LEAD's warning.
-  expect term.seen.size == 43
+  expect all_there_is_to_see.filter(each => not term.seen.has(each)) == []
+  expect term.seen.keys().filter(each => not all_there_is_to_see.has(each)) == []
   expect term.model.records.size > 100
 
   // This brings back those who withdrew, and so checks their history too.
