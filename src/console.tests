@@ -70,6 +70,15 @@ pub fn Classroom.run(edit self, requests: Str) {
   for request in requests.split(';') { expect @refusal(request) == "" }
 }
 
+// Closes a day on which just these students, if any, worked together, and waits for the next.
+pub fn Classroom.hold_class(edit self, present: Str = "") {
+  @run(if present.is_empty() { "OPEN" } else { "OPEN; HERE {present}" })
+  @run("PROPOSE; ANNOUNCE")
+  @now += 4h
+  @run("CLOSE")
+  @now += 20h
+}
+
 // Returns the word that a request is refused with, or "" if it succeeds.
 pub fn Classroom.refusal(edit self, request: Str) -> Text { refusal_in(@ask(request)) }
 

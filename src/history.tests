@@ -1,16 +1,9 @@
 import random
 import ./console { Classroom }
 
-fn hold_class(edit class: Classroom, present: Str) {
-  class.run("OPEN; HERE {present}; PROPOSE; ANNOUNCE")
-  class.now += 4h
-  class.run("CLOSE")
-  class.now += 20h
-}
-
 test "closing records the partners and the lead, and the lead rotates" {
   var class = Classroom("Ana Beto Caro")
-  for _ in 0..3 { hold_class(edit class, "ana beto caro") }
+  for _ in 0..3 { class.hold_class("ana beto caro") }
   expect class.ask("HISTORY beto") == """
       2027-01-11: with Ana, Caro
       2027-01-12: with Ana, Caro (took the lead)
@@ -23,7 +16,7 @@ test "closing records the partners and the lead, and the lead rotates" {
 test "eight students all meet before any two repeat" {
   everyone = "Ana Beto Caro Dani Eva Fer Gabi Hugo"
   var class = Classroom(everyone)
-  for _ in 0..7 { hold_class(edit class, everyone) }
+  for _ in 0..7 { class.hold_class(everyone) }
   for name in everyone.words() {
     days = class.state.history.entries.all().under(Name(name)).values()
     expect Set.of(days.flat_map(entry => entry.partners)).size == 7
@@ -39,7 +32,7 @@ test "thirty students who share fifteen laptops have no repeat in fifteen days" 
     everyone.add(" s{i}")
   }
 
-  for _ in 0..15 { hold_class(edit class, everyone) }
+  for _ in 0..15 { class.hold_class(everyone) }
   for name in everyone.words() {
     days = class.state.history.entries.all().under(Name(name)).values()
     expect Set.of(days.flat_map(entry => entry.partners)).size == 15
@@ -49,7 +42,7 @@ test "thirty students who share fifteen laptops have no repeat in fifteen days" 
 test "a skill gap is better than a repeat, and the oldest repeat comes first" {
   var class = Classroom("")
   class.run("ENROLL Ana 1 yes; ENROLL Beto 5 yes; ENROLL Caro 5 yes; ENROLL Dani 1 yes")
-  for _ in 0..5 { hold_class(edit class, "ana beto caro dani") }
+  for _ in 0..5 { class.hold_class("ana beto caro dani") }
   days = class.state.history.entries.all().under(Name("Ana")).values()
   expect names.join(days.flat_map(entry => entry.partners)) == "Dani, Beto, Caro, Dani, Beto"
 }
@@ -59,9 +52,9 @@ test "of two old repeats, the older is proposed" {
     each(("caro", "beto", "Ana+Caro Beto+Dani"), ("beto", "caro", "Ana+Beto Caro+Dani"))
   var class = Classroom("Ana Beto Caro Dani Eva Fer")
   class.run("APART beto caro; APART ana dani")
-  hold_class(edit class, "ana {first}")
-  hold_class(edit class, "ana {second}")
-  for _ in 0..each(39, 118) { hold_class(edit class, "eva fer") }
+  class.hold_class("ana {first}")
+  class.hold_class("ana {second}")
+  for _ in 0..each(39, 118) { class.hold_class("eva fer") }
   class.run("OPEN; HERE ana beto caro dani; PROPOSE")
   expect class.seating() == proposal
 }
@@ -133,7 +126,7 @@ test "a day that wasn't announced can't be closed" {
 
 test "a repair avoids repeats too" {
   var class = Classroom("Ana Beto Caro Dani Eva Fer")
-  hold_class(edit class, "ana eva fer")
+  class.hold_class("ana eva fer")
   class.run("OPEN; HERE ana beto caro dani; PROPOSE; ANNOUNCE; HERE eva")
   expect class.seating() == "Ana+Beto Caro+Dani+Eva"
   class.run("HERE fer")
@@ -143,7 +136,7 @@ test "a repair avoids repeats too" {
 test "a day on which an earlier version recorded nobody is undated" {
   var class = Classroom("Ana Beto")
   class.state.history.days_closed = 1
-  hold_class(edit class, "ana")
+  class.hold_class("ana")
   expect class.ask("DAYS") == """
       day 1, undated: 0 present, 0 late, 0 excused, 0 absent
       day 2, 2027-01-11: 1 present, 0 late, 0 excused, 1 absent

@@ -100,7 +100,7 @@ test "a trio gives up its latecomer, though the lead has changed since they came
 
 test "whatever happens to a trio in between, it gives up whoever joined it last" (seed: u64) {
   var rng = random.new(seed), class = Classroom("A B C D E F")
-  for _ in 0..rng.below(3) { hold_class(edit class, "A B") }
+  for _ in 0..rng.below(3) { class.hold_class("A B") }
   class.run("OPEN; HERE A B E F; PIN E F; PROPOSE; ANNOUNCE; SPARES 2; HERE C")
   for _ in 0..rng.below(6) {
     var order = ["A", "B", "C"]
@@ -150,18 +150,9 @@ test "in a room that's short of laptops, the order of a LEFT's names never matte
 
 // ## Whom a trio gives up
 
-// Closes a day on which just these students, if any, worked together.
-fn hold_class(edit class: Classroom, present: Str = "") {
-  class.run(if present.is_empty() { "OPEN" } else { "OPEN; HERE {present}" })
-  class.run("PROPOSE; ANNOUNCE")
-  class.now += 4h
-  class.run("CLOSE")
-  class.now += 20h
-}
-
 test "a latecomer leaves the morning's pair together, though they're a repeat" {
   var class = Classroom("Ana Beto Caro Dani")
-  hold_class(edit class, "ana beto")
+  class.hold_class("ana beto")
   class.run("OPEN; HERE ana beto; PROPOSE; ANNOUNCE; HERE caro")
   expect class.ask("HERE dani") == """
       desk 1: Beto (lead) + Ana
@@ -172,7 +163,7 @@ test "a latecomer leaves the morning's pair together, though they're a repeat" {
 
 test "the morning's pair is parted if the latecomers have asked to stay apart" {
   var class = Classroom("Ana Beto Caro Dani")
-  hold_class(edit class, "ana beto")
+  class.hold_class("ana beto")
   class.run("APART caro dani; OPEN; HERE ana beto; PROPOSE; ANNOUNCE; HERE caro; HERE dani")
   expect class.seating() == "Ana+Dani Beto+Caro"
 }
@@ -181,29 +172,29 @@ test "two latecomers aren't paired again within five closed days" {
   (days_since, first_desk) =
     each((0, "Ana (lead) + Caro"), (4, "Ana (lead) + Caro"), (5, "Ana (lead) + Beto"))
   var class = Classroom("Ana Beto Caro Dani")
-  hold_class(edit class, "caro dani")
-  for _ in 0..days_since { hold_class(edit class) }
+  class.hold_class("caro dani")
+  for _ in 0..days_since { class.hold_class() }
   class.run("OPEN; HERE ana beto; PROPOSE; ANNOUNCE; HERE caro")
   expect class.ask("HERE dani").starts_with("  desk 1: {first_desk}\n")
 }
 
 test "if every partner is a recent one, the morning's pair stays together" {
   var class = Classroom("Ana Beto Caro Dani")
-  for present in ["ana beto dani", "caro dani", "caro dani"] { hold_class(edit class, present) }
+  for present in ["ana beto dani", "caro dani", "caro dani"] { class.hold_class(present) }
   class.run("OPEN; HERE ana beto; PROPOSE; ANNOUNCE; HERE caro; HERE dani")
   expect class.seating() == "Ana+Beto Caro+Dani"
 }
 
 test "a trio that began together gives up whoever ends a repeat" {
   var class = Classroom("Ana Beto Caro Dani")
-  hold_class(edit class, "ana beto")
+  class.hold_class("ana beto")
   class.run("OPEN; HERE ana beto caro; PROPOSE; ANNOUNCE; HERE dani")
   expect class.seating() == "Ana+Dani Beto+Caro"
 }
 
 test "a partner comes from another trio, if that parts no pair" {
   var class = Classroom("A B C D E F G")
-  hold_class(edit class, "A B")
+  class.hold_class("A B")
   class.run("APART C G; OPEN; HERE A B D E F; PIN D E F; PROPOSE; ANNOUNCE; HERE C; UNPIN D")
   class.run("HERE G")
   expect class.seating() == "A+B+C D+E F+G"
