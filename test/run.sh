@@ -1,40 +1,22 @@
 #!/bin/bash
 # Runs the largest class through the built server: 200 students with the longest names, and 2,000
-# requests to stay apart. The test runner sets PROGRAM and PORT. Set DAYS for a longer term.
-set -e
-trap 'kill "$pid" 2> /dev/null || true' EXIT
-export INSTRUCTOR_TOKEN=a-token-just-for-this-script
+# requests to stay apart. Set DAYS for a longer term.
+source "$(dirname "$0")/server.bash"
 days=${DAYS:-5}
 
-fail() { echo "rollcall: $1"; exit 1; }
-connect() { exec 3<> "/dev/tcp/127.0.0.1/$PORT"; }
-
-# Sends the request $1, and expects a status that begins with $2, or else with OK. It leaves the
-# reply's other lines in the file reply.
+# Sends the request $1, and expects a status that begins with $2, or else with OK.
 ask() {
-  printf '%s\n' "$1" >&3
-  while IFS= read -r -t 30 line <&3 && [[ $line == "  "* ]]; do echo "$line"; done > reply
-  [[ $line == "${2:-OK}"* ]] || fail "${1:0:80} gave '$line'"
-}
-
-start_server() {
-  "$PROGRAM" --listen "127.0.0.1:$PORT" --data data --min-minutes 0 --class-ends 16:00 &
-  pid=$!
-  for _ in $(seq 300); do
-    (connect) 2> /dev/null && break
-    sleep 0.1
-  done
-  connect
-  ask "LOGIN $INSTRUCTOR_TOKEN"
+  send "$1"
+  [[ $status == "${2:-OK}"* ]] || fail "${1:0:80} gave '$status'"
 }
 
 for value in 24:00 4pm; do
-  status=0
-  timeout 10 "$PROGRAM" --listen "127.0.0.1:$PORT" --class-ends "$value" 2> refusal || status=$?
-  [ "$status" = 2 ] && grep -q 'class-ends.*00:00 to 23:59' refusal || fail "$value wasn't refused"
+  code=0
+  timeout 10 "$PROGRAM" --listen "127.0.0.1:$PORT" --class-ends "$value" 2> refusal || code=$?
+  [ "$code" = 2 ] && grep -q 'class-ends.*00:00 to 23:59' refusal || fail "$value wasn't refused"
 done
 
-start_server
+start_server --class-ends 16:00
 
 # Exactly half of them bring a laptop, so each pair needs one of each kind.
 names=() laptop=(yes no)
@@ -91,9 +73,8 @@ for request in ROSTER REQUESTS PLAN REVIEW REGISTER "HISTORY ${names[2]}" 'DAY 1
 done
 mv reply day
 
-kill -9 "$pid"
-wait "$pid" 2> /dev/null || true
-start_server
+crash
+start_server --class-ends 16:00
 ask BOARD
 cmp reply board || fail "the board changed in a crash"
 ask "HISTORY $renamed"

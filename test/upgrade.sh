@@ -1,38 +1,25 @@
 #!/bin/bash
-# Starts the built server on data folders that earlier versions wrote: the last without a register,
-# and the last without RENAME. Each had Ana, Beto and Caro enrolled, and --min-minutes 0. It was sent
-# these requests, all on 2027-01-09:
+# Starts the built server on three data folders that earlier versions wrote, all on 2027-01-09 and
+# with --min-minutes 0.
+#
+# before_the_register and before_rename are from the last versions without those. Each had Ana, Beto
+# and Caro enrolled, and was sent:
 #   OPEN; HERE ana beto; PROPOSE; ANNOUNCE; CLOSE
 #   OPEN; HERE ana caro; PROPOSE; ANNOUNCE; LEFT ana
-set -e
-trap 'kill "$pid" 2> /dev/null || true' EXIT
-export INSTRUCTOR_TOKEN=a-token-just-for-this-script
+#
+# before_all_day_laptops is from the last version whose LAPTOP held only until the student left. It
+# had Álvaro, beto, Zoe, Yıldız, Łukasz, Søren, Soren and Đoan enrolled, all but beto with a laptop,
+# and was sent:
+#   APART Soren Zoe; OPEN; HERE zoe beto alvaro; PROPOSE; ANNOUNCE; CLOSE
+#   WITHDRAW Đoan; OPEN; HERE zoe beto; LAPTOP zoe no; PROPOSE
+source "$(dirname "$0")/server.bash"
 
 unpack() { rm -rf data; tar -xzf "$(dirname "$0")/saved/$1.tar.gz" --no-same-owner; }
-connect() { exec 3<> "/dev/tcp/127.0.0.1/$PORT"; }
 
 # Sends the request $1, and expects the other arguments as the lines of its reply.
 ask() {
-  local reply=
-  printf '%s\n' "$1" >&3
-  while IFS= read -r -t 30 line <&3 && [[ $line == "  "* ]]; do reply+="${line:2}"$'\n'; done
-  diff <(printf '%s\n' "${@:2}") <(echo "$reply$line") || { echo "rollcall: after $1"; exit 1; }
-}
-
-start_server() {
-  "$PROGRAM" --listen "127.0.0.1:$PORT" --data data --min-minutes 0 &
-  pid=$!
-  for _ in $(seq 300); do
-    (connect) 2> /dev/null && break
-    sleep 0.1
-  done
-  connect
-  ask "LOGIN $INSTRUCTOR_TOKEN" 'OK signed in'
-}
-
-crash() {
-  kill -9 "$pid"
-  wait "$pid" 2> /dev/null || true
+  send "$1"
+  diff <(printf '%s\n' "${@:2}") <(sed 's/^  //' reply; echo "$status") || fail "after $1"
 }
 
 unpack before_the_register
@@ -91,10 +78,7 @@ for version in before_the_register before_rename; do
     'OK day 2, 2027-01-09'
 done
 
-# This folder is from the last version whose LAPTOP held only until the student left. It had Álvaro,
-# beto, Zoe, Yıldız, Łukasz, Søren, Soren and Đoan enrolled, all but beto with a laptop, and was sent:
-#   APART Soren Zoe; OPEN; HERE zoe beto alvaro; PROPOSE; ANNOUNCE; CLOSE
-#   WITHDRAW Đoan; OPEN; HERE zoe beto; LAPTOP zoe no; PROPOSE
+# Zoe's forgotten laptop outlasts the upgrade, and her leaving.
 crash
 unpack before_all_day_laptops
 start_server
