@@ -244,7 +244,8 @@ pub spec fn mark_on_arrival(state: State, earlier: Mark?) -> Mark? {
 
 pub spec fn marks_follow(command: Command, before: State, after: State) -> Bool {
   opaque
-  every name: Name {
+  starts_a_roll = before.today?.roll is none and after.today?.roll is not none
+  (command is :announce or not starts_a_roll) and every name: Name {
     mark_today(after, name) == match command {
       :announce => mark_at_announcement(before, name)
       :arrive(_) if after.room.present.has(name) and not before.room.present.has(name) => {
